@@ -1,0 +1,74 @@
+// How records are written in a log file. Each is text that grep can search:
+//
+//     TIME NUMBER SIZE CHECKSUM TEXT
+//
+// TEXT has SIZE bytes, which may be several lines, and a newline follows it. The checksum covers
+// all the rest, so that a record which was only partly written is never taken for a whole one.
+import crc
+import time
+import ./grouping { Record, max_record_bytes }
+import ./history { LogFile }
+
+const max_header_bytes = 80
+
+// A record as it was read from a file. `size` is all that it takes up there. Times have a fixed
+// width, so they sort as text.
+pub data Entry { time: [u8], number: Size, text: [u8], size: Size }
+
+// Records that are ready to be added to a file.
+pub data Packed { records: Size, bytes: List<u8> }
+
+// Packs the first of `records`, numbered from `after + 1`, until they take up `room` or more.
+pub fn pack(records: [Record], after: Size, now: Moment, room: Int) -> Packed {
+  require records.size > 0 and room > 0
+  claim 1 <= result.records <= records.size
+
+  stamp = time.Timestamp.of(now).format_fixed(6)
+  var bytes = List<u8>(), count = 0
+  while count < records.size and bytes.size < room {
+    text = records[count].strip_suffix("\n") else records[count]
+    count += 1
+    header = "{stamp} {after + count} {text.size} "
+    bytes.extend(header)
+    bytes.extend(checksum(header, text).hex(8))
+    bytes.push(' ')
+    bytes.extend(text)
+    bytes.push('\n')
+  }
+
+  Packed { records: count, bytes }
+}
+
+// Returns the record that `bytes` begin with, or none if that isn't a whole and undamaged one.
+pub fn parse(bytes: [u8]) -> Entry? {
+  claim if result is some(entry) { 0 < entry.size <= bytes.size }
+
+  head = bytes.first_items(max_header_bytes)
+  (stamp, some(from_number)) = head.cut(' ') else return none
+  (number, some(from_size)) = from_number.cut(' ') else return none
+  (size, some(from_sum)) = from_size.cut(' ') else return none
+  (sum, some(from_text)) = from_sum.cut(' ') else return none
+
+  text_size = try size.parse_digits(10)
+  if text_size > max_record_bytes { return none }
+  start = head.size - from_text.size
+  end = start + text_size
+  if bytes.get(end) != '\n' { return none }
+
+  text = bytes[start..end]
+  if sum.parse_digits(16) != checksum(head[..head.size - from_sum.size], text) { return none }
+  Entry { time: stamp, number: try Size.of(try number.parse_digits(10)), text, size: end + 1 }
+}
+
+fn checksum(header: [u8], text: [u8]) -> Int { crc.crc32c(crc.crc32c(0, header), text) }
+
+// Returns the part of a source's newest file that's sound. What follows is an interrupted write.
+pub fn sound_part(contents: [u8], after: Size) -> LogFile {
+  var sound = LogFile { after }
+  while parse(contents[sound.bytes..]) is some(entry) and entry.number == sound.last() + 1 {
+    sound.records += 1
+    sound.bytes += entry.size
+  }
+
+  sound
+}

@@ -1,0 +1,54 @@
+const noon = Moment.from_seconds(1_799_236_800)
+
+fn packed(texts: [Str], after: Size = 0, now: Moment = noon, room: Int = 1 << 20) -> Packed {
+  pack(texts.map(text => copy text.bytes), after, now, room)
+}
+
+test "a file is plain text" {
+  expect packed(["tea\n", "error\n at f\n"], after: 41).bytes.utf8_lossy() == """
+    2027-01-06T12:00:00.000000Z 42 3 8df3dd4c tea
+    2027-01-06T12:00:00.000000Z 43 11 c90578d8 error
+     at f
+
+    """
+}
+
+test "packing stops once the room is used, but always takes one record" {
+  expect packed(["a", "b", "c"], room: 1).records == 1
+  expect packed(["a", "b", "c"], room: 50).records == 2
+}
+
+test "any bytes read back" (text: List<u8>, after: u32) {
+  bytes = pack([text + ['\n']], after, noon, 1).bytes
+  entry = parse(bytes) else panic("it didn't parse")
+  expect entry.text == text and entry.number == Int(after) + 1 and entry.size == bytes.size
+}
+
+test "the largest record reads back, with the largest number" {
+  text = "x".repeat(max_record_bytes)
+  expect parse(packed([text], after: (1 << 56) - 1).bytes)?.text.size == max_record_bytes
+}
+
+test "a change to any byte is noticed" {
+  var bytes = packed(["error\n at f\n"]).bytes
+  bytes[each(0..bytes.size)] ^= 1
+  expect parse(bytes) is none
+}
+
+test "wherever a write is cut off, just the whole records are sound" {
+  first_size = packed(["tea\n"]).bytes.size
+  bytes = packed(["tea\n", "error\n at f\n"]).bytes
+  cut = each(0..=bytes.size)
+  expect sound_part(bytes[..cut], 0)
+    == if cut == bytes.size {
+      LogFile { after: 0, records: 2, bytes: cut }
+    } else if cut >= first_size {
+      LogFile { after: 0, records: 1, bytes: first_size }
+    } else {
+      LogFile { after: 0 }
+    }
+}
+
+test "older records that a power cut leaves in a file aren't sound" {
+  expect sound_part(packed(["old\n"], after: 2).bytes, 7) == LogFile { after: 7 }
+}
