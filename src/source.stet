@@ -1,0 +1,121 @@
+// One source's folder, which holds its log files and its id.
+//
+// Each file is named for the number of its first record. So the names alone say how many records
+// were dropped, and there's no separate count that a crash could leave out of step with them.
+// Every change is durable before the books show it.
+import codec
+import io
+import ./history { History, LogFile }
+import ./log_format { Packed }
+
+pub type Name = Text
+  where is_name(it), "has to be 1 to 64 letters, digits or . _ - @, and can't begin with a dot"
+
+pub fn is_name(text: Str) -> Bool {
+  1 <= text.size <= 64
+    and not text.starts_with(".")
+    and text.bytes.all(byte => byte.is_letter() or byte.is_digit() or "._-@".has(byte))
+}
+
+// The id is random. It tells this source from an earlier one of the same name that was deleted.
+pub data Source { name: Name, id: Text, history: History }
+
+fn file_name(after: Size) -> Text { "{(after + 1).zero_pad(12)}.log" }
+
+pub fn Source.path(self, dir: Path, after: Size) -> Path { "{dir}/{@name}/{file_name(after)}" }
+
+// Lists a source's log files, oldest first, without their counts of records.
+fn list_files(folder: Path) -> List<LogFile> {
+  files = io.list(folder).filter_map(entry => {
+    after = try Size.of((try entry.name.trim_suffix(".log").parse_digits(10)) - 1)
+    if entry.name != file_name(after) { return none }
+    LogFile { after, bytes: entry.stat.size }
+  })
+
+  files.sorted_by(file => file.after)
+}
+
+// Returns the names of the sources in `dir`. Anything else there is left alone.
+pub fn list_names(dir: Path) -> List<Name> {
+  var names = List<Name>()
+  for entry in io.list(dir) {
+    name = Name.of(entry.name) else continue
+    if entry.stat.kind is :folder and not list_files("{dir}/{name}").is_empty() { names.push(name) }
+  }
+
+  names
+}
+
+// Reads a source's books from its folder, and cuts off any write that was interrupted. Creates the
+// source if it's new.
+pub fn open(dir: Path, name: Name) -> Source {
+  folder: Path = "{dir}/{name}"
+  io.make_folders(folder)
+  files = list_files(folder)
+  if files.is_empty() or not io.exists("{folder}/id") {
+    io.save("{folder}/id", codec.hex(Random.bytes(8)))
+  }
+
+  id = io.read_text("{folder}/id")
+  var source = Source { name, id, history: History(files.first()?.after else 0) }
+  for at in 1..files.size {
+    source.history.add(files[at].after - files[at - 1].after, files[at - 1].bytes)
+    source.history.start_file()
+  }
+
+  source.recover_newest(dir)
+  source
+}
+
+fn Source.recover_newest(edit self, dir: Path) {
+  var log = @open_newest(dir)
+  sound = log_format.sound_part(log.file.read_all(), @history.received)
+  if sound.bytes < log.size {
+    Log.line("{@name}: cutting off {log.size - sound.bytes} bytes of an interrupted write")
+    log.cut_to(sound.bytes)
+  }
+
+  // A run that was killed may not have synced its last records, and readers are about to see them.
+  log.sync()
+  @history.add(sound.records, sound.bytes)
+}
+
+// It doesn't wait for the file's lock, so that no other program can hold up every writer.
+fn Source.open_newest(self, dir: Path) -> io.Appender {
+  io.open_appender(@path(dir, @history.newest().after), wait: 0s)
+}
+
+pub fn Source.append(edit self, dir: Path, packed: Packed) {
+  claim if fails { identical(self, old self) }
+
+  var log = @open_newest(dir)
+  if log.size != @history.newest().bytes { fail log.file.error(:changed) }
+  log.add(packed.bytes)
+  log.sync()
+  @history.add(packed.records, packed.bytes.size)
+}
+
+// Starts a new file.
+pub fn Source.rotate(edit self, dir: Path) {
+  require @history.newest().records > 0
+
+  io.open_to_write(@path(dir, @history.received)).sync()
+  @history.start_file()
+}
+
+// Drops the oldest file's records.
+pub fn Source.trim(edit self, dir: Path) {
+  require @history.kept() > 0
+
+  if @history.files.size == 1 { @rotate(dir) }
+  io.remove(@path(dir, @history.dropped))
+  @history.drop_oldest_file()
+}
+
+// Counts records as received and dropped, by renaming the source's one empty file.
+pub fn Source.drop_on_arrival(edit self, dir: Path, records: Size) {
+  require @history.files.size == 1 and @history.kept() == 0
+
+  io.rename(@path(dir, @history.received), @path(dir, @history.received + records))
+  @history.drop_on_arrival(records)
+}

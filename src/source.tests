@@ -1,0 +1,75 @@
+import system { FakeDisk, FakeLog }
+
+with Fs, Disk, FileInfo, FileControl = FakeDisk.new(), Log = FakeLog.new()
+
+const dir: Path = "logs"
+
+fn Source.add_lines(edit self, count: Size) {
+  lines = List.filled(count, copy "tea\n".bytes)
+  @append(dir, log_format.pack(lines, @history.received, Clock.now(), 1 << 20))
+}
+
+// Has records 1 to 3 in one file, and 4 and 5 in another.
+fn with_two_files() -> Source {
+  var api = open(dir, "api")
+  api.add_lines(3)
+  api.rotate(dir)
+  api.add_lines(2)
+  api
+}
+
+test is_name {
+  "api"            => true
+  "db@2.eu-west_1" => true
+  ""               => false
+  ".."             => false
+  "a/b"            => false
+  "a b"            => false
+  "x".repeat(65)   => false
+}
+
+test "the next run finds the same books after each kind of change" {
+  var api = with_two_files()
+  expect open(dir, "api") == api
+  expect io.list_names("logs/api") == ["000000000001.log", "000000000004.log", "id"]
+
+  api.trim(dir)
+  expect open(dir, "api") == api and api.history.dropped == 3
+  api.trim(dir)
+  expect open(dir, "api") == api and api.history.dropped == 5
+  api.drop_on_arrival(dir, 2)
+  expect open(dir, "api") == api and api.history.dropped == 7
+  expect io.list_names("logs/api") == ["000000000008.log", "id"]
+}
+
+test "an interrupted write is cut off" {
+  api = with_two_files()
+  Fs.files["logs/api/000000000004.log"].extend("2027-03-01T09:00:00.000000Z 6 3 ")
+  expect open(dir, "api") == api
+  expect io.read("logs/api/000000000004.log").size == api.history.newest().bytes
+}
+
+test "a power cut while the last records are trimmed doesn't lose count of them" {
+  var api = with_two_files()
+  api.trim(dir)
+  Disk.power_loss_after = each(0..8)
+  api.trim(dir) catch _ {}
+  Disk.restart(each(0..6))
+  expect open(dir, "api").history.received == 5
+}
+
+test "a source that was deleted comes back with another id" {
+  api = with_two_files()
+  io.remove_tree("logs/api")
+  expect open(dir, "api").id != api.id
+}
+
+test "other files and folders aren't taken for the log's" {
+  api = with_two_files()
+  for path in ["notes", "nginx/1.log", "api/000000000000.log", "api/000000000002.log.gz"] {
+    Fs.files["logs/{path}"] = [1]
+  }
+
+  expect list_names(dir) == ["api"]
+  expect open(dir, "api") == api
+}
