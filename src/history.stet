@@ -34,6 +34,9 @@ pub fn History.kept(self) -> Int {
   @received - @dropped
 }
 
+// Returns whether there's nothing left to trim.
+pub fn History.is_empty(self) -> Bool { @files.size == 1 and @kept() == 0 }
+
 pub fn History.newest(self) -> LogFile { @files[@files.size - 1] }
 
 // Counts records that were added to the newest file.
@@ -65,7 +68,7 @@ pub fn History.drop_oldest_file(edit self) {
 
 // Counts records that there was no room for, even though their source had nothing else to lose.
 pub fn History.drop_on_arrival(edit self, records: Size) {
-  require @kept() == 0
+  require @is_empty()
   claim @received == old @received + records and @dropped == old @dropped + records
 
   self = History(@received + records)

@@ -105,7 +105,7 @@ pub fn Source.rotate(edit self, dir: Path) {
 
 // Drops the oldest file's records.
 pub fn Source.trim(edit self, dir: Path) {
-  require @history.kept() > 0
+  require not @history.is_empty()
 
   if @history.files.size == 1 { @rotate(dir) }
   io.remove(@path(dir, @history.dropped))
@@ -114,7 +114,7 @@ pub fn Source.trim(edit self, dir: Path) {
 
 // Counts records as received and dropped, by renaming the source's one empty file.
 pub fn Source.drop_on_arrival(edit self, dir: Path, records: Size) {
-  require @history.files.size == 1 and @history.kept() == 0
+  require @history.is_empty()
 
   io.rename(@path(dir, @history.received), @path(dir, @history.received + records))
   @history.drop_on_arrival(records)

@@ -1,0 +1,89 @@
+// The whole log: every source's folder, kept within one limit on their total size.
+import io
+import ./grouping { Record }
+import ./log_format
+import ./shares { Demand }
+import ./source { Name, Source }
+
+// Each source costs a folder and a share. Those with fixed shares are let in beyond this number.
+pub const max_sources = 1000
+
+const min_file_bytes = 4 << 10
+const max_file_bytes = 4 << 20
+
+pub data Policy { limit: Size, fixed_shares: Map<Name, Size> = Map() }
+  where fixed_shares.values().sum() <= limit
+
+pub data TooManySources {}
+
+pub type Store { dir: Path, policy: Policy, pub readonly sources: List<Source> }
+
+// Opens the log in `dir`, and trims it if the limit is lower than it was.
+pub fn open(dir: Path, policy: Policy) -> Store {
+  var store = Store { dir, policy, sources: [] }
+  for name in source.list_names(dir) { store.sources.push(source.open(dir, name)) }
+  while shares.source_to_trim(store.demands(), policy.limit) is some(at) {
+    store.sources[at].trim(dir)
+  }
+
+  store
+}
+
+// Returns each source's share, in the order of `sources`.
+pub fn Store.shares(self) -> List<Size> {
+  pool = @policy.limit - @policy.fixed_shares.values().sum()
+  shares.divide(pool, @sources.map(each => copy @policy.fixed_shares.get(each.name)))
+}
+
+fn Store.demands(self) -> List<Demand> {
+  shares = @shares()
+  List.filled_by(@sources.size, at => Demand {
+    wanted: @sources[at].history.bytes,
+    share: shares[at],
+  })
+}
+
+// Receives as many of `records` as go in one file, and returns how many that was. They're durable
+// when it returns, or else durably counted as dropped.
+pub fn Store.receive(edit self, name: Name, records: [Record], now: Moment) -> Size {
+  require records.size > 0
+
+  writer = @find_or_create(name)
+  file_bytes = rotation_size(@shares()[writer], @policy.limit)
+  if @sources[writer].history.newest().bytes >= file_bytes { @sources[writer].rotate(@dir) }
+
+  newest = @sources[writer].history.newest()
+  packed = log_format.pack(records, newest.last(), now, file_bytes - newest.bytes)
+  if @make_room(writer, packed.bytes.size) {
+    @sources[writer].append(@dir, packed)
+  } else {
+    @sources[writer].drop_on_arrival(@dir, packed.records)
+  }
+
+  packed.records
+}
+
+fn Store.find_or_create(edit self, name: Name) -> Size {
+  if @sources.find_where(each => each.name == name) is some(at) { return at }
+  if @sources.size >= max_sources and not @policy.fixed_shares.has(name) { fail TooManySources {} }
+  @sources.push(source.open(@dir, name))
+  @sources.size - 1
+}
+
+// Trimming takes a whole file, so a file has to be small beside its source's share. It's small
+// beside the limit too, because that share shrinks when other sources appear.
+fn rotation_size(share: Size, limit: Size) -> Size {
+  min(share / 8, limit / 128).clamp(min_file_bytes, max_file_bytes)
+}
+
+// Trims until `incoming` more bytes fit. They count against their writer from the start, so it
+// returns false if that source is the furthest over and has nothing older to lose.
+fn Store.make_room(edit self, writer: Size, incoming: Size) -> Bool {
+  loop {
+    var demands = @demands()
+    demands[writer].wanted += incoming
+    at = shares.source_to_trim(demands, @policy.limit) else return true
+    if at == writer and @sources[at].history.is_empty() { return false }
+    @sources[at].trim(@dir)
+  }
+}

@@ -1,0 +1,131 @@
+import system { FakeDisk, FakeLog }
+
+with Fs, Disk, FileInfo, FileControl = FakeDisk.new(), Log = FakeLog.new()
+
+const dir: Path = "logs"
+
+fn new_store(limit: Size, fixed: [(Name, Size)] = []) -> Store {
+  io.make_folders(dir)
+  open(dir, Policy { limit, fixed_shares: Map.of_pairs(fixed) })
+}
+
+// Sends `count` records of `size` bytes each.
+fn Store.send(edit self, name: Name, count: Size, size: Size = 950) {
+  records = List.filled(count, List.filled(size, u8('x')))
+  var sent = 0
+  while sent < count { sent += @receive(name, records[sent..], Clock.now()) }
+}
+
+data OnDisk { first: Int, records: Int, bytes: Int }
+
+// Looks at the files themselves, and not at the books. These tests' records are one line each.
+fn on_disk(name: Str) -> OnDisk {
+  var contents = List<u8>()
+  for path, bytes in Fs.files {
+    if path.starts_with("logs/{name}/") and path.ends_with(".log") { contents.extend(bytes) }
+  }
+
+  numbers = contents.utf8_lossy().lines().filter_map(line => (try line.words().get(1)).to_int())
+  OnDisk { first: numbers.min() else 0, records: numbers.size, bytes: contents.size }
+}
+
+test "a source that's alone may fill the whole limit, and then loses its oldest records" {
+  var store = new_store(50_000)
+  store.send("api", 49)
+  expect on_disk("api").first == 1
+  store.send("api", 6)
+  expect on_disk("api").first == 6 and on_disk("api").records == 50
+  expect store.sources[0].history.dropped == 5
+}
+
+test "a quiet source keeps its history, and takes back the space that it had lent" {
+  var store = new_store(50_000)
+  store.send("quiet", 2)
+  store.send("noisy", 200)
+  store.send("quiet", 22)
+  store.send("noisy", 200)
+  expect on_disk("quiet").records == 24
+  expect 20_000 < on_disk("noisy").bytes <= 50_000 - on_disk("quiet").bytes
+}
+
+test "a fixed share holds against any number of neighbors" {
+  var store = new_store(50_000, [("audit", 40_000)])
+  store.send("audit", 40)
+  for n in 0..10 { store.send("noisy{n}", 10) }
+  expect on_disk("audit").records == 40
+}
+
+test "a record that can't fit is dropped and counted, at no cost to the others" {
+  var store = new_store(50_000)
+  store.send("quiet", 20)
+  store.send("huge", 1, size: 40_000)
+  expect on_disk("quiet").records == 20 and on_disk("huge").records == 0
+  expect store.sources[1].history.received == 1 and store.sources[1].history.dropped == 1
+}
+
+test "a lower limit applies as soon as the log is opened" {
+  var store = new_store(100_000)
+  store.send("quiet", 5)
+  store.send("noisy", 90)
+  _ = new_store(20_000)
+  expect on_disk("quiet").records == 5 and on_disk("noisy").records == 15
+}
+
+test "only a source with a fixed share gets in beyond the largest number of sources" {
+  var store = new_store(50_000, [("audit", 10_000)])
+  store.send("api", 1)
+  api = copy store.sources[0]
+  for n in 1..max_sources {
+    store.sources.push(Source { name: "s{n}", id: "", history: api.history })
+  }
+
+  expect store.find_or_create("late") fails TooManySources {}
+  expect store.find_or_create("audit") == max_sources
+}
+
+table Writer | share: Int {
+  audit      | 15_000
+  api        | 7_500
+  web        | 7_500
+}
+
+table Length | bytes: Size {
+  short      | 1
+  usual      | 900
+  long       | 6_000
+  huge       | 31_000
+}
+
+type Burst = Int where 1 <= it <= 12
+type Step = send(Writer, Burst, Length) | restart
+type Steps = List<Step> where it.size <= 20
+
+test "the files on disk obey the rules after every step" (steps: Steps) {
+  fixed: List<(Name, Size)> = [("audit", 15_000)]
+  var store = new_store(30_000, fixed), sent = [0, 0, 0]
+  for step in steps {
+    before = Writer.all.map(writer => on_disk(writer.name))
+    match step {
+      :send(writer, count, length) => {
+        store.send(writer.name, count, length.bytes)
+        sent[Int(writer)] += count
+      }
+      :restart => store = new_store(30_000, fixed)
+    }
+
+    expect Writer.all.sum(writer => on_disk(writer.name).bytes) <= 30_000
+    for at, writer in Writer.all {
+      now = on_disk(writer.name)
+      dropped = store.sources.first_where(each => each.name == writer.name)?.history.dropped else 0
+      expect sent[at] == now.records + dropped
+      expect now.records == 0 or now.first == dropped + 1
+
+      // A header and a newline take less than 50 bytes here.
+      added = if step is :send(sender, count, length) and sender == writer { count } else { 0 }
+      added_bytes = if step is :send(_, _, length) { added * (length.bytes + 50) } else { 0 }
+      if before[at].bytes + added_bytes <= writer.share {
+        expect now.records == before[at].records + added
+      }
+    }
+  }
+}
