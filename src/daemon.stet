@@ -1,0 +1,59 @@
+// The daemon: it opens the log, and serves each client of the socket in a task of its own.
+import error
+import io
+import net
+import tasks
+import unicode
+import server/listener { Connection, EndReason }
+import server/mailbox
+import ./keeper { Jobs, View }
+import ./store { Policy }
+import ./wire { Reply, Request }
+
+const max_request_bytes = 1 << 20
+
+const options = listener.Options { shutdown_timeout: 10s, memory_per_connection: 1 << 20 }
+
+// Runs until SIGTERM.
+pub fn serve(socket: net.Host, dir: Path, policy: Policy) {
+  io.make_private_folders(dir)
+  _lock = io.lock("{dir}/", 0s) catch io.Error { reason: :busy, .. } {
+    fail error.other("another daemon is using {dir.display()}")
+  }
+
+  var log = store.open(dir, policy)
+  with Jobs = mailbox.new() {
+    (_, has_listened) = tasks.race(
+      () => keeper.run(edit log),
+      () => listener.serve(
+        socket,
+        0,
+        options,
+        _ => Console.line("ready"),
+        connection => serve_client(edit connection),
+        (_, _) => {},
+      ),
+    )
+    if not has_listened { fail error.other("can't listen on the socket") }
+  }
+}
+
+fn serve_client(edit connection: Connection) {
+  connection.mark_idle()
+  match wire.receive<Request>(edit connection, max_request_bytes) {
+    :status => wire.send(edit connection, Reply.report(status_table(keeper.look())))
+  }
+}
+
+fn status_table(view: View) -> Text {
+  var rows = List<List<Text>>()
+  for at, source in view.sources {
+    books = source.history
+    counts: [Int] = [books.received, books.kept(), books.dropped, books.bytes, view.shares[at]]
+    rows.push([copy source.name] + counts.map(count => "{count}"))
+  }
+
+  rows.sort()
+  rows.insert(0, ["SOURCE", "RECEIVED", "KEPT", "DROPPED", "BYTES", "SHARE"])
+  unicode.format_table(rows, [:left, :right, :right, :right, :right, :right])
+}
