@@ -1,7 +1,8 @@
 // A client's connection to the daemon.
+import bytes { Bytes }
 import net
 import server/listener { Connection }
-import ./wire { Reply, Request }
+import ./wire { Report, Request }
 
 // The largest that the connection allows. The daemon is trusted to send less.
 const max_reply_bytes = 1 << 40
@@ -22,18 +23,21 @@ pub fn connect(daemon: net.Host, request: Request) -> Link {
 
   connection = listener.wrap_outgoing(socket.id(), forever)
   var link = Link { socket, connection }
-  wire.send(edit link.connection, request) catch _ { fail lost() }
+  link.send(request)
   link
 }
 
-pub fn Link.receive(edit self) -> Reply {
-  wire.receive<Reply>(edit @connection, max_reply_bytes) catch _ { fail lost() }
+pub fn Link.send<T: Bytes<bytes.Anywhere>>(edit self, message: T) {
+  wire.send(edit @connection, message) catch _ { fail lost() }
+}
+
+pub fn Link.receive<T: Bytes<bytes.Anywhere> + Owned>(edit self) -> T {
+  wire.receive<T>(edit @connection, max_reply_bytes) catch _ { fail lost() }
 }
 
 fn lost() -> Disconnected { Disconnected { why: "lost the connection to the daemon" } }
 
 pub fn status(daemon: net.Host) -> Text {
   var link = connect(daemon, :status)
-  :report(table) = link.receive()
-  table
+  link.receive<Report>().text
 }

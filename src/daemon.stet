@@ -6,13 +6,12 @@ import tasks
 import unicode
 import server/listener { Connection, EndReason }
 import server/mailbox
+import ./intake
 import ./keeper { Jobs, View }
 import ./store { Policy }
-import ./wire { Reply, Request }
+import ./wire { Report, Request }
 
-const max_request_bytes = 1 << 20
-
-const options = listener.Options { shutdown_timeout: 10s, memory_per_connection: 1 << 20 }
+const options = listener.Options { shutdown_timeout: 10s, memory_per_connection: 2 << 20 }
 
 // Runs until SIGTERM.
 pub fn serve(socket: net.Host, dir: Path, policy: Policy) {
@@ -40,8 +39,9 @@ pub fn serve(socket: net.Host, dir: Path, policy: Policy) {
 
 fn serve_client(edit connection: Connection) {
   connection.mark_idle()
-  match wire.receive<Request>(edit connection, max_request_bytes) {
-    :status => wire.send(edit connection, Reply.report(status_table(keeper.look())))
+  match wire.receive<Request>(edit connection, wire.max_request_bytes) {
+    :write(name) => intake.serve_writer(edit connection, name)
+    :status => wire.send(edit connection, Report { text: status_table(keeper.look()) })
   }
 }
 

@@ -1,16 +1,21 @@
 // The one task that owns the store. Connections ask it to act, and it never touches a socket, so no
 // client can hold it up or see a change that's half made.
+import io
 import tasks
 import server/listener { EndReason }
 import server/mailbox
-import ./source { Source }
+import ./grouping { Record }
+import ./source { Name, Source }
 import ./store { Store }
+import ./wire { Problem }
 
 // The books at one moment. All that they count is durable.
 pub data View { sources: List<Source>, shares: List<Size> }
 
-pub type Job = look
-pub type Outcome = view(View)
+pub type Saving = received(Size) | failed(Problem)
+
+pub type Job = look | receive(name: Name, batch: Frozen<List<Record>>, from: Size)
+pub type Outcome = view(View) | saving(Saving)
 
 pub shared port Jobs = mailbox.Mailbox<Job, Outcome>
 
@@ -18,11 +23,27 @@ pub shared port Jobs = mailbox.Mailbox<Job, Outcome>
 pub fn run(edit log: Store) {
   mailbox.serve(Jobs, job => match job {
     :look => :view(View { sources: log.sources, shares: log.shares() })
+    :receive(name, batch, from) => :saving(store_records(edit log, name, batch[from..]))
   })
 }
 
+fn store_records(edit log: Store, name: Name, records: [Record]) -> Saving {
+  :received(log.receive(name, records, Clock.now())) catch e {
+    match e {
+      store.TooManySources(_) => :failed(:too_many_sources)
+      io.Error(failure) => :failed(:disk(failure.unquoted()))
+    }
+  }
+}
+
+// Stores some of the records from position `from` on, as `Store.receive` does.
+pub fn receive(name: Name, batch: Frozen<List<Record>>, from: Size) -> Saving {
+  :saving(saving) = ask(:receive(name, batch, from)) else panic("the outcome suits the job")
+  saving
+}
+
 pub fn look() -> View {
-  :view(view) = ask(:look)
+  :view(view) = ask(:look) else panic("the outcome suits the job")
   view
 }
 

@@ -6,6 +6,7 @@ import settings
 import system
 import ./client
 import ./daemon
+import ./sender
 import ./source { Name }
 import ./store { Policy }
 
@@ -16,8 +17,9 @@ data Logsink {
 }
 
 type Command =
-  | serve(Serve)  // run the daemon
-  | status        // count each source's records: received, kept and dropped
+  | serve(Serve)        // run the daemon
+  | send(source: Name)  // add standard input to the log, under this source's name
+  | status              // count each source's records: received, kept and dropped
 
 data Serve {
   dir: cli.File,                   // the folder for the log
@@ -55,6 +57,7 @@ fn run(options: Logsink) {
   socket = net.socket_at(options.socket.path())
   match options.command {
     :serve(serve) => daemon.serve(socket, serve.dir.path(), serve.policy())
+    :send(name) => sender.send(socket, name)
     :status => io.write_stdout(client.status(socket))
   }
 }

@@ -20,3 +20,22 @@ pub fn stop(daemon: HostProcess) {
   daemon.signal(:term)
   expect daemon.wait_for_exit(15s) == 0
 }
+
+pub data Counts { received: Int, kept: Int, dropped: Int }
+
+// Returns what `status` says of a source.
+pub fn counts(source: Str) -> Counts {
+  for line in run("status").stdout.lines() {
+    words = line.words().list()
+    if words[0] != source { continue }
+    numbers = words.filter_map(word => word.to_int())
+    return Counts { received: numbers[0], kept: numbers[1], dropped: numbers[2] }
+  }
+
+  Counts { received: 0, kept: 0, dropped: 0 }
+}
+
+// Returns the lines "WORD 1", "WORD 2" and so on.
+pub fn numbered(word: Str, count: Size) -> Text {
+  List.filled_by(count, n => "{word} {n + 1}\n").join("")
+}

@@ -1,14 +1,41 @@
 // What the daemon and its clients say to each other. A message is its size on a line, and then its
-// bytes. A client begins with a Request, and the daemon answers with Replies.
+// bytes. A client begins with a Request, which decides what follows.
 import bytes { Bytes }
 import server/listener { Connection, EndReason }
+import ./source { Name }
 
-pub type Request = status
+// The largest message that a client may send.
+pub const max_request_bytes = 2 << 20
 
-pub type Reply = report(Text)
+pub type Request =
+  | write(Name)  // The client sends Inputs, and waits for a Receipt after each.
+  | status       // The daemon sends a Report.
+
+// The next part of a writer's stream, or the news that it has gone quiet or ended.
+pub type Input = bytes(List<u8>) | pause | end
+
+// Says how many more bytes of the stream are durable. They always end with a whole record. After a
+// problem, the daemon forgets the rest and closes the connection.
+pub data Receipt { saved_bytes: Size, problem: Problem? }
+
+pub type Problem = too_many_sources | disk(Text)
+
+Problem is Shown {
+  fn text(self) -> Text {
+    match self {
+      :too_many_sources => "the log has as many sources as it can take"
+      :disk(why) => "the daemon can't save: {why}"
+    }
+  }
+}
+
+pub data Report { text: Text }
 
 pub Request is Bytes
-pub Reply is Bytes
+pub Input is Bytes
+pub Problem is Bytes
+pub Receipt is Bytes
+pub Report is Bytes
 
 pub fn send<T: Bytes<bytes.Anywhere>>(edit connection: Connection, message: T) {
   body = bytes.encode(message)

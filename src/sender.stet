@@ -1,0 +1,82 @@
+// The `send` command, which passes standard input to the daemon.
+import error
+import io
+import net
+import system
+import tasks
+import ./client { Link }
+import ./source { Name }
+import ./wire { Input, Receipt }
+
+// Input is gathered into batches, because each costs the daemon a sync.
+const batch_bytes = 256 << 10
+const batch_time = 10ms
+
+// A record is taken to be complete once the input has been quiet for this long.
+const quiet_time = 250ms
+
+type Sender {
+  unsaved: List<u8> = [],  // what has been read, and the daemon hasn't confirmed
+  sent: Size = 0,          // how much of that the daemon has been sent
+  is_paused: Bool = false,
+  has_ended: Bool = false,
+  read_failure: io.Error? = none,
+}
+
+// Returns once the input has ended and all of it is saved.
+pub fn send(daemon: net.Host, name: Name) {
+  var sender = Sender {}, link = client.connect(daemon, :write(name))
+  while not sender.exchange(edit link) {}
+  if sender.read_failure is some(failure) { fail failure }
+}
+
+// Sends one Input and waits for its receipt. Returns true if that was the last.
+fn Sender.exchange(edit self, edit link: Link) -> Bool {
+  input = @next_input()
+  link.send(input)
+  @sent = @unsaved.size
+  @is_paused = input is :pause
+
+  receipt = link.receive<Receipt>()
+  @unsaved.remove_range(0, receipt.saved_bytes)
+  @sent -= receipt.saved_bytes
+  if receipt.problem is some(problem) { fail error.other("{problem}") }
+  input is :end
+}
+
+fn Sender.next_input(edit self) -> Input {
+  if @sent == @unsaved.size and not @has_ended {
+    @read_within(if @is_paused { forever } else { quiet_time })
+  }
+
+  if @sent < @unsaved.size { :bytes(@unsaved[@sent..]) } else if @has_ended { :end } else { :pause }
+}
+
+// Reads a batch, unless nothing arrives within `patience`.
+fn Sender.read_within(edit self, patience: Duration) {
+  if not tasks.limit_waits(patience, () => @read_chunk()) { return }
+  tasks.limit_waits(batch_time, () => {
+    while @unsaved.size - @sent < batch_bytes and @read_chunk() {}
+  })
+}
+
+fn Sender.read_chunk(edit self) -> Bool {
+  match Stdin.read(64 << 10) {
+    :ok(chunk) => {
+      @unsaved.extend(chunk)
+      return true
+    }
+    :timed_out | :canceled => {}
+    :closed => @has_ended = true
+    :failed(reason) => @stop_reading(reason)
+    :malformed => @stop_reading(:other)
+  }
+
+  false
+}
+
+// What was read before the failure is still sent.
+fn Sender.stop_reading(edit self, reason: system.FsError) {
+  @has_ended = true
+  @read_failure = io.Error { path: "standard input", reason }
+}
