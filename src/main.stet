@@ -17,9 +17,9 @@ data Logsink {
 }
 
 type Command =
-  | serve(Serve)        // run the daemon
-  | send(source: Name)  // add standard input to the log, under this source's name
-  | status              // count each source's records: received, kept and dropped
+  | serve(Serve)              // run the daemon
+  | send(source: Name, Send)  // add standard input to the log, under this source's name
+  | status                    // count each source's records: received, kept and dropped
 
 data Serve {
   dir: cli.File,                   // the folder for the log
@@ -29,6 +29,11 @@ data Serve {
   where Map.of_pairs(share).size == share.size, "--share names a source twice",
     share.sum(((_, size)) => size.bytes) <= limit.bytes, "the shares add up to more than --limit"
 
+data Send {
+  wait: Duration?,  // give up if the daemon is away for this long, and not just wait for it
+}
+
+Send is cli.Cli { wait as "--wait DURATION" }
 Logsink is cli.Cli { socket as "-s --socket PATH", command as "COMMAND" }
 
 Serve is cli.Cli {
@@ -57,7 +62,7 @@ fn run(options: Logsink) {
   socket = net.socket_at(options.socket.path())
   match options.command {
     :serve(serve) => daemon.serve(socket, serve.dir.path(), serve.policy())
-    :send(name) => sender.send(socket, name)
+    :send(name, send) => sender.send(socket, name, send.wait else forever)
     :status => io.write_stdout(client.status(socket))
   }
 }

@@ -1,10 +1,13 @@
-// The `send` command, which passes standard input to the daemon.
+// The `send` command, which passes standard input to the daemon. It keeps each byte until the
+// daemon has confirmed it, and sends it again if the connection breaks first.
 import error
 import io
 import net
+import sockets
 import system
 import tasks
-import ./client { Link }
+import ./client { Disconnected, Link }
+import ./outage { Outage }
 import ./source { Name }
 import ./wire { Input, Receipt }
 
@@ -15,19 +18,51 @@ const batch_time = 10ms
 // A record is taken to be complete once the input has been quiet for this long.
 const quiet_time = 250ms
 
+// A signal for a whole pipeline reaches this program too, before the service's last words do.
+const grace_time = 5s
+
 type Sender {
+  outage: Outage,
   unsaved: List<u8> = [],  // what has been read, and the daemon hasn't confirmed
-  sent: Size = 0,          // how much of that the daemon has been sent
+  sent: Size = 0,          // how much of that has been sent on this connection
   is_paused: Bool = false,
   has_ended: Bool = false,
   read_failure: io.Error? = none,
 }
 
 // Returns once the input has ended and all of it is saved.
-pub fn send(daemon: net.Host, name: Name) {
-  var sender = Sender {}, link = client.connect(daemon, :write(name))
-  while not sender.exchange(edit link) {}
-  if sender.read_failure is some(failure) { fail failure }
+pub fn send(daemon: net.Host, name: Name, patience: Duration) {
+  sockets.receive_signals(
+    [:term, :int, :hup],
+    signals => tasks.cancel_when(
+      () => send_all(daemon, name, patience),
+      () => if signals.next() is not none { _ = tasks.sleep(grace_time) },
+    ),
+  )
+}
+
+fn send_all(daemon: net.Host, name: Name, patience: Duration) {
+  var sender = Sender { outage: Outage(patience) }
+  loop {
+    sender.connect_and_send(daemon, name) catch Disconnected(cause) {
+      if tasks.is_canceled() {
+        fail error.other("stopped before all of the input was saved")
+      }
+
+      sender.outage.wait(cause)
+      continue
+    }
+
+    if sender.read_failure is some(failure) { fail failure }
+    return
+  }
+}
+
+fn Sender.connect_and_send(edit self, daemon: net.Host, name: Name) {
+  var link = client.connect(daemon, :write(name))
+  @sent = 0
+  @is_paused = false
+  while not @exchange(edit link) {}
 }
 
 // Sends one Input and waits for its receipt. Returns true if that was the last.
@@ -41,6 +76,9 @@ fn Sender.exchange(edit self, edit link: Link) -> Bool {
   @unsaved.remove_range(0, receipt.saved_bytes)
   @sent -= receipt.saved_bytes
   if receipt.problem is some(problem) { fail error.other("{problem}") }
+
+  // Until then the daemon has only held the bytes, which doesn't show that it can save them.
+  if receipt.saved_bytes > 0 or @is_paused { @outage.end() }
   input is :end
 }
 

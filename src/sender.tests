@@ -1,0 +1,88 @@
+import server/scenarios { read_file, wait }
+import ./scenes { counts, run, start, start_daemon, stop, with_machine }
+
+with scenarios
+
+fn first_file() -> Text { read_file("logs/api/000000000001.log") else "" }
+
+test "a writer that starts before the daemon waits for it, and says so once" {
+  with_machine(() => {
+    writer = start("send api")
+    writer.type_text("early\n")
+    writer.close_input()
+    wait(1m)
+    _ = start_daemon()
+    expect writer.wait_for_exit(5s) == 0 and counts("api").received == 1
+    expect writer.stderr().lines().size == 1 and writer.stderr().contains("trying again")
+  })
+}
+
+test "with --wait, a writer gives up" {
+  with_machine(() => {
+    writer = start("send api --wait 10s")
+    expect writer.wait_for_exit(9s) is none
+    expect writer.wait_for_exit(2s) == 1 and writer.stderr().contains("can't reach the daemon")
+  })
+}
+
+test "a restart in the middle of a line neither splits it nor repeats anything" {
+  with_machine(() => {
+    daemon = start_daemon()
+    writer = start("send api")
+    writer.type_text("one\n")
+    wait(1s)
+    writer.type_text("error\n at ")
+    wait(50ms)
+    if each(true, false) { stop(daemon) } else { daemon.signal(:kill) }
+    writer.type_text("f\n")
+    wait(3s)
+    _ = start_daemon()
+    writer.close_input()
+    expect writer.wait_for_exit(5s) == 0
+    expect counts("api").received == 2 and first_file().ends_with(" error\n at f\n")
+  })
+}
+
+test "whenever the daemon stops nothing is lost, and only a crash can repeat a record" {
+  with_machine(() => {
+    daemon = start_daemon()
+    writer = start("send api")
+    writer.type_text("one\ntwo\n")
+    writer.close_input()
+    wait(4ms * each(0..25))
+    is_crash = each(false, true)
+    if is_crash { daemon.signal(:kill) } else { stop(daemon) }
+    _ = start_daemon()
+    expect writer.wait_for_exit(5s) == 0
+
+    var words = first_file().lines().filter_map(line => line.words().last())
+    if is_crash { words.dedup() }
+    expect words == ["one", "two"]
+  })
+}
+
+test "after a signal, a writer still passes on its service's last words" {
+  with_machine(() => {
+    _ = start_daemon()
+    writer = start("send api")
+    wait(1s)
+    writer.signal(each(:term, :int, :hup))
+    wait(2s)
+    writer.type_text("goodbye\n")
+    writer.close_input()
+    expect writer.wait_for_exit(1s) == 0 and first_file().ends_with(" goodbye\n")
+  })
+}
+
+test "a signal does stop a writer whose input never ends" {
+  with_machine(() => {
+    _ = start_daemon()
+    writer = start("send api")
+    writer.type_text("unfinished")
+    wait(1s)
+    writer.signal(:term)
+    expect writer.wait_for_exit(6s) == 1
+    wait(1s)
+    expect first_file().ends_with(" unfinished\n")
+  })
+}
