@@ -7,7 +7,7 @@ import ./wire { Report, Request }
 // The largest that the connection allows. The daemon is trusted to send less.
 const max_reply_bytes = 1 << 40
 
-// The daemon can't be reached, or it went away.
+// The daemon can't be reached, or has ended the connection. It's worth trying again.
 pub data Disconnected { why: Text }
 
 Disconnected is Shown {

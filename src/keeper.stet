@@ -9,6 +9,9 @@ import ./source { Name, Source }
 import ./store { Store }
 import ./wire { Problem }
 
+// Writers keep trying while the disk fails, and a line for each try could fill another disk.
+const complaint_interval = 1m
+
 // The books at one moment. All that they count is durable.
 pub data View { sources: List<Source>, shares: List<Size> }
 
@@ -21,9 +24,18 @@ pub shared port Jobs = mailbox.Mailbox<Job, Outcome>
 
 // Does jobs until it's canceled.
 pub fn run(edit log: Store) {
+  var next_complaint = Clock.monotonic()
   mailbox.serve(Jobs, job => match job {
     :look => :view(View { sources: log.sources, shares: log.shares() })
-    :receive(name, batch, from) => :saving(store_records(edit log, name, batch[from..]))
+    :receive(name, batch, from) => {
+      saving = store_records(edit log, name, batch[from..])
+      if saving is :failed(problem) and Clock.monotonic() >= next_complaint {
+        Log.line("{name}: {problem}")
+        next_complaint = Clock.monotonic() + complaint_interval
+      }
+
+      :saving(saving)
+    }
   })
 }
 

@@ -75,11 +75,14 @@ fn Sender.exchange(edit self, edit link: Link) -> Bool {
   receipt = link.receive<Receipt>()
   @unsaved.remove_range(0, receipt.saved_bytes)
   @sent -= receipt.saved_bytes
-  if receipt.problem is some(problem) { fail error.other("{problem}") }
 
-  // Until then the daemon has only held the bytes, which doesn't show that it can save them.
-  if receipt.saved_bytes > 0 or @is_paused { @outage.end() }
-  input is :end
+  // Bytes that the daemon is only holding don't show that it can save again.
+  if receipt.saved_bytes > 0 or @is_paused and receipt.problem is none { @outage.end() }
+  problem = receipt.problem else return input is :end
+  match problem {
+    :too_many_sources => fail error.other("{problem}")
+    :disk(_) => fail Disconnected { why: "{problem}" }
+  }
 }
 
 fn Sender.next_input(edit self) -> Input {

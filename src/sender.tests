@@ -61,6 +61,25 @@ test "whenever the daemon stops nothing is lost, and only a crash can repeat a r
   })
 }
 
+test "while the disk is full a writer waits, and nothing is lost or repeated" {
+  with_machine(() => {
+    daemon = start_daemon()
+    _ = run("send api", "one\n")
+    scenarios.set_disk_fault(each(:full, :error))
+    writer = start("send api")
+    writer.type_text("two\nthree\n")
+    writer.close_input()
+    expect writer.wait_for_exit(30s) is none and counts("api").received == 1
+    expect writer.stderr().count("the daemon can't save") == 1
+    expect daemon.stderr().count("the daemon can't save") == 1
+    expect run("send api --wait 2s", "four\n").exit_code == 1
+
+    scenarios.set_disk_fault(:ok)
+    expect writer.wait_for_exit(5s) == 0
+    expect first_file().lines().filter_map(line => line.words().last()) == ["one", "two", "three"]
+  })
+}
+
 test "after a signal, a writer still passes on its service's last words" {
   with_machine(() => {
     _ = start_daemon()

@@ -64,7 +64,24 @@ pub fn open(dir: Path, name: Name) -> Source {
   }
 
   source.recover_newest(dir)
+
+  // An old file is only empty if someone else emptied it. Its records then count as dropped.
+  while source.history.files.size > 1 and source.history.files[0].bytes == 0 { source.trim(dir) }
   source
+}
+
+// Reads the books again after a failure, which may or may not have changed the folder.
+pub fn Source.reload(edit self, dir: Path) {
+  var found = open(dir, @name)
+
+  // Someone has removed files. Readers have seen those records' numbers, so they can't be reused.
+  if found.history.received < @history.received {
+    io.save("{dir}/{@name}/id", @id)
+    @create_next_file(dir)
+    found = open(dir, @name)
+  }
+
+  self = found
 }
 
 fn Source.recover_newest(edit self, dir: Path) {
@@ -99,8 +116,12 @@ pub fn Source.append(edit self, dir: Path, packed: Packed) {
 pub fn Source.rotate(edit self, dir: Path) {
   require @history.newest().records > 0
 
-  io.open_to_write(@path(dir, @history.received)).sync()
+  @create_next_file(dir)
   @history.start_file()
+}
+
+fn Source.create_next_file(self, dir: Path) {
+  io.open_to_write(@path(dir, @history.received)).sync()
 }
 
 // Drops the oldest file's records.

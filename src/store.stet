@@ -1,7 +1,7 @@
 // The whole log: every source's folder, kept within one limit on their total size.
 import io
 import ./grouping { Record }
-import ./log_format
+import ./log_format { Packed }
 import ./shares { Demand }
 import ./source { Name, Source }
 
@@ -16,7 +16,12 @@ pub data Policy { limit: Size, fixed_shares: Map<Name, Size> = Map() }
 
 pub data TooManySources {}
 
-pub type Store { dir: Path, policy: Policy, pub readonly sources: List<Source> }
+pub type Store {
+  dir: Path,
+  policy: Policy,
+  pub readonly sources: List<Source>,
+  in_doubt: Set<Size> = Set(),  // the positions of the sources whose last change failed
+}
 
 // Opens the log in `dir`, and trims it if the limit is lower than it was.
 pub fn open(dir: Path, policy: Policy) -> Store {
@@ -49,15 +54,17 @@ pub fn Store.receive(edit self, name: Name, records: [Record], now: Moment) -> S
   require records.size > 0
 
   writer = @find_or_create(name)
+  if @in_doubt.has(writer) { @reload(writer) }
+
   file_bytes = rotation_size(@shares()[writer], @policy.limit)
-  if @sources[writer].history.newest().bytes >= file_bytes { @sources[writer].rotate(@dir) }
+  if @sources[writer].history.newest().bytes >= file_bytes { @change(writer, :rotate) }
 
   newest = @sources[writer].history.newest()
   packed = log_format.pack(records, newest.last(), now, file_bytes - newest.bytes)
   if @make_room(writer, packed.bytes.size) {
-    @sources[writer].append(@dir, packed)
+    @change(writer, :append(packed))
   } else {
-    @sources[writer].drop_on_arrival(@dir, packed.records)
+    @change(writer, :drop_on_arrival(packed.records))
   }
 
   packed.records
@@ -84,6 +91,26 @@ fn Store.make_room(edit self, writer: Size, incoming: Size) -> Bool {
     demands[writer].wanted += incoming
     at = shares.source_to_trim(demands, @policy.limit) else return true
     if at == writer and @sources[at].history.is_empty() { return false }
-    @sources[at].trim(@dir)
+    if @in_doubt.has(at) { @reload(at) } else { @change(at, :trim) }
   }
+}
+
+type Change = rotate | append(read Packed) | drop_on_arrival(records: Size) | trim
+
+// A change that fails may have been made, so that source is reloaded before it's changed again.
+fn Store.change(edit self, at: Size, change: Change) {
+  match change {
+    :rotate => @sources[at].rotate(@dir)
+    :append(packed) => @sources[at].append(@dir, packed)
+    :drop_on_arrival(records) => @sources[at].drop_on_arrival(@dir, records)
+    :trim => @sources[at].trim(@dir)
+  } catch e {
+    @in_doubt.add(at)
+    fail e
+  }
+}
+
+fn Store.reload(edit self, at: Size) {
+  @sources[at].reload(@dir)
+  _ = @in_doubt.swap_remove(at)
 }

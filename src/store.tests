@@ -83,6 +83,35 @@ test "only a source with a fixed share gets in beyond the largest number of sour
   expect store.find_or_create("audit") == max_sources
 }
 
+test "whichever change fails, the books match the disk once a retry has worked" {
+  var store = new_store(9_000)
+  store.send("api", 9)
+  Fs.failing_changes = [each(0..12)]
+  for name in ["api", "web"] {
+    store.send(name, 1) catch _ { store.send(name, 1) }
+  }
+
+  expect store.sources == new_store(9_000).sources
+  expect store.sources.map(each => each.history.received) == [10, 1]
+  expect on_disk("api").bytes + on_disk("web").bytes <= 9_000
+}
+
+test "records that someone deletes from a running log count as dropped" {
+  var store = new_store(50_000)
+  store.send("api", 7)
+  id = copy store.sources[0].id
+  if each(true, false) {
+    io.remove_tree("logs/api")
+  } else {
+    for name in ["000000000001.log", "000000000006.log"] { io.remove("logs/api/{name}") }
+  }
+
+  expect store.send("api", 1) fails io.Error { .. }
+  store.send("api", 1)
+  expect on_disk("api").first == 8 and store.sources[0].history.dropped == 7
+  expect store.sources[0].id == id
+}
+
 table Writer | share: Int {
   audit      | 15_000
   api        | 7_500
