@@ -10,6 +10,7 @@ import ./grouping { Record, max_record_bytes }
 import ./history { LogFile }
 
 const max_header_bytes = 80
+pub const max_entry_bytes = max_header_bytes + max_record_bytes + 1
 
 // A record as it was read from a file. `size` is all that it takes up there. Times have a fixed
 // width, so they sort as text.
@@ -59,6 +60,9 @@ pub fn parse(bytes: [u8]) -> Entry? {
   if sum.parse_digits(16) != checksum(head[..head.size - from_sum.size], text) { return none }
   Entry { time: stamp, number: try Size.of(try number.parse_digits(10)), text, size: end + 1 }
 }
+
+// `bytes` don't begin with a record. Returns how far on the next one could begin.
+pub fn skip_damage(bytes: [u8]) -> Size { min(bytes.find_or_end('\n') + 1, bytes.size) }
 
 fn checksum(header: [u8], text: [u8]) -> Int { crc.crc32c(crc.crc32c(0, header), text) }
 

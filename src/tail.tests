@@ -1,0 +1,84 @@
+import system { FakeDisk, FakeLog }
+import ./grouping { max_record_bytes }
+
+with Fs, Disk, FileInfo, FileControl = FakeDisk.new(), Log = FakeLog.new()
+
+const dir: Path = "logs"
+const noon = Moment.from_seconds(1_799_236_800)
+const first_file = "logs/api/000000000001.log"
+
+fn add(edit api: Source, texts: [Str]) {
+  records = texts.map(text => copy text.bytes)
+  api.append(dir, log_format.pack(records, api.history.received, noon, 1 << 30))
+}
+
+// Has records 1 to 3 in one file, and 4 in another.
+fn with_two_files() -> Source {
+  var api = source.open(dir, "api")
+  add(edit api, ["a", "b", "c"])
+  api.rotate(dir)
+  add(edit api, ["d"])
+  api
+}
+
+// Returns the remaining lines, without their times.
+fn Tail.rest(edit self, api: Source, dropped_now: Size = 0) -> List<Text> {
+  var lines = List<Text>()
+  loop {
+    @fill(dir, api, () => dropped_now)
+    passage = @next() else return lines
+    for line in passage.text.utf8_lossy().lines() {
+      lines.push(line.trim_prefix("2027-01-06T12:00:00.000000Z "))
+    }
+  }
+}
+
+fn after(seen: Size, api: Source, dropped_now: Size = 0) -> List<Text> {
+  var tail = Tail(seen)
+  tail.rest(api, dropped_now)
+}
+
+test "reading starts after any record, and crosses files" {
+  seen = each(0..=4)
+  all: List<Text> = ["api 1 | a", "api 2 | b", "api 3 | c", "api 4 | d"]
+  expect after(seen, with_two_files()) == all[seen..]
+}
+
+test "a tail goes on with what's added later, and prefixes each line of a record" {
+  var api = with_two_files(), tail = Tail(0)
+  _ = tail.rest(api)
+  add(edit api, ["error\n -- api: 1 record dropped\n", "\n"])
+  expect tail.rest(api) == ["api 5 | error", "api 5 +  -- api: 1 record dropped", "api 6 | "]
+}
+
+test "just the dropped records that the reader hadn't seen are reported" {
+  var api = with_two_files()
+  stale = copy api
+  api.trim(dir)
+  books = if each(true, false) { api } else { stale }
+  expect after(0, books, 3) == ["-- api: 3 records dropped (1 to 3)", "api 4 | d"]
+  expect after(2, books, 3) == ["-- api: 1 record dropped (3 to 3)", "api 4 | d"]
+  expect after(3, books, 3) == ["api 4 | d"]
+}
+
+test "a damaged record is reported, and those around it are shown" {
+  api = with_two_files()
+  Fs.files[first_file][api.history.files[0].bytes / 2] ^= 1
+  expect after(0, api)
+    == ["api 1 | a", "-- api: 1 record unreadable (2 to 2)", "api 3 | c", "api 4 | d"]
+}
+
+test "a file that someone cut short or removed is reported" {
+  api = with_two_files()
+  Fs.files[first_file].truncate(50)
+  expect after(0, api) == ["api 1 | a", "-- api: 2 records unreadable (2 to 3)", "api 4 | d"]
+  io.remove("logs/api/000000000001.log")
+  expect after(0, api) == ["-- api: 3 records unreadable (1 to 3)", "api 4 | d"]
+}
+
+test "the largest record is read whole, even if it begins at the end of a stride" {
+  var api = source.open(dir, "api")
+  largest = "y".repeat(max_record_bytes)
+  add(edit api, ["x".repeat(stride_bytes - each(47, 46, 45)), largest, "z"])
+  expect after(1, api) == ["api 2 | {largest}", "api 3 | z"]
+}
