@@ -8,6 +8,7 @@ import server/listener { Connection, EndReason }
 import server/mailbox
 import ./intake
 import ./keeper { Jobs, View }
+import ./outlet
 import ./store { Policy }
 import ./wire { Report, Request }
 
@@ -29,7 +30,7 @@ pub fn serve(socket: net.Host, dir: Path, policy: Policy) {
         0,
         options,
         _ => Console.line("ready"),
-        connection => serve_client(edit connection),
+        connection => serve_client(edit connection, dir),
         (_, _) => {},
       ),
     )
@@ -37,10 +38,11 @@ pub fn serve(socket: net.Host, dir: Path, policy: Policy) {
   }
 }
 
-fn serve_client(edit connection: Connection) {
+fn serve_client(edit connection: Connection, dir: Path) {
   connection.mark_idle()
   match wire.receive<Request>(edit connection, wire.max_request_bytes) {
     :write(name) => intake.serve_writer(edit connection, name)
+    :read(query) => outlet.serve_reader(edit connection, dir, query)
     :status => wire.send(edit connection, Report { text: status_table(keeper.look()) })
   }
 }

@@ -6,9 +6,12 @@ import settings
 import system
 import ./client
 import ./daemon
+import ./position { Position }
+import ./reader
 import ./sender
 import ./source { Name }
 import ./store { Policy }
+import ./wire { Query }
 
 // Collects many programs' logs in a limited amount of disk.
 data Logsink {
@@ -17,9 +20,10 @@ data Logsink {
 }
 
 type Command =
-  | serve(Serve)              // run the daemon
-  | send(source: Name, Send)  // add standard input to the log, under this source's name
-  | status                    // count each source's records: received, kept and dropped
+  | serve(Serve)               // run the daemon
+  | send(source: Name, Send)   // add standard input to the log, under this source's name
+  | read(sources: List<Name>)  // print the log, or just these sources
+  | status                     // count each source's records: received, kept and dropped
 
 data Serve {
   dir: cli.File,                   // the folder for the log
@@ -63,6 +67,7 @@ fn run(options: Logsink) {
   match options.command {
     :serve(serve) => daemon.serve(socket, serve.dir.path(), serve.policy())
     :send(name, send) => sender.send(socket, name, send.wait else forever)
+    :read(only) => reader.read(socket, Query { only, position: Position {} })
     :status => io.write_stdout(client.status(socket))
   }
 }

@@ -39,3 +39,8 @@ pub fn counts(source: Str) -> Counts {
 pub fn numbered(word: Str, count: Size) -> Text {
   List.filled_by(count, n => "{word} {n + 1}\n").join("")
 }
+
+// Returns the lines that `read` printed, without their times.
+pub fn untimed(output: Str) -> List<Text> {
+  output.lines().map(line => if line.starts_with("-- ") { line } else { line[28..] })
+}

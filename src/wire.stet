@@ -2,6 +2,7 @@
 // bytes. A client begins with a Request, which decides what follows.
 import bytes { Bytes }
 import server/listener { Connection, EndReason }
+import ./position { Position }
 import ./source { Name }
 
 // The largest message that a client may send.
@@ -9,6 +10,7 @@ pub const max_request_bytes = 2 << 20
 
 pub type Request =
   | write(Name)  // The client sends Inputs, and waits for a Receipt after each.
+  | read(Query)  // The daemon sends Deliveries.
   | status       // The daemon sends a Report.
 
 // The next part of a writer's stream, or the news that it has gone quiet or ended.
@@ -29,12 +31,18 @@ Problem is Shown {
   }
 }
 
+// Asks for what comes after `position` in the sources in `only`, or in all if that's empty.
+pub data Query { only: List<Name>, position: Position }
+
+pub type Delivery = page(text: List<u8>, after: Position) | caught_up | failed(Text)
+
 pub data Report { text: Text }
 
 pub Request is Bytes
 pub Input is Bytes
 pub Problem is Bytes
 pub Receipt is Bytes
+pub Delivery is Bytes
 pub Report is Bytes
 
 pub fn send<T: Bytes<bytes.Anywhere>>(edit connection: Connection, message: T) {
