@@ -6,12 +6,10 @@ import settings
 import system
 import ./client
 import ./daemon
-import ./position { Position }
 import ./reader
 import ./sender
 import ./source { Name }
 import ./store { Policy }
-import ./wire { Query }
 
 // Collects many programs' logs in a limited amount of disk.
 data Logsink {
@@ -20,10 +18,10 @@ data Logsink {
 }
 
 type Command =
-  | serve(Serve)               // run the daemon
-  | send(source: Name, Send)   // add standard input to the log, under this source's name
-  | read(sources: List<Name>)  // print the log, or just these sources
-  | status                     // count each source's records: received, kept and dropped
+  | serve(Serve)                     // run the daemon
+  | send(source: Name, Send)         // add standard input to the log, under this source's name
+  | read(sources: List<Name>, Read)  // print the log, or just these sources
+  | status                           // count each source's records: received, kept and dropped
 
 data Serve {
   dir: cli.File,                   // the folder for the log
@@ -37,6 +35,11 @@ data Send {
   wait: Duration?,  // give up if the daemon is away for this long, and not just wait for it
 }
 
+data Read {
+  position: cli.File?,  // resume from the position in this file, and save it there
+}
+
+Read is cli.Cli { position as "--position FILE" }
 Send is cli.Cli { wait as "--wait DURATION" }
 Logsink is cli.Cli { socket as "-s --socket PATH", command as "COMMAND" }
 
@@ -67,7 +70,7 @@ fn run(options: Logsink) {
   match options.command {
     :serve(serve) => daemon.serve(socket, serve.dir.path(), serve.policy())
     :send(name, send) => sender.send(socket, name, send.wait else forever)
-    :read(only) => reader.read(socket, Query { only, position: Position {} })
+    :read(only, read) => reader.read(socket, only, read.position?.path())
     :status => io.write_stdout(client.status(socket))
   }
 }
@@ -75,6 +78,7 @@ fn run(options: Logsink) {
 fn main() -> u8 {
   options = cli.read<Logsink>("logsink") catch e { return cli.report(e) }
   run(options) catch e {
+    if e is io.Error(failure) and failure.reason is :closed { return 141 }  // as after `| head`
     return io.report(1, "logsink: {system.unquoted_line("{e}")}")
   }
 

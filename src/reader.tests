@@ -1,5 +1,5 @@
 import server/scenarios { CommandResult, becomes_true, start_command, wait }
-import ./scenes { counts, numbered, run, start, start_daemon, untimed, with_machine }
+import ./scenes { counts, numbered, run, start, start_daemon, stop, untimed, with_machine }
 
 with scenarios
 
@@ -59,5 +59,85 @@ test "a pipe gets a record's exact bytes, and a terminal gets no control charact
 
     shown = start_command("--socket sock read", has_terminal: true)
     expect shown.wait_for_exit(1s) == 0 and shown.stdout().contains("| a\t����b")
+  })
+}
+
+fn resume(sources: Str = "") -> List<Text> {
+  result = run("read {sources} --position place")
+  expect result.exit_code == 0 and result.stderr == ""
+  untimed(result.stdout)
+}
+
+test "a saved position outlasts rotations and restarts" {
+  with_machine(() => {
+    daemon = start_daemon("--limit 100K")
+    _ = run("send api", "first\n")
+    expect resume() == ["api 1 | first"]
+    expect resume() == []
+
+    _ = run("send api", numbered("line", 300))
+    stop(daemon)
+    _ = start_daemon("--limit 100K")
+    _ = run("send web", "hello\n")
+    expect resume() == List.filled_by(300, n => "api {n + 2} | line {n + 1}") + ["web 1 | hello"]
+  })
+}
+
+test "a reader that comes back late is told just what it missed" {
+  with_machine(() => {
+    _ = start_daemon("--limit 10K")
+    _ = run("send api", numbered("early", 10))
+    _ = resume()
+    _ = run("send api", numbered("late", 500))
+    books = counts("api")
+    lines = resume()
+    expect lines[0] == "-- api: {books.dropped - 10} records dropped (11 to {books.dropped})"
+    expect lines.size == 1 + books.kept
+  })
+}
+
+test "reading one source leaves the position in the others where it was" {
+  with_machine(() => {
+    _ = start_daemon()
+    for name in ["api", "web"] { _ = run("send {name}", "a\n") }
+    expect resume("web") == ["web 1 | a"]
+    expect resume("api") == ["api 1 | a"]
+    expect resume() == []
+  })
+}
+
+test "a position from a log that was deleted, or from its future, skips nothing" {
+  with_machine(() => {
+    _ = start_daemon()
+    _ = run("send api", "a\nb\n")
+    id = scenarios.read_file("logs/api/id") else panic("a source has an id")
+    mark = each(`{"id":"another","seen":1}`, "\{\"id\":\"{id}\",\"seen\":3}")
+    scenarios.write_file("place", "\{\"sources\":\{\"api\":{mark}}}")
+    expect resume()
+      == ["-- api: its log was replaced, so it's read from the start", "api 1 | a", "api 2 | b"]
+    expect resume() == []
+  })
+}
+
+test "a file that isn't a position is refused, and isn't overwritten" {
+  with_machine(() => {
+    _ = start_daemon()
+    _ = run("send api", "a\n")
+    contents = each("", "my notes", `{"name":"my project"}`)
+    scenarios.write_file("place", contents)
+    expect run("read --position place")
+      == CommandResult { exit_code: 1, stderr: "logsink: \"place\" doesn't hold a position\n" }
+    expect scenarios.read_file("place") == contents
+  })
+}
+
+test "the position doesn't move past what couldn't be printed" {
+  with_machine(() => {
+    _ = start_daemon()
+    _ = run("send api", "a\n")
+    reader = start("read --position place")
+    reader.close_output()
+    expect reader.wait_for_exit(1s) == 141 and reader.stderr() == ""
+    expect resume() == ["api 1 | a"]
   })
 }
