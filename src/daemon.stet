@@ -7,7 +7,7 @@ import unicode
 import server/listener { Connection, EndReason }
 import server/mailbox
 import ./intake
-import ./keeper { Jobs, View }
+import ./keeper { ChangeCounter, Changes, Jobs, View }
 import ./outlet
 import ./store { Policy }
 import ./wire { Report, Request }
@@ -22,7 +22,7 @@ pub fn serve(socket: net.Host, dir: Path, policy: Policy) {
   }
 
   var log = store.open(dir, policy)
-  with Jobs = mailbox.new() {
+  with Jobs = mailbox.new(), Changes = ChangeCounter() {
     (_, has_listened) = tasks.race(
       () => keeper.run(edit log),
       () => listener.serve(

@@ -13,22 +13,41 @@ import ./wire { Problem }
 const complaint_interval = 1m
 
 // The books at one moment. All that they count is durable.
-pub data View { sources: List<Source>, shares: List<Size> }
+pub data View { version: Int, sources: List<Source>, shares: List<Size> }
 
 pub type Saving = received(Size) | failed(Problem)
 
 pub type Job = look | receive(name: Name, batch: Frozen<List<Record>>, from: Size)
-pub type Outcome = view(View) | saving(Saving)
+pub type Outcome = view(Frozen<View>) | saving(Saving)
 
 pub shared port Jobs = mailbox.Mailbox<Job, Outcome>
+
+// Counts the changes to the store, and wakes the readers that follow it.
+pub shared port Changes = ChangeCounter { count, add }
+pub const changed = tasks.Notify.new()
+
+pub type ChangeCounter { total: Int }
+
+pub fn ChangeCounter.new() -> ChangeCounter { ChangeCounter { total: 0 } }
+fn ChangeCounter.count(self) -> Int { @total }
+
+fn ChangeCounter.add(edit self) {
+  @total += 1
+  changed.wake_all()
+}
 
 // Does jobs until it's canceled.
 pub fn run(edit log: Store) {
   var next_complaint = Clock.monotonic()
+  var view = view_of(log)  // All readers share it, so that many cost the writers no more than one.
   mailbox.serve(Jobs, job => match job {
-    :look => :view(View { sources: log.sources, shares: log.shares() })
+    :look => {
+      if view.version != Changes.count() { view = view_of(log) }
+      :view(view)
+    }
     :receive(name, batch, from) => {
       saving = store_records(edit log, name, batch[from..])
+      Changes.add()  // Even a failure may have trimmed something.
       if saving is :failed(problem) and Clock.monotonic() >= next_complaint {
         Log.line("{name}: {problem}")
         next_complaint = Clock.monotonic() + complaint_interval
@@ -37,6 +56,10 @@ pub fn run(edit log: Store) {
       :saving(saving)
     }
   })
+}
+
+fn view_of(log: Store) -> Frozen<View> {
+  Frozen.of(View { version: Changes.count(), sources: log.sources, shares: log.shares() })
 }
 
 fn store_records(edit log: Store, name: Name, records: [Record]) -> Saving {
@@ -54,7 +77,7 @@ pub fn receive(name: Name, batch: Frozen<List<Record>>, from: Size) -> Saving {
   saving
 }
 
-pub fn look() -> View {
+pub fn look() -> Frozen<View> {
   :view(view) = ask(:look) else panic("the outcome suits the job")
   view
 }

@@ -36,10 +36,11 @@ data Send {
 }
 
 data Read {
+  follow: Bool,         // go on printing records as they arrive
   position: cli.File?,  // resume from the position in this file, and save it there
 }
 
-Read is cli.Cli { position as "--position FILE" }
+Read is cli.Cli { follow as "-f --follow", position as "--position FILE" }
 Send is cli.Cli { wait as "--wait DURATION" }
 Logsink is cli.Cli { socket as "-s --socket PATH", command as "COMMAND" }
 
@@ -70,7 +71,7 @@ fn run(options: Logsink) {
   match options.command {
     :serve(serve) => daemon.serve(socket, serve.dir.path(), serve.policy())
     :send(name, send) => sender.send(socket, name, send.wait else forever)
-    :read(only, read) => reader.read(socket, only, read.position?.path())
+    :read(only, read) => reader.read(socket, only, read.follow, read.position?.path())
     :status => io.write_stdout(client.status(socket))
   }
 }

@@ -1,20 +1,38 @@
 // The daemon's side of a reader's connection. It reads the files in its own task, and holds nothing
 // that a writer needs while it waits for its reader.
 import io
+import net
+import tasks
 import server/listener { Connection }
 import ./feed { Feed }
-import ./keeper
+import ./keeper { Changes }
 import ./source { Name }
 import ./wire { Delivery, Query }
 
 pub fn serve_reader(edit connection: Connection, dir: Path, query: Query) {
-  var feed = Feed(query.only, query.position)
-  view = keeper.look()
-  send_pages(edit connection, edit feed, dir, view) catch io.Error(failure) {
-    return wire.send(edit connection, Delivery.failed(failure.unquoted()))
-  }
+  // A shutdown doesn't wait for a reader, which may have stalled, since writers wait for the
+  // restart.
+  tasks.cancel_when(
+    () => deliver(edit connection, dir, query) catch io.Error(failure) {
+      wire.send(edit connection, Delivery.failed(failure.unquoted()))
+    },
+    () => { _ = Signal.wait_for_term() },
+  )
+}
 
-  wire.send(edit connection, Delivery.caught_up)
+fn deliver(edit connection: Connection, dir: Path, query: Query) {
+  var feed = Feed(query.only, query.position)
+  loop {
+    view = keeper.look()
+    send_pages(edit connection, edit feed, dir, view)
+    wire.send(edit connection, Delivery.caught_up)
+    if not query.follow { return }
+
+    connection.mark_idle()
+    woken_by =
+      connection.wait_for_input_or(keeper.changed, forever, () => Changes.count() != view.version)
+    if woken_by is not :condition_met { return }
+  }
 }
 
 // Sends all that `view` counts and no more, so that a reader can finish even during a flood.

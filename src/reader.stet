@@ -5,19 +5,20 @@ import net
 import printf
 import sockets
 import tasks
-import ./client
+import ./client { Disconnected }
+import ./outage { Outage }
 import ./position { Position }
 import ./source { Name }
 import ./wire { Delivery, Query }
 
 // With a `position_file`, it starts from the position there, and keeps that up to date.
-pub fn read(daemon: net.Host, only: [Name], position_file: Path?) {
+pub fn read(daemon: net.Host, only: [Name], follow: Bool, position_file: Path?) {
   saved = if position_file is some(file) { position.load(file) } else { none }
-  query = Query { only, position: saved else Position {} }
+  var query = Query { only, position: saved else Position {}, follow }
 
   // A signal waits for the position to be saved, so that the next run repeats nothing.
   (_, received) = sockets.until_signal([:term, :int, :hup], 5s, () => {
-    read_pages(daemon, query, position_file) catch e {
+    keep_reading(daemon, edit query, position_file) catch e {
       if not tasks.is_canceled() { fail e }
     }
   })
@@ -25,7 +26,21 @@ pub fn read(daemon: net.Host, only: [Name], position_file: Path?) {
   if received is some(signal) { Signals.exit_with_signal(signal) }
 }
 
-fn read_pages(daemon: net.Host, query: Query, position_file: Path?) {
+// The daemon disconnects a reader that has stalled, as under a pager, so even one that doesn't
+// follow connects again. But only one that follows waits for the daemon.
+fn keep_reading(daemon: net.Host, edit query: Query, position_file: Path?) {
+  var outage = Outage(if query.follow { forever } else { 0s })
+  loop {
+    read_pages(daemon, edit query, position_file, edit outage) catch Disconnected(cause) {
+      outage.wait(cause)
+      continue
+    }
+
+    return
+  }
+}
+
+fn read_pages(daemon: net.Host, edit query: Query, position_file: Path?, edit outage: Outage) {
   var link = client.connect(daemon, :read(query))
   loop {
     match link.receive<Delivery>() {
@@ -33,10 +48,13 @@ fn read_pages(daemon: net.Host, query: Query, position_file: Path?) {
         // In this order, a crash can repeat a page but never skip one.
         print(text)
         if position_file is some(file) { as_cleanup(() => after.save(file)) }
+        query.position = after
       }
-      :caught_up => return
+      :caught_up => if not query.follow { return }
       :failed(why) => fail error.other("the daemon can't read the log: {why}")
     }
+
+    outage.end()
   }
 }
 

@@ -1,4 +1,4 @@
-import server/scenarios { CommandResult, becomes_true, start_command, wait }
+import server/scenarios { CommandResult, HostProcess, becomes_true, start_command, wait }
 import ./scenes { counts, numbered, run, start, start_daemon, stop, untimed, with_machine }
 
 with scenarios
@@ -139,5 +139,49 @@ test "the position doesn't move past what couldn't be printed" {
     reader.close_output()
     expect reader.wait_for_exit(1s) == 141 and reader.stderr() == ""
     expect resume() == ["api 1 | a"]
+  })
+}
+
+fn shows(follower: HostProcess, lines: [Text]) -> Bool {
+  becomes_true(3s, () => untimed(follower.stdout()) == lines)
+}
+
+test "a follower gets each record once, across idle times, restarts and crashes" {
+  with_machine(() => {
+    follower = start("read --follow")
+    var daemon = start_daemon(), expected = List<Text>()
+    for step, name in ["api", "web", "db", "cron"] {
+      _ = run("send {name}", "a\n")
+      expected.push("{name} 1 | a")
+      expect shows(follower, expected)
+      if step == 0 {
+        wait(3m)
+        continue
+      }
+
+      if step == 1 { stop(daemon) } else { daemon.signal(:kill) }
+      wait(2s)
+      daemon = start_daemon()
+    }
+  })
+}
+
+test "a follower that's interrupted has saved its position" {
+  with_machine(() => {
+    _ = start_daemon()
+    follower = start("read --follow --position place")
+    _ = run("send api", "a\n")
+    expect shows(follower, ["api 1 | a"])
+    follower.signal(:int)
+    expect follower.wait_for_exit(1s) == 130 and follower.stderr() == ""
+    _ = run("send api", "b\n")
+    expect resume() == ["api 2 | b"]
+  })
+}
+
+test "a reader that doesn't follow doesn't wait for the daemon" {
+  with_machine(() => {
+    result = run("read")
+    expect result.exit_code == 1 and result.stderr.starts_with("logsink: can't reach the daemon")
   })
 }

@@ -1,0 +1,31 @@
+import net
+import server/scenarios { main_host, wait }
+import ./client
+import ./position { Position }
+import ./scenes { counts, numbered, run, start, start_daemon, with_machine }
+
+with scenarios
+
+test "a reader that has stalled delays neither a writer nor a restart" {
+  with_machine(() => {
+    daemon = start_daemon("--limit 16M")
+    flood = numbered("x".repeat(10_000), 60)
+    began = Clock.monotonic()
+    _ = run("send alone", flood)
+    time_alone = Clock.monotonic() - began
+
+    main_host().run_function(() => {
+      query = Query { only: [], position: Position {}, follow: true }
+      _stalled = client.connect(net.socket_at("sock"), :read(query))
+      wait(1s)
+
+      writer = start("send beside")
+      writer.type_text(flood)
+      writer.close_input()
+      expect writer.wait_for_exit(time_alone + 50ms) == 0 and counts("beside").received == 60
+
+      daemon.signal(:term)
+      expect daemon.wait_for_exit(500ms) == 0
+    })
+  })
+}
