@@ -6,10 +6,12 @@ import settings
 import system
 import ./client
 import ./daemon
+import ./position { Position }
 import ./reader
 import ./sender
 import ./source { Name }
 import ./store { Policy }
+import ./wire { Query }
 
 // Collects many programs' logs in a limited amount of disk.
 data Logsink {
@@ -37,6 +39,7 @@ data Send {
 
 data Read {
   follow: Bool,         // go on printing records as they arrive
+  new: Bool,            // start at the end of the log, unless there's a saved position
   position: cli.File?,  // resume from the position in this file, and save it there
 }
 
@@ -66,12 +69,16 @@ fn Serve.policy(self) -> Policy {
   Policy { limit: @limit.bytes, fixed_shares: Map.of(@share, ((name, size)) => (name, size.bytes)) }
 }
 
+fn Read.query(self, only: [Name]) -> Query {
+  Query { only, position: if @new { none } else { Position {} }, follow: @follow }
+}
+
 fn run(options: Logsink) {
   socket = net.socket_at(options.socket.path())
   match options.command {
     :serve(serve) => daemon.serve(socket, serve.dir.path(), serve.policy())
     :send(name, send) => sender.send(socket, name, send.wait else forever)
-    :read(only, read) => reader.read(socket, only, read.follow, read.position?.path())
+    :read(only, read) => reader.read(socket, read.query(only), read.position?.path())
     :status => io.write_stdout(client.status(socket))
   }
 }

@@ -6,6 +6,7 @@ import tasks
 import server/listener { Connection }
 import ./feed { Feed }
 import ./keeper { Changes }
+import ./position
 import ./source { Name }
 import ./wire { Delivery, Query }
 
@@ -21,7 +22,11 @@ pub fn serve_reader(edit connection: Connection, dir: Path, query: Query) {
 }
 
 fn deliver(edit connection: Connection, dir: Path, query: Query) {
-  var feed = Feed(query.only, query.position)
+  var feed = Feed(query.only, query.position else position.at_end(keeper.look().sources))
+
+  // The reader needs that position even if no record follows it, to resume from.
+  if query.position is none { wire.send(edit connection, Delivery.page([], feed.position)) }
+
   loop {
     view = keeper.look()
     send_pages(edit connection, edit feed, dir, view)

@@ -3,7 +3,7 @@
 import error
 import io
 import json { Json }
-import ./source { Name }
+import ./source { Name, Source }
 
 // The reader has dealt with the first `seen` records of the source that has this id.
 pub data Mark { id: Text, seen: Size }
@@ -12,6 +12,15 @@ pub data Mark { id: Text, seen: Size }
 pub data Position { sources: Map<Name, Mark> = Map() }
 
 Position is Json { is_saved = true }
+
+pub fn at_end(sources: [Source]) -> Position {
+  Position {
+    sources: Map.of(
+      sources,
+      each => (each.name, Mark { id: each.id, seen: each.history.received }),
+    ),
+  }
+}
 
 // Returns none if there's no such file yet.
 pub fn load(file: Path) -> Position? {

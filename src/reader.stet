@@ -8,13 +8,11 @@ import tasks
 import ./client { Disconnected }
 import ./outage { Outage }
 import ./position { Position }
-import ./source { Name }
 import ./wire { Delivery, Query }
 
-// With a `position_file`, it starts from the position there, and keeps that up to date.
-pub fn read(daemon: net.Host, only: [Name], follow: Bool, position_file: Path?) {
-  saved = if position_file is some(file) { position.load(file) } else { none }
-  var query = Query { only, position: saved else Position {}, follow }
+// With a `position_file`, it keeps that up to date, and starts from there if the file exists.
+pub fn read(daemon: net.Host, take query: Query, position_file: Path?) {
+  if position_file is some(file) and position.load(file) is some(saved) { query.position = saved }
 
   // A signal waits for the position to be saved, so that the next run repeats nothing.
   (_, received) = sockets.until_signal([:term, :int, :hup], 5s, () => {

@@ -185,3 +185,13 @@ test "a reader that doesn't follow doesn't wait for the daemon" {
     expect result.exit_code == 1 and result.stderr.starts_with("logsink: can't reach the daemon")
   })
 }
+
+test "--new skips what's there, but nothing that arrives after its first run" {
+  with_machine(() => {
+    _ = start_daemon()
+    _ = run("send api", "old\n")
+    expect resume("--new") == []
+    for name in ["api", "web"] { _ = run("send {name}", "new\n") }
+    expect resume("--new") == ["api 2 | new", "web 1 | new"]
+  })
+}

@@ -32,7 +32,8 @@ Problem is Shown {
 }
 
 // Asks for what comes after `position` in the sources in `only`, or in all if that's empty.
-pub data Query { only: List<Name>, position: Position, follow: Bool }
+// With no position, it starts at the end of the log.
+pub data Query { only: List<Name>, position: Position?, follow: Bool }
 
 // Only a reader that follows is sent anything after `caught_up`.
 pub type Delivery = page(text: List<u8>, after: Position) | caught_up | failed(Text)
