@@ -66,12 +66,35 @@ pub fn skip_damage(bytes: [u8]) -> Size { min(bytes.find_or_end('\n') + 1, bytes
 
 fn checksum(header: [u8], text: [u8]) -> Int { crc.crc32c(crc.crc32c(0, header), text) }
 
-// Returns the part of a source's newest file that's sound. What follows is an interrupted write.
+// Returns the part of a source's newest file to keep. What follows is an interrupted write.
+//
+// A power cut can leave holes in the last write, whose records all have one time. So if records of
+// two times follow some damage, it's older than that write. Cutting there would destroy confirmed
+// records, so it stays for readers to report.
 pub fn sound_part(contents: [u8], after: Size) -> LogFile {
-  var sound = LogFile { after }
-  while parse(contents[sound.bytes..]) is some(entry) and entry.number == sound.last() + 1 {
-    sound.records += 1
-    sound.bytes += entry.size
+  claim result.after == after and result.bytes <= contents.size
+
+  var sound = LogFile { after }, last = after, at = 0
+  var time_after_damage: [u8]? = none
+  while at < contents.size {
+    entry = parse(contents[at..]) else {
+      at += skip_damage(contents[at..])
+      continue
+    }
+
+    // Records from elsewhere are damage too. No more can be missing than there were bytes for.
+    is_in_place = last < entry.number <= after + at + 1
+    is_next = at == sound.bytes and entry.number == last + 1
+    at += entry.size
+    if not is_in_place { continue }
+
+    last = entry.number
+    if is_next or (time_after_damage is some(earlier) and earlier != entry.time) {
+      sound = LogFile { after, records: last - after, bytes: at }
+      time_after_damage = none
+    } else {
+      time_after_damage = entry.time
+    }
   }
 
   sound

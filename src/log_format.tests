@@ -52,3 +52,17 @@ test "wherever a write is cut off, just the whole records are sound" {
 test "older records that a power cut leaves in a file aren't sound" {
   expect sound_part(packed(["old\n"], after: 2).bytes, 7) == LogFile { after: 7 }
 }
+
+test "a hole in the last write is cut off, with the records of that write that follow it" {
+  first = packed(["a"]).bytes
+  var last_write = packed(["b", "c", "d"], after: 1, now: noon + 1s).bytes
+  last_write[30] = 0
+  expect sound_part(first + last_write, 0) == LogFile { after: 0, records: 1, bytes: first.size }
+}
+
+test "damage to an earlier write doesn't cost the records after it" {
+  var bytes = List<u8>()
+  for n in 0..5 { bytes += packed(["tea"], after: n, now: noon + 1s * n).bytes }
+  bytes[each(0..bytes.size / 5 * 2)] ^= 1
+  expect sound_part(bytes + ['2', '0'], 0) == LogFile { after: 0, records: 5, bytes: bytes.size }
+}
