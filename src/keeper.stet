@@ -17,8 +17,12 @@ pub data View { version: Int, sources: List<Source>, shares: List<Size> }
 
 pub type Saving = received(Size) | failed(Problem)
 
-pub type Job = look | receive(name: Name, batch: Frozen<List<Record>>, from: Size)
-pub type Outcome = view(Frozen<View>) | saving(Saving)
+pub type Job =
+  | look
+  | count_dropped(Name)
+  | receive(name: Name, batch: Frozen<List<Record>>, from: Size)
+
+pub type Outcome = view(Frozen<View>) | dropped(Size) | unsettled(io.Error) | saving(Saving)
 
 pub shared port Jobs = mailbox.Mailbox<Job, Outcome>
 
@@ -45,6 +49,7 @@ pub fn run(edit log: Store) {
       if view.version != Changes.count() { view = view_of(log) }
       :view(view)
     }
+    :count_dropped(name) => :dropped(log.count_dropped(name)) catch e { :unsettled(e) }
     :receive(name, batch, from) => {
       saving = store_records(edit log, name, batch[from..])
       Changes.add()  // Even a failure may have trimmed something.
@@ -80,6 +85,14 @@ pub fn receive(name: Name, batch: Frozen<List<Record>>, from: Size) -> Saving {
 pub fn look() -> Frozen<View> {
   :view(view) = ask(:look) else panic("the outcome suits the job")
   view
+}
+
+// Asks `Store.count_dropped`, and fails as it does.
+pub fn count_dropped(name: Name) -> Size {
+  outcome = ask(:count_dropped(name))
+  if outcome is :unsettled(failure) { fail failure }
+  :dropped(count) = outcome else panic("the outcome suits the job")
+  count
 }
 
 // A call only fails if its connection is being shut down.

@@ -73,7 +73,7 @@ fn Read.query(self, only: [Name]) -> Query {
   Query { only, position: if @new { none } else { Position {} }, follow: @follow }
 }
 
-fn run(options: Logsink) {
+fn dispatch(options: Logsink) {
   socket = net.socket_at(options.socket.path())
   match options.command {
     :serve(serve) => daemon.serve(socket, serve.dir.path(), serve.policy())
@@ -85,7 +85,7 @@ fn run(options: Logsink) {
 
 fn main() -> u8 {
   options = cli.read<Logsink>("logsink") catch e { return cli.report(e) }
-  run(options) catch e {
+  dispatch(options) catch e {
     if e is io.Error(failure) and failure.reason is :closed { return 141 }  // as after `| head`
     return io.report(1, "logsink: {system.unquoted_line("{e}")}")
   }

@@ -7,7 +7,6 @@ import server/listener { Connection }
 import ./feed { Feed }
 import ./keeper { Changes }
 import ./position
-import ./source { Name }
 import ./wire { Delivery, Query }
 
 pub fn serve_reader(edit connection: Connection, dir: Path, query: Query) {
@@ -43,14 +42,8 @@ fn deliver(edit connection: Connection, dir: Path, query: Query) {
 // Sends all that `view` counts and no more, so that a reader can finish even during a flood.
 fn send_pages(edit connection: Connection, edit feed: Feed, dir: Path, view: keeper.View) {
   loop {
-    text = feed.next_page(dir, view.sources, dropped_now)
+    text = feed.next_page(dir, view.sources, keeper.count_dropped)
     if text.is_empty() { return }
     wire.send(edit connection, Delivery.page(text, copy feed.position))
   }
-}
-
-fn dropped_now(name: Name) -> Size {
-  view = keeper.look()
-  source = view.sources.first_where(each => each.name == name) else panic("a source stays")
-  source.history.dropped
 }

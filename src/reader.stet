@@ -1,5 +1,4 @@
 // The `read` command, which prints the log.
-import error
 import io
 import net
 import printf
@@ -49,7 +48,7 @@ fn read_pages(daemon: net.Host, edit query: Query, position_file: Path?, edit ou
         query.position = after
       }
       :caught_up => if not query.follow { return }
-      :failed(why) => fail error.other("the daemon can't read the log: {why}")
+      :failed(why) => fail Disconnected { why: "the daemon can't read the log: {why}" }
     }
 
     outage.end()

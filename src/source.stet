@@ -72,6 +72,13 @@ pub fn open(dir: Path, name: Name) -> Source {
 
 // Reads the books again after a failure, which may or may not have changed the folder.
 pub fn Source.reload(edit self, dir: Path) {
+  // What a failed write leaves may read back without being on the disk, so it can't be kept.
+  newest = @history.newest()
+  if io.stat(@path(dir, newest.after)) is some(file) and file.size > newest.bytes {
+    var log = @open_newest(dir)
+    log.cut_to(newest.bytes)
+  }
+
   var found = open(dir, @name)
 
   // Someone has removed files. Readers have seen those records' numbers, so they can't be reused.

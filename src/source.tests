@@ -58,6 +58,13 @@ test "a power cut while the last records are trimmed doesn't lose count of them"
   expect open(dir, "api").history.received == 5
 }
 
+test "a reload doesn't keep records whose write was reported as failed" {
+  var api = with_two_files(), unconfirmed = copy api
+  unconfirmed.add_lines(1)
+  api.reload(dir)
+  expect api.history.received == 5 and open(dir, "api") == api
+}
+
 test "a source that was deleted comes back with another id" {
   api = with_two_files()
   io.remove_tree("logs/api")

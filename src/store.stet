@@ -70,6 +70,14 @@ pub fn Store.receive(edit self, name: Name, records: [Record], now: Moment) -> S
   packed.records
 }
 
+// Returns how many of a source's records are gone for good. A trim that failed may have removed its
+// file, so that's settled first.
+pub fn Store.count_dropped(edit self, name: Name) -> Size {
+  at = @sources.find_where(each => each.name == name) else panic("a source is never removed")
+  if @in_doubt.has(at) { @reload(at) }
+  @sources[at].history.dropped
+}
+
 fn Store.find_or_create(edit self, name: Name) -> Size {
   if @sources.find_where(each => each.name == name) is some(at) { return at }
   if @sources.size >= max_sources and not @policy.fixed_shares.has(name) { fail TooManySources {} }

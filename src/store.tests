@@ -96,6 +96,14 @@ test "whichever change fails, the books match the disk once a retry has worked" 
   expect on_disk("api").bytes + on_disk("web").bytes <= 9_000
 }
 
+test "whichever change fails, a file that's gone is counted as dropped" {
+  var store = new_store(9_000)
+  store.send("api", 9)
+  Fs.failing_changes = [each(0..4)]
+  store.send("api", 1) catch _ {}
+  expect store.count_dropped("api") == on_disk("api").first - 1
+}
+
 test "records that someone deletes from a running log count as dropped" {
   var store = new_store(50_000)
   store.send("api", 7)

@@ -1,0 +1,84 @@
+// The rules that have to hold whatever fails, with several clients at work at once.
+import server/scenarios { becomes_true, main_host, power_loss, wait }
+import ./scenes { counts, numbered, run, start, untimed, with_machine }
+
+with scenarios
+
+// What a reader was told of one source. `texts` has an item for each record number in turn, which
+// is none if that record was reported as dropped.
+fn account_of(name: Str, output: Str) -> List<Text?> {
+  var texts = List<Text?>()
+  for line in untimed(output) {
+    words = line.words().list()
+    if words[0] == name {
+      expect words[1] == "{texts.size + 1}"
+      texts.push(words[3..].join(" "))
+    } else if words[1] == "{name}:" {
+      expect words[4] == "dropped" and words[5] == "({texts.size + 1}"
+      texts.grow_by(words[2].to_int() else panic("a notice has a count"), none)
+    }
+  }
+
+  texts
+}
+
+fn start_service() {
+  main_host().start_service("--socket sock serve --dir logs --limit 12K")
+  wait(1s)
+}
+
+const padding = "x".repeat(1000)
+
+test "whatever fails, the books balance and confirmed records last" {
+  set_time_limit(120s)
+  with_machine(() => {
+    start_service()
+    expect run("send quiet", "hush 1\n").exit_code == 0
+    expect run("send noisy", numbered(padding, 10)).exit_code == 0
+
+    (noisy, quiet, follower) = simulate(() => {
+      clients = (start("send noisy"), start("send quiet"), start("read --follow"))
+      clients.0.type_text(numbered(padding, 6))
+      clients.1.type_text("hush 2\n")
+      clients.0.close_input()
+      clients.1.close_input()
+      wait(2s)
+      clients
+    })
+
+    // A fault may have killed the clients too.
+    noisy_is_confirmed = noisy.wait_for_exit(1m) == 0
+    quiet_is_confirmed = quiet.wait_for_exit(1m) == 0
+    expect run("send quiet --wait 1m", "hush 3\n").exit_code == 0
+    power_loss()
+    main_host().start()
+    expect becomes_true(1m, () => run("status").exit_code == 0)
+
+    log = run("read").stdout
+    for name in ["noisy", "quiet"] {
+      (books, now) = (counts(name), account_of(name, log))
+      expect now.size == books.received and now.count(text => text is none) == books.dropped
+
+      // Nothing that a reader saw has changed or vanished, unless it was trimmed.
+      for at, text in account_of(name, follower.stdout()) {
+        expect at < now.size and (now[at] is none or now[at] == text)
+      }
+    }
+
+    if noisy_is_confirmed {
+      expect counts("noisy").received >= 16
+      expect account_of("noisy", log).last() == some(some("{padding} 6"))
+    }
+
+    var hushes = account_of("quiet", log)
+    hushes.dedup()
+    expect hushes == ["hush 1", "hush 2", "hush 3"]
+      or (not quiet_is_confirmed and hushes == ["hush 1", "hush 3"])
+
+    expect main_host().edit_disk(disk => {
+      disk.files
+        .filter_map((path, bytes) => if path.ends_with(".log") { bytes.size } else { none })
+        .sum()
+    }) <= 12 << 10
+  })
+}
