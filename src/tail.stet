@@ -99,8 +99,9 @@ fn Tail.show(edit self, source: Source, entry: Entry) {
 fn Tail.report(edit self, source: Source, last: Size, loss: Loss) {
   require last > @covered
 
-  count = (last - @covered).with_noun("record", "records")
-  notice = "-- {source.name}: {count} {loss.word} ({@covered + 1} to {last})\n"
+  count = last - @covered
+  noun = if count == 1 { "record" } else { "records" }
+  notice = "-- {source.name}: {count} {noun} {loss.word} ({@covered + 1} to {last})\n"
   @passages.push_back(Passage { last, text: notice.into_bytes() })
   @covered = last
 }

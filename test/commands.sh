@@ -1,0 +1,45 @@
+#!/bin/sh
+# Runs each command of the built program, $PROGRAM, with a real socket, pipes and signals.
+set -eu
+
+logsink() { "$PROGRAM" --socket sock "$@"; }
+untimed() { sed 's/^[0-9][^ ]* //'; }
+
+expect_text() {
+  [ "$1" = "$2" ] || { printf 'expected:\n%s\nbut got:\n%s\n' "$2" "$1"; exit 1; }
+}
+
+"$PROGRAM" --socket sock serve --dir logs --limit 64K --share audit=16K > /dev/null 2>&1 &
+daemon=$!
+trap 'kill $daemon 2> /dev/null || true' EXIT
+
+printf 'started\nerror\n\tat sell\n' | logsink send audit --wait 30s
+expect_text "$(logsink read --position place | untimed)" "audit 1 | started
+audit 2 | error
+audit 2 + 	at sell"
+expect_text "$(stat -c %a logs)" 700
+
+# A real trace, from a file and not a pipe.
+python3 -c 'import json; json.loads("")' 2> trace || true
+logsink send python < trace
+expect_text "$(logsink read python --position place | cut -d' ' -f3 | uniq)" 1
+
+seq 10000 | logsink send noisy
+set -- $(logsink status | grep noisy)
+expect_text "$2" 10000
+logsink read noisy --position place > out
+expect_text "$(head -1 out)" "-- noisy: $4 records dropped (1 to $4)"
+expect_text "$(grep -c ' | ' out)" "$3"
+expect_text "$(logsink read audit | wc -l)" 3
+test "$(cat logs/*/*.log | wc -c)" -le 65536
+
+# Input that can't be read is an error, and a reader that leaves early isn't.
+if logsink send broken < logs 2> err; then echo "a folder was taken for input"; exit 1; fi
+grep -q 'standard input' err
+logsink read 2> err | head -1 > /dev/null
+test ! -s err
+
+kill -TERM $daemon
+wait $daemon
+trap - EXIT
+if logsink status 2> err; then echo "the daemon is still there"; exit 1; fi

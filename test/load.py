@@ -1,0 +1,174 @@
+#!/usr/bin/env python3
+"""Floods the built program while it's restarted, and tries the largest inputs that it allows."""
+import collections, contextlib, glob, os, re, signal, socket, subprocess, threading, time
+
+LOGSINK = [os.environ["PROGRAM"], "--socket", "sock"]
+MAX_RECORD = 256 << 10
+processes = []
+
+
+def start(*arguments, **options):
+    processes.append(subprocess.Popen(LOGSINK + list(arguments), stderr=subprocess.DEVNULL, **options))
+    return processes[-1]
+
+
+def run(*arguments, input=b""):
+    return subprocess.run(LOGSINK + list(arguments), input=input, stdout=subprocess.PIPE, check=True).stdout
+
+
+def start_daemon(folder, limit):
+    daemon = start("serve", "--dir", folder, "--limit", str(limit), stdout=subprocess.PIPE)
+    assert daemon.stdout.readline() == b"ready\n"
+    return daemon
+
+
+def stop(daemon):
+    daemon.terminate()
+    assert daemon.wait() == 0
+
+
+def status():
+    """Returns (received, kept, dropped) for each source."""
+    rows = [line.split() for line in run("status").decode().splitlines()[1:]]
+    return {row[0]: tuple(map(int, row[1:4])) for row in rows}
+
+
+def accounts(output):
+    """Returns each source's records in order, with None for one that was reported as dropped."""
+    sources = collections.defaultdict(list)
+    for line in output.split(b"\n")[:-1]:
+        if line.startswith(b"-- "):
+            name, count, first, last = re.fullmatch(r"-- (\S+): (\d+) records? dropped \((\d+) to (\d+)\)", line.decode()).groups()
+            records = sources[name]
+            assert int(first) == len(records) + 1, line
+            records += [None] * int(count)
+            assert int(last) == len(records), line
+            continue
+
+        _, name, number, marker, text = line.split(b" ", 4)
+        records = sources[name.decode()]
+        records.append(text if marker == b"|" else records.pop() + b"\n" + text)
+        assert int(number) == len(records), line
+    return sources
+
+
+def record(writer, n):
+    return b"%d %d failed\n\tat sell(%d)\n\tat main(%d)" % (writer, n, writer, n)
+
+
+def flood(source, writer, count, until):
+    """Starts a thread that writes until it has sent `count` records and the event is set."""
+    sender, sent = start("send", source, stdin=subprocess.PIPE), [0]
+
+    # A pipe takes a write this small in one piece, so a slow machine can't pause within a trace.
+    def write():
+        while sent[0] < count or not until.wait(0.002):
+            os.write(sender.stdin.fileno(), b"".join(record(writer, sent[0] + n) + b"\n" for n in range(50)))
+            sent[0] += 50
+        sender.stdin.close()
+
+    thread = threading.Thread(target=write, daemon=True)
+    thread.start()
+
+    def finish():
+        thread.join()
+        assert sender.wait() == 0
+        return sent[0]
+
+    return finish
+
+
+def floods_with_restarts_and_a_stalled_reader():
+    limit = 8 << 20
+    daemon = start_daemon("floods", limit)
+    run("send", "quiet", input=b"hush\n" * 1000)
+    stalled = start("read", "--follow", stdout=subprocess.PIPE)
+    follower = start("read", "--follow", "--position", "place", stdout=open("followed", "wb"))
+
+    done = threading.Event()
+    writers = [flood(f"noisy{n}", n, 50_000, done) for n in range(4)]
+    for _ in range(3):
+        time.sleep(0.3)
+        daemon.send_signal(signal.SIGSTOP)
+        os.waitid(os.P_PID, daemon.pid, os.WSTOPPED)
+        assert sum(map(os.path.getsize, glob.glob("floods/*/*.log"))) <= limit
+        daemon.send_signal(signal.SIGCONT)
+        stop(daemon)
+        daemon = start_daemon("floods", limit)
+    done.set()
+    sent = [finish() for finish in writers]
+
+    stalled.kill()
+    follower.terminate()
+    follower.wait()
+    followed = accounts(open("followed", "rb").read() + run("read", "--position", "place"))
+    kept, counts = accounts(run("read")), status()
+    assert followed["quiet"] == kept["quiet"] == [b"hush"] * 1000
+    for writer, count in enumerate(sent):
+        name = f"noisy{writer}"
+        dropped = kept[name].count(None)
+        assert dropped > 0 and counts[name] == (count, count - dropped, dropped)
+        for records in followed[name], kept[name]:
+            assert len(records) == count
+            assert all(text in (None, record(writer, n)) for n, text in enumerate(records))
+    stop(daemon)
+
+
+def crashes_lose_nothing():
+    daemon = start_daemon("crashes", 1 << 30)
+    done = threading.Event()
+    writers = [flood("shared", n, 30_000, done) for n in range(3)]
+    for _ in range(4):
+        time.sleep(0.15)
+        daemon.kill()
+        daemon.wait()
+        daemon = start_daemon("crashes", 1 << 30)
+    done.set()
+    sent = [finish() for finish in writers]
+
+    # A crash may repeat records, so only the first copy of each counts.
+    records = list(dict.fromkeys(accounts(run("read"))["shared"]))
+    assert len(records) == sum(sent)
+    for writer, count in enumerate(sent):
+        own = [text for text in records if text.startswith(b"%d " % writer)]
+        assert own == [record(writer, n) for n in range(count)]
+    stop(daemon)
+
+
+def largest_inputs():
+    daemon = start_daemon("largest", 1 << 30)
+    line = bytes(range(33, 256)) * 100_000
+    run("send", "line", input=line)
+    records = accounts(run("read", "line"))["line"]
+    assert b"".join(records) == line and len(records[0]) == MAX_RECORD
+
+    run("send", "n" * 64, input=b" \n" * MAX_RECORD)
+    assert run("read", "n" * 64).count(b"\n") == MAX_RECORD
+    run("send", "blank", input=b"\n" * 1_000_000)
+    assert status()["blank"] == (1_000_000, 1_000_000, 0)
+
+    for garbage in b"GET / HTTP/1.1\r\n\r\n", b"999999999999\n", b"3\nabc", os.urandom(1000):
+        with socket.socket(socket.AF_UNIX) as peer, contextlib.suppress(ConnectionError):
+            peer.connect("sock")
+            peer.sendall(garbage)
+            assert peer.recv(1) == b""
+
+    for n in range(997):
+        run("send", f"source{n}", input=b"hello\n")
+    assert subprocess.run(LOGSINK + ["send", "extra"], input=b"hello\n", stderr=subprocess.DEVNULL).returncode == 1
+    stop(daemon)
+    daemon = start_daemon("largest", 1 << 30)
+    assert len(status()) == 1000 and run("read", "--position", "all").count(b"| hello\n") == 997
+    assert run("read", "--position", "all") == b""
+    stop(daemon)
+
+
+try:
+    for case in floods_with_restarts_and_a_stalled_reader, crashes_lose_nothing, largest_inputs:
+        began = time.monotonic()
+        case()
+        print(f"{case.__name__}: {time.monotonic() - began:.1f}s", flush=True)
+finally:
+    for process in processes:
+        process.kill()
+        process.wait()
