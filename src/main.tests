@@ -72,8 +72,14 @@ test "whatever fails, the books balance and confirmed records last" {
 
     var hushes = account_of("quiet", log)
     hushes.dedup()
-    expect hushes == ["hush 1", "hush 2", "hush 3"]
-      or (not quiet_is_confirmed and hushes == ["hush 1", "hush 3"])
+    if quiet_is_confirmed or hushes.size != 2 {
+      // A writer that's killed partway through a line leaves the start of it.
+      middle = hushes[1] else panic("a quiet source drops nothing")
+      expect if quiet_is_confirmed { middle == "hush 2" } else { "hush 2".starts_with(middle) }
+      hushes.remove(1)
+    }
+
+    expect hushes == ["hush 1", "hush 3"]
 
     expect main_host().edit_disk(disk => {
       disk.files
