@@ -19,14 +19,14 @@ pub fn Feed.next_page<E>(
   edit self,
   dir: Path,
   sources: [Source],
-  dropped_now: fn(Name) -> Size fails E,
+  source_now: fn(Name) -> Source fails E,
 ) -> List<u8> {
   var page = List<u8>()
   for source in sources[@tails.size..] { @meet(source, edit page) }
 
   while page.size < page_bytes {
     for at, source in sources {
-      if edit @tails[at] is some(tail) { tail.fill(dir, source, () => dropped_now(source.name)) }
+      if edit @tails[at] is some(tail) { tail.fill(dir, source, () => source_now(source.name)) }
     }
 
     at = @earliest() else break

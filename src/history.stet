@@ -66,6 +66,17 @@ pub fn History.drop_oldest_file(edit self) {
   @bytes -= oldest.bytes
 }
 
+// Drops the start of the oldest file, so that just `rest` is left of it.
+pub fn History.shorten_oldest_file(edit self, rest: LogFile) {
+  require @files[0].after < rest.after and rest.last() == @files[0].last()
+  require rest.bytes <= @files[0].bytes
+  claim @received == old @received and @files == [rest] + (old @files)[1..]
+
+  @dropped = rest.after
+  @bytes -= @files[0].bytes - rest.bytes
+  @files[0] = rest
+}
+
 // Counts records that there was no room for, even though their source had nothing else to lose.
 pub fn History.drop_on_arrival(edit self, records: Size) {
   require @is_empty()

@@ -17,12 +17,9 @@ pub data View { version: Int, sources: List<Source>, shares: List<Size> }
 
 pub type Saving = received(Size) | failed(Problem)
 
-pub type Job =
-  | look
-  | count_dropped(Name)
-  | receive(name: Name, batch: Frozen<List<Record>>, from: Size)
+pub type Job = look | settle(Name) | receive(name: Name, batch: Frozen<List<Record>>, from: Size)
 
-pub type Outcome = view(Frozen<View>) | dropped(Size) | unsettled(io.Error) | saving(Saving)
+pub type Outcome = view(Frozen<View>) | settled(Source) | unsettled(io.Error) | saving(Saving)
 
 pub shared port Jobs = mailbox.Mailbox<Job, Outcome>
 
@@ -49,7 +46,7 @@ pub fn run(edit log: Store) {
       if view.version != Changes.count() { view = view_of(log) }
       :view(view)
     }
-    :count_dropped(name) => :dropped(log.count_dropped(name)) catch e { :unsettled(e) }
+    :settle(name) => :settled(log.settled(name)) catch e { :unsettled(e) }
     :receive(name, batch, from) => {
       saving = store_records(edit log, name, batch[from..])
       Changes.add()  // Even a failure may have trimmed something.
@@ -87,12 +84,12 @@ pub fn look() -> Frozen<View> {
   view
 }
 
-// Asks `Store.count_dropped`, and fails as it does.
-pub fn count_dropped(name: Name) -> Size {
-  outcome = ask(:count_dropped(name))
+// Asks `Store.settled`, and fails as it does.
+pub fn settled(name: Name) -> Source {
+  outcome = ask(:settle(name))
   if outcome is :unsettled(failure) { fail failure }
-  :dropped(count) = outcome else panic("the outcome suits the job")
-  count
+  :settled(source) = outcome else panic("the outcome suits the job")
+  source
 }
 
 // A call only fails if its connection is being shut down.

@@ -99,3 +99,24 @@ pub fn sound_part(contents: [u8], after: Size) -> LogFile {
 
   sound
 }
+
+// Returns the end of `file` that's left once as many records are dropped as fit in `max_bytes`, and
+// at least one. Returns none if that leaves no record.
+pub fn rest_after_trim(contents: [u8], file: LogFile, max_bytes: Int) -> LogFile? {
+  var rest: LogFile? = none, at = 0
+  while at < contents.size and (at <= max_bytes or rest is none) {
+    entry = parse(contents[at..]) else {
+      at += skip_damage(contents[at..])
+      continue
+    }
+
+    if file.after + 1 < entry.number <= file.last() {
+      after = entry.number - 1
+      rest = LogFile { after, records: file.last() - after, bytes: contents.size - at }
+    }
+
+    at += entry.size
+  }
+
+  rest
+}

@@ -42,7 +42,7 @@ fn deliver(edit connection: Connection, dir: Path, query: Query) {
 // Sends all that `view` counts and no more, so that a reader can finish even during a flood.
 fn send_pages(edit connection: Connection, edit feed: Feed, dir: Path, view: keeper.View) {
   loop {
-    text = feed.next_page(dir, view.sources, keeper.count_dropped)
+    text = feed.next_page(dir, view.sources, keeper.settled)
     if text.is_empty() { return }
     wire.send(edit connection, Delivery.page(text, copy feed.position))
   }

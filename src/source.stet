@@ -4,6 +4,7 @@
 // were dropped, and there's no separate count that a crash could leave out of step with them.
 // Every change is durable before the books show it.
 import codec
+import file_changes
 import io
 import ./history { History, LogFile }
 import ./log_format { Packed }
@@ -51,6 +52,7 @@ pub fn list_names(dir: Path) -> List<Name> {
 pub fn open(dir: Path, name: Name) -> Source {
   folder: Path = "{dir}/{name}"
   io.make_folders(folder)
+  _ = file_changes.remove_temps(folder)
   files = list_files(folder)
   if files.is_empty() or not io.exists("{folder}/id") {
     io.save("{folder}/id", codec.hex(Random.bytes(8)))
@@ -66,7 +68,10 @@ pub fn open(dir: Path, name: Name) -> Source {
   source.recover_newest(dir)
 
   // An old file is only empty if someone else emptied it. Its records then count as dropped.
-  while source.history.files.size > 1 and source.history.files[0].bytes == 0 { source.trim(dir) }
+  while source.history.files.size > 1 and source.history.files[0].bytes == 0 {
+    source.remove_oldest_file(dir)
+  }
+
   source
 }
 
@@ -131,11 +136,28 @@ fn Source.create_next_file(self, dir: Path) {
   io.open_to_write(@path(dir, @history.received)).sync()
 }
 
-// Drops the oldest file's records.
-pub fn Source.trim(edit self, dir: Path) {
+// Drops the oldest file's records, or as many of them as fit in `max_bytes`, and at least one.
+pub fn Source.trim(edit self, dir: Path, max_bytes: Int) {
   require not @history.is_empty()
 
   if @history.files.size == 1 { @rotate(dir) }
+  oldest = copy @history.files[0]
+  if oldest.bytes <= max_bytes { return @remove_oldest_file(dir) }
+
+  // If someone has removed or rewritten the file, there's no telling what to keep.
+  contents = io.read(@path(dir, oldest.after)) catch io.Error { reason: :missing, .. } { [] }
+  if contents.size != oldest.bytes { return @remove_oldest_file(dir) }
+  rest =
+    log_format.rest_after_trim(contents, oldest, max_bytes) else return @remove_oldest_file(dir)
+
+  // Removing comes first, since there's no room for both. If a crash comes between the two, the
+  // whole file counts as dropped.
+  io.remove(@path(dir, oldest.after))
+  io.save(@path(dir, rest.after), contents.last_items(rest.bytes))
+  @history.shorten_oldest_file(rest)
+}
+
+fn Source.remove_oldest_file(edit self, dir: Path) {
   io.remove(@path(dir, @history.dropped))
   @history.drop_oldest_file()
 }

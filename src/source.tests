@@ -33,13 +33,31 @@ test "the next run finds the same books after each kind of change" {
   expect open(dir, "api") == api
   expect io.list_names("logs/api") == ["000000000001.log", "000000000004.log", "id"]
 
-  api.trim(dir)
+  api.trim(dir, 1000)
   expect open(dir, "api") == api and api.history.dropped == 3
-  api.trim(dir)
+  api.trim(dir, 1000)
   expect open(dir, "api") == api and api.history.dropped == 5
   api.drop_on_arrival(dir, 2)
   expect open(dir, "api") == api and api.history.dropped == 7
   expect io.list_names("logs/api") == ["000000000008.log", "id"]
+}
+
+test "a trim takes just the whole records that it may, and at least one" {
+  var api = with_two_files()
+  (max_bytes, dropped) = each((1, 1), (89, 1), (90, 2), (134, 2), (135, 3))  // A record takes 45.
+  api.trim(dir, max_bytes)
+  expect api.history.dropped == dropped and api.history.bytes == (5 - dropped) * 45
+  expect open(dir, "api") == api
+}
+
+test "a power cut while a file is shortened leaves sound books, and no other file" {
+  var api = with_two_files()
+  Disk.power_loss_after = each(0..10)
+  api.trim(dir, 1) catch _ {}
+  Disk.restart(each(0..6))
+  books = open(dir, "api").history
+  expect books.received == 5 and books.dropped is 0 | 1 | 3 and books.bytes == books.kept() * 45
+  expect io.list_names("logs/api").size == books.files.size + 1
 }
 
 test "an interrupted write is cut off" {
@@ -51,9 +69,9 @@ test "an interrupted write is cut off" {
 
 test "a power cut while the last records are trimmed doesn't lose count of them" {
   var api = with_two_files()
-  api.trim(dir)
+  api.trim(dir, 1000)
   Disk.power_loss_after = each(0..8)
-  api.trim(dir) catch _ {}
+  api.trim(dir, 1000) catch _ {}
   Disk.restart(each(0..6))
   expect open(dir, "api").history.received == 5
 }

@@ -27,11 +27,11 @@ pub type Store {
 pub fn open(dir: Path, policy: Policy) -> Store {
   var store = Store { dir, policy, sources: [] }
   for name in source.list_names(dir) { store.sources.push(source.open(dir, name)) }
-  while shares.source_to_trim(store.demands(), policy.limit) is some(at) {
-    store.sources[at].trim(dir)
+  loop {
+    demands = store.demands()
+    at = shares.source_to_trim(demands, policy.limit) else return store
+    store.change(at, :trim(demands[at].most_to_trim()))
   }
-
-  store
 }
 
 // Returns each source's share, in the order of `sources`.
@@ -70,12 +70,11 @@ pub fn Store.receive(edit self, name: Name, records: [Record], now: Moment) -> S
   packed.records
 }
 
-// Returns how many of a source's records are gone for good. A trim that failed may have removed its
-// file, so that's settled first.
-pub fn Store.count_dropped(edit self, name: Name) -> Size {
+// Returns a source with books that are sure to match its folder, even after a trim that failed.
+pub fn Store.settled(edit self, name: Name) -> Source {
   at = @sources.find_where(each => each.name == name) else panic("a source is never removed")
   if @in_doubt.has(at) { @reload(at) }
-  @sources[at].history.dropped
+  @sources[at]
 }
 
 fn Store.find_or_create(edit self, name: Name) -> Size {
@@ -85,10 +84,10 @@ fn Store.find_or_create(edit self, name: Name) -> Size {
   @sources.size - 1
 }
 
-// Trimming takes a whole file, so a file has to be small beside its source's share. It's small
+// It's quickest to trim a whole file, so a file is small beside its source's share. It's small
 // beside the limit too, because that share shrinks when other sources appear.
 fn rotation_size(share: Size, limit: Size) -> Size {
-  min(share / 8, limit / 128).clamp(min_file_bytes, max_file_bytes)
+  min(share / 16, limit / 128).clamp(min_file_bytes, max_file_bytes)
 }
 
 // Trims until `incoming` more bytes fit. They count against their writer from the start, so it
@@ -99,11 +98,11 @@ fn Store.make_room(edit self, writer: Size, incoming: Size) -> Bool {
     demands[writer].wanted += incoming
     at = shares.source_to_trim(demands, @policy.limit) else return true
     if at == writer and @sources[at].history.is_empty() { return false }
-    if @in_doubt.has(at) { @reload(at) } else { @change(at, :trim) }
+    if @in_doubt.has(at) { @reload(at) } else { @change(at, :trim(demands[at].most_to_trim())) }
   }
 }
 
-type Change = rotate | append(read Packed) | drop_on_arrival(records: Size) | trim
+type Change = rotate | append(read Packed) | drop_on_arrival(records: Size) | trim(max_bytes: Int)
 
 // A change that fails may have been made, so that source is reloaded before it's changed again.
 fn Store.change(edit self, at: Size, change: Change) {
@@ -111,7 +110,7 @@ fn Store.change(edit self, at: Size, change: Change) {
     :rotate => @sources[at].rotate(@dir)
     :append(packed) => @sources[at].append(@dir, packed)
     :drop_on_arrival(records) => @sources[at].drop_on_arrival(@dir, records)
-    :trim => @sources[at].trim(@dir)
+    :trim(max_bytes) => @sources[at].trim(@dir, max_bytes)
   } catch e {
     @in_doubt.add(at)
     fail e

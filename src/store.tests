@@ -55,6 +55,14 @@ test "a fixed share holds against any number of neighbors" {
   expect on_disk("audit").records == 40
 }
 
+test "a source whose share has shrunk below the size of its files keeps most of that share" {
+  var store = new_store(100_000)
+  store.send("early", 40, size: 55)
+  for n in 0..39 { store.send("late{n}", 3) }
+  expect store.shares()[0] == 2500 and store.sources[0].history.dropped > 0
+  expect on_disk("early").bytes >= 2500 * 7 / 8
+}
+
 test "a record that can't fit is dropped and counted, at no cost to the others" {
   var store = new_store(50_000)
   store.send("quiet", 20)
@@ -101,7 +109,7 @@ test "whichever change fails, a file that's gone is counted as dropped" {
   store.send("api", 9)
   Fs.failing_changes = [each(0..4)]
   store.send("api", 1) catch _ {}
-  expect store.count_dropped("api") == on_disk("api").first - 1
+  expect store.settled("api").history.dropped == on_disk("api").first - 1
 }
 
 test "records that someone deletes from a running log count as dropped" {
@@ -139,13 +147,14 @@ type Steps = List<Step> where it.size <= 20
 
 test "the files on disk obey the rules after every step" (steps: Steps) {
   fixed: List<(Name, Size)> = [("audit", 15_000)]
-  var store = new_store(30_000, fixed), sent = [0, 0, 0]
+  var store = new_store(30_000, fixed), sent = [0, 0, 0], longest = [0, 0, 0]
   for step in steps {
     before = Writer.all.map(writer => on_disk(writer.name))
     match step {
       :send(writer, count, length) => {
         store.send(writer.name, count, length.bytes)
         sent[Int(writer)] += count
+        longest[Int(writer)] = max(longest[Int(writer)], length.bytes)
       }
       :restart => store = new_store(30_000, fixed)
     }
@@ -162,6 +171,11 @@ test "the files on disk obey the rules after every step" (steps: Steps) {
       added_bytes = if step is :send(_, _, length) { added * (length.bytes + 50) } else { 0 }
       if before[at].bytes + added_bytes <= writer.share {
         expect now.records == before[at].records + added
+      }
+
+      // A neighbor's trim leaves seven eighths of the share, short of one record.
+      if added == 0 and now.records < before[at].records {
+        expect now.bytes + longest[at] + 50 >= writer.share * 7 / 8
       }
     }
   }

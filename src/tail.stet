@@ -3,7 +3,7 @@
 // No file stays open between calls, so a reader that stalls doesn't keep a trimmed file on disk.
 import io
 import tasks
-import ./history { LogFile }
+import ./history { History, LogFile }
 import ./log_format { Entry }
 import ./source { Source }
 
@@ -32,20 +32,19 @@ pub fn Tail.peek(self) -> read Passage? { @passages.first() }
 pub fn Tail.next(edit self) -> Passage? { @passages.pop_front() }
 
 // Reads until there's a passage, unless all of `source` is covered. Those books may be out of date
-// by now, so if a file is missing, `dropped_now` is asked whether it was trimmed.
-pub fn Tail.fill<E>(edit self, dir: Path, source: Source, dropped_now: fn() -> Size fails E) {
-  books = source.history
-  while @passages.is_empty() and @covered < books.received {
+// by now, so if a file is missing, `source_now` is asked for newer ones.
+pub fn Tail.fill<E>(edit self, dir: Path, source: Source, source_now: fn() -> Source fails E) {
+  var newer: History? = none
+  while @passages.is_empty() and @covered < source.history.received {
+    books = newer else source.history
     if @covered < books.dropped { return @report(source, books.dropped, :dropped) }
 
-    file = books.files[books.files.partition_point(each => each.last() <= @covered)]
+    file = copy books.files[books.files.partition_point(each => each.last() <= @covered)]
     @read_stride(dir, source, file) catch io.Error { reason: :missing, .. } {
-      dropped = min(dropped_now(), books.received)
-      if dropped > @covered {
-        @report(source, dropped, :dropped)
-      } else {
-        @report(source, file.last(), :unreadable)
-      }
+      current = source_now().history
+      was_trimmed = current.dropped > file.after
+      if not was_trimmed { return @report(source, file.last(), :unreadable) }
+      newer = current
     }
 
     _ = tasks.yield_now()
@@ -54,11 +53,12 @@ pub fn Tail.fill<E>(edit self, dir: Path, source: Source, dropped_now: fn() -> S
 
 // Takes the records that begin in the file's next `stride_bytes`.
 fn Tail.read_stride(edit self, dir: Path, source: Source, file: LogFile) {
+  opened = io.open(source.path(dir, file.after))
   if @file_after != file.after { (@file_after, @offset) = (file.after, 0) }
 
   wanted = (file.bytes - @offset).clamp(0, stride_bytes + log_format.max_entry_bytes)
   var window = List.filled(wanted, u8(0))
-  window.truncate(io.open(source.path(dir, file.after)).read_at(@offset, edit window))
+  window.truncate(opened.read_at(@offset, edit window))
   if window.is_empty() { return @report(source, file.last(), :unreadable) }
 
   var at = 0

@@ -22,10 +22,10 @@ fn with_two_files() -> Source {
 }
 
 // Returns the remaining lines, without their times.
-fn Tail.rest(edit self, api: Source, dropped_now: Size = 0) -> List<Text> {
+fn Tail.rest(edit self, api: Source, now: Source? = none) -> List<Text> {
   var lines = List<Text>()
   loop {
-    @fill(dir, api, () => dropped_now)
+    @fill(dir, api, () => copy (now else api))
     passage = @next() else return lines
     for line in passage.text.utf8_lossy().lines() {
       lines.push(line.trim_prefix("2027-01-06T12:00:00.000000Z "))
@@ -33,9 +33,9 @@ fn Tail.rest(edit self, api: Source, dropped_now: Size = 0) -> List<Text> {
   }
 }
 
-fn after(seen: Size, api: Source, dropped_now: Size = 0) -> List<Text> {
+fn after(seen: Size, api: Source, now: Source? = none) -> List<Text> {
   var tail = Tail(seen)
-  tail.rest(api, dropped_now)
+  tail.rest(api, now)
 }
 
 test "reading starts after any record, and crosses files" {
@@ -54,11 +54,20 @@ test "a tail goes on with what's added later, and prefixes each line of a record
 test "just the dropped records that the reader hadn't seen are reported" {
   var api = with_two_files()
   stale = copy api
-  api.trim(dir)
+  api.trim(dir, 1000)
   books = if each(true, false) { api } else { stale }
-  expect after(0, books, 3) == ["-- api: 3 records dropped (1 to 3)", "api 4 | d"]
-  expect after(2, books, 3) == ["-- api: 1 record dropped (3 to 3)", "api 4 | d"]
-  expect after(3, books, 3) == ["api 4 | d"]
+  expect after(0, books, api) == ["-- api: 3 records dropped (1 to 3)", "api 4 | d"]
+  expect after(2, books, api) == ["-- api: 1 record dropped (3 to 3)", "api 4 | d"]
+  expect after(3, books, api) == ["api 4 | d"]
+}
+
+test "a reader whose file was shortened under it gets the rest of that file" {
+  var api = with_two_files()
+  stale = copy api
+  api.trim(dir, 1)
+  expect after(0, stale, api)
+    == ["-- api: 1 record dropped (1 to 1)", "api 2 | b", "api 3 | c", "api 4 | d"]
+  expect after(2, stale, api) == ["api 3 | c", "api 4 | d"]
 }
 
 test "a damaged record is reported, and those around it are shown" {
