@@ -15,12 +15,21 @@ pub type Grouper {
   trace: Trace = :plain,
 }
 
+// The bytes that the Grouper has taken, and not yet returned in a record.
+spec fn Grouper.held(self) -> [u8] { @open + @line }
+
+spec fn joined(records: [Record]) -> [u8] { records.flat_map(record => record) }
+
 pub fn Grouper.new(max_bytes: RecordLimit = max_record_bytes) -> Grouper { Grouper { max_bytes } }
 
 // Takes the next bytes of the stream, and returns the records that they show to be complete.
 pub fn Grouper.push(edit self, input: [u8]) -> List<Record> {
+  claim joined(result) + @held() == (old self).held() + input
+
   var records = List<Record>(), at = 0
   while at < input.size {
+    invariant joined(records) + @held() == (old self).held() + input[..at]
+
     room = input[at..].first_items(@max_bytes - @line.size)
     newline = room.find('\n')
     size = if newline is some(index) { index + 1 } else { room.size }
@@ -34,6 +43,8 @@ pub fn Grouper.push(edit self, input: [u8]) -> List<Record> {
 
 // The writer has gone quiet, so its last record is complete. An unfinished line still isn't.
 pub fn Grouper.pause(edit self) -> List<Record> {
+  claim joined(result) == old @open and @held() == old @line
+
   var records = List<Record>()
   @end_record(edit records)
   records
@@ -41,6 +52,8 @@ pub fn Grouper.pause(edit self) -> List<Record> {
 
 // The stream has ended. Returns all that's left of it.
 pub fn Grouper.finish(edit self) -> List<Record> {
+  claim joined(result) == (old self).held() and @held().is_empty()
+
   var records = List<Record>()
   @end_line(edit records)
   @end_record(edit records)
@@ -48,6 +61,8 @@ pub fn Grouper.finish(edit self) -> List<Record> {
 }
 
 fn Grouper.end_line(edit self, edit records: List<Record>) {
+  claim joined(records) + @open == joined(old records) + (old self).held() and @line.is_empty()
+
   continued = if @open.is_empty() { none } else { @trace.continued_by(@line) }
   if continued is none or @open.size + @line.size > @max_bytes { @end_record(edit records) }
   @trace = continued else traces.begun_by(@line)
@@ -56,5 +71,8 @@ fn Grouper.end_line(edit self, edit records: List<Record>) {
 }
 
 fn Grouper.end_record(edit self, edit records: List<Record>) {
+  claim joined(records) == joined(old records) + old @open
+  claim @open.is_empty() and @line == old @line
+
   if not @open.is_empty() { records.push(replace(edit @open, [])) }
 }

@@ -117,6 +117,9 @@ fn Source.open_newest(self, dir: Path) -> io.Appender {
 pub fn Source.append(edit self, dir: Path, packed: Packed) {
   claim if fails { identical(self, old self) }
 
+  // The books are what writers and readers are told, so they only count what's on the disk.
+  claim before History.add(_, _, _) { io.Appender.sync returned _ }
+
   var log = @open_newest(dir)
   if log.size != @history.newest().bytes { fail log.file.error(:changed) }
   log.add(packed.bytes)

@@ -25,6 +25,8 @@ pub type Store {
 
 // Opens the log in `dir`, and trims it if the limit is lower than it was.
 pub fn open(dir: Path, policy: Policy) -> Store {
+  claim if succeeds { result.bytes() <= policy.limit }
+
   var store = Store { dir, policy, sources: [] }
   for name in source.list_names(dir) { store.sources.push(source.open(dir, name)) }
   loop {
@@ -40,7 +42,14 @@ pub fn Store.shares(self) -> List<Size> {
   shares.divide(pool, @sources.map(each => copy @policy.fixed_shares.get(each.name)))
 }
 
+spec fn Store.bytes(self) -> Int { @sources.sum(each => each.history.bytes) }
+
 fn Store.demands(self) -> List<Demand> {
+  claim result.size == @sources.size and result.sum(demand => demand.wanted) == @bytes()
+  claim every at, demand in result {
+    demand.wanted == @sources[at].history.bytes and demand.share == @shares()[at]
+  }
+
   shares = @shares()
   List.filled_by(@sources.size, at => Demand {
     wanted: @sources[at].history.bytes,
@@ -93,6 +102,13 @@ fn rotation_size(share: Size, limit: Size) -> Size {
 // Trims until `incoming` more bytes fit. They count against their writer from the start, so it
 // returns false if that source is the furthest over and has nothing older to lose.
 fn Store.make_room(edit self, writer: Size, incoming: Size) -> Bool {
+  claim if succeeds and result { @bytes() + incoming <= @policy.limit }
+
+  // Only a source that's over its share is touched, or the writer if this would put it over.
+  claim before Store.change(store, at, _) {
+    store.sources[at].history.bytes + (if at == writer { incoming } else { 0 }) > store.shares()[at]
+  }
+
   loop {
     var demands = @demands()
     demands[writer].wanted += incoming
@@ -106,6 +122,9 @@ type Change = rotate | append(read Packed) | drop_on_arrival(records: Size) | tr
 
 // A change that fails may have been made, so that source is reloaded before it's changed again.
 fn Store.change(edit self, at: Size, change: Change) {
+  // Nothing is ever written that would take the log over its limit.
+  proved require if change is :append(packed) { @bytes() + packed.bytes.size <= @policy.limit }
+
   match change {
     :rotate => @sources[at].rotate(@dir)
     :append(packed) => @sources[at].append(@dir, packed)
