@@ -46,6 +46,9 @@ fn save(name: Name, take records: List<Record>) -> Receipt {
       :received(count) => saved += count
       :failed(why) => problem = why
     }
+
+    // If the shutdown ran out of time, the writer would get no receipt, and would repeat it all.
+    if saved < batch.size and listener.is_stopping() { problem = :stopping }
   }
 
   Receipt { saved_bytes: batch[..saved].sum(record => record.size), problem }

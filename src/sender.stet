@@ -81,7 +81,7 @@ fn Sender.exchange(edit self, edit link: Link) -> Bool {
   problem = receipt.problem else return input is :end
   match problem {
     :too_many_sources => fail error.other("{problem}")
-    :disk(_) => fail Disconnected { why: "{problem}" }
+    :disk(_) | :stopping => fail Disconnected { why: "{problem}" }
   }
 }
 

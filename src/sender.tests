@@ -61,6 +61,21 @@ test "whenever the daemon stops nothing is lost, and only a crash can repeat a r
   })
 }
 
+test "a shutdown during a batch that takes too long to finish repeats nothing" {
+  with_machine(() => {
+    daemon = start_daemon("--limit 100K")
+    scenarios.set_disk_fault(:slow(300ms))
+    writer = start("send api")
+    writer.type_text(scenes.numbered("x".repeat(1000), 60))
+    writer.close_input()
+    wait(3s)
+    stop(daemon)
+    scenarios.set_disk_fault(:ok)
+    _ = start_daemon("--limit 100K")
+    expect writer.wait_for_exit(5s) == 0 and counts("api").received == 60
+  })
+}
+
 test "while the disk is full a writer waits, and nothing is lost or repeated" {
   with_machine(() => {
     daemon = start_daemon()

@@ -20,13 +20,14 @@ pub type Input = bytes(List<u8>) | pause | end
 // problem, the daemon forgets the rest and closes the connection.
 pub data Receipt { saved_bytes: Size, problem: Problem? }
 
-pub type Problem = too_many_sources | disk(Text)
+pub type Problem = too_many_sources | disk(Text) | stopping
 
 Problem is Shown {
   fn text(self) -> Text {
     match self {
       :too_many_sources => "the log has as many sources as it can take"
       :disk(why) => "the daemon can't save: {why}"
+      :stopping => "the daemon is stopping"
     }
   }
 }
