@@ -14,3 +14,34 @@
 5. When I follow the log or resume from a saved position, each later record is either shown to me or named as gone, even across rotations and restarts.
 6. A reader that has stalled never delays a writer.
 7. A record that was confirmed to its writer, or shown to a reader, survives a crash or a power cut.
+
+## Other rules
+**Records**
+- A line continues the record before it if it's indented, begins with `Caused by:`, or belongs to a Python, Go or Rust trace.
+- A record is complete once the writer's input has been quiet for 250 ms. An unfinished line waits for its newline, or for the writer to end or die.
+- A record holds at most 256 KiB. A longer trace or line goes on in the next record, and loses nothing.
+- A record's time is when the daemon saved it. Sources are merged by time, so setting the clock back can change how they interleave, but never the order within one.
+
+**Space**
+- The limit counts the bytes in the log files, including some 50 for each record's header. It doesn't count the file system's own overhead. K, M and G are powers of 1,024.
+- A trim may take a source down to seven eighths of its share, and one record more. If the daemon crashes or the disk fails while it shortens a file, that whole file is dropped.
+- Records that don't fit even when their source has lost all its older ones are dropped as they arrive, and counted. They're judged about 4 KiB at a time, so a smaller share than that may keep nothing.
+- A lower limit applies as soon as the daemon starts.
+- A source counts toward the equal shares from its first record on. To retire one, stop the daemon and delete its folder.
+- There may be 1,000 sources, and more only if they have fixed shares. `send` fails for another.
+- A source's name is 1 to 64 letters, digits or `. _ - @`, and doesn't begin with a dot. Several writers may use one name.
+
+**Writers**
+- `send` exits with 0 only when all of its input is durable, or counted as dropped. With `--wait`, it exits with 1 once it has been unable to reach the daemon, or to have it save, for that long.
+- After SIGTERM, SIGINT or SIGHUP, `send` goes on for up to 5 s, to pass on its service's last words.
+- Stopping the daemon with SIGTERM repeats no record, as long as it can finish within 10 s.
+
+**Readers**
+- A position is saved after its lines are printed. So a reader that's killed, or is stopped while its output is blocked, may repeat some lines, but it skips none.
+- A source that was deleted, or that ends before the reader's position, is read from its start, with a notice.
+- Records whose file was damaged or removed by someone else are reported as `unreadable`, and `status` may still count them as kept. Damage in a source's last two writes looks like an interrupted write, and is cut off at startup.
+- On a terminal, `read` replaces control characters. A pipe gets the exact bytes.
+
+**The daemon**
+- It prints `ready` once it's listening, and creates its folder private to its user. Only one may use a folder.
+- Every command exits with 2 for a wrong command line, and with 1 for any other failure.
