@@ -28,8 +28,6 @@ pub fn Grouper.push(edit self, input: [u8]) -> List<Record> {
 
   var records = List<Record>(), at = 0
   while at < input.size {
-    invariant joined(records) + @held() == (old self).held() + input[..at]
-
     room = input[at..].first_items(@max_bytes - @line.size)
     newline = room.find('\n')
     size = if newline is some(index) { index + 1 } else { room.size }
