@@ -73,8 +73,7 @@ fn Sender.exchange(edit self, edit link: Link) -> Bool {
   @is_paused = input is :pause
 
   receipt = link.receive<Receipt>()
-  @unsaved.remove_range(0, receipt.saved_bytes)
-  @sent -= receipt.saved_bytes
+  @forget(receipt.saved_bytes)
 
   // Bytes that the daemon is only holding don't show that it can save again.
   if receipt.saved_bytes > 0 or @is_paused and receipt.problem is none { @outage.end() }
@@ -83,6 +82,15 @@ fn Sender.exchange(edit self, edit link: Link) -> Bool {
     :too_many_sources => fail error.other("{problem}")
     :disk(_) | :stopping => fail Disconnected { why: "{problem}" }
   }
+}
+
+fn Sender.forget(edit self, saved_bytes: Size) {
+  if saved_bytes > @sent {
+    fail error.other("the daemon confirmed more than it was sent")
+  }
+
+  @unsaved.remove_range(0, saved_bytes)
+  @sent -= saved_bytes
 }
 
 fn Sender.next_input(edit self) -> Input {

@@ -120,3 +120,10 @@ test "a signal does stop a writer whose input never ends" {
     expect first_file().ends_with(" unfinished\n")
   })
 }
+
+test "a receipt for more than was sent is an error" {
+  var sender = Sender { outage: Outage(0s), unsaved: [1, 2, 3], sent: 3 }
+  expect sender.forget(4) fails error.Error { .. }
+  sender.forget(2)
+  expect sender.unsaved == [3] and sender.sent == 1
+}
