@@ -119,6 +119,7 @@ pub fn Source.append(edit self, dir: Path, packed: Packed) {
 
   // The books are what writers and readers are told, so they only count what's on the disk.
   claim before History.add(_, _, _) { io.Appender.sync returned _ }
+  claim before io.Appender.sync(_) { io.Appender.add returned _ }
 
   var log = @open_newest(dir)
   if log.size != @history.newest().bytes { fail log.file.error(:changed) }
