@@ -5,18 +5,26 @@ import ./traces { Trace }
 // A longer line or trace is cut into several records, so that one writer can't fill the memory.
 pub const max_record_bytes = 256 << 10
 
+// Lines that may belong to a trace's message are held back, and so readers see them late. This is
+// the most unindented lines that are held.
+const max_message_lines = 20
+
 pub type Record = List<u8>
 type RecordLimit = Int where 1 <= it <= max_record_bytes
 
+// `undecided` is a trace that broke off in its message, and the records that have followed it. If
+// that trace resumes, they were all part of it.
 pub type Grouper {
   max_bytes: RecordLimit,
-  open: List<u8> = [],  // the record that the next line may continue
-  line: List<u8> = [],  // the start of that line
+  undecided: List<Record> = [],
+  interrupted: Trace = :plain,  // the state of that trace
+  open: List<u8> = [],          // the record that the next line may continue
+  line: List<u8> = [],          // the start of that line
   trace: Trace = :plain,
 }
 
 // The bytes that the Grouper has taken, and not yet returned in a record.
-spec fn Grouper.held(self) -> [u8] { @open + @line }
+spec fn Grouper.held(self) -> [u8] { joined(@undecided) + @open + @line }
 
 spec fn joined(records: [Record]) -> [u8] { records.flat_map(record => record) }
 
@@ -41,7 +49,7 @@ pub fn Grouper.push(edit self, input: [u8]) -> List<Record> {
 
 // The writer has gone quiet, so its last record is complete. An unfinished line still isn't.
 pub fn Grouper.pause(edit self) -> List<Record> {
-  claim joined(result) == old @open and @held() == old @line
+  claim joined(result) == joined(old @undecided) + old @open and @held() == old @line
 
   var records = List<Record>()
   @end_record(edit records)
@@ -59,18 +67,51 @@ pub fn Grouper.finish(edit self) -> List<Record> {
 }
 
 fn Grouper.end_line(edit self, edit records: List<Record>) {
-  claim joined(records) + @open == joined(old records) + (old self).held() and @line.is_empty()
+  claim joined(records) + @held() == joined(old records) + (old self).held() and @line.is_empty()
 
+  if not @undecided.is_empty() { @decide(edit records) }
   continued = if @open.is_empty() { none } else { @trace.continued_by(@line) }
-  if continued is none or @open.size + @line.size > @max_bytes { @end_record(edit records) }
-  @trace = continued else traces.begun_by(@line)
+  next = continued else traces.begun_by(@line)
+  if @open.size + @line.size > @max_bytes {
+    @end_record(edit records)
+  } else if continued is none {
+    if next is :plain and @may_be_in_message() { @hold_record() } else { @end_record(edit records) }
+  }
+
+  @trace = next
   @open.extend(@line)
   @line.clear()
 }
 
-fn Grouper.end_record(edit self, edit records: List<Record>) {
-  claim joined(records) == joined(old records) + old @open
-  claim @open.is_empty() and @line == old @line
+fn Grouper.may_be_in_message(self) -> Bool {
+  if @undecided.is_empty() { return not @open.is_empty() and @trace.is_in_message() }
+  @undecided.size < max_message_lines
+}
 
+fn Grouper.hold_record(edit self) {
+  if @undecided.is_empty() { @interrupted = @trace }
+  @undecided.push(replace(edit @open, []))
+}
+
+// Makes the undecided records one if this line resumes their trace. Lets them go if that could no
+// longer fit in a record.
+fn Grouper.decide(edit self, edit records: List<Record>) {
+  claim joined(records) + @held() == joined(old records) + (old self).held() and @line == old @line
+
+  fits = @undecided.sum(record => record.size) + @open.size + @line.size <= @max_bytes
+  if fits and @interrupted.is_resumed_by(@line) {
+    @open = @undecided.flat_map(record => copy record) + @open
+    @undecided.clear()
+    @trace = @interrupted
+  } else if not fits {
+    records.append(replace(edit @undecided, []))
+  }
+}
+
+fn Grouper.end_record(edit self, edit records: List<Record>) {
+  claim joined(records) == joined(old records) + joined(old @undecided) + old @open
+  claim @undecided.is_empty() and @open.is_empty() and @line == old @line
+
+  if not @undecided.is_empty() { records.append(replace(edit @undecided, [])) }
   if not @open.is_empty() { records.push(replace(edit @open, [])) }
 }

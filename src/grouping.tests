@@ -62,6 +62,45 @@ test "a stack trace is one record, apart from the lines and traces around it" {
     == ["before\n", trace, trace, "sold tea (2)\n"]
 }
 
+// Each is the start of a trace, up to its message's first line, and then the rest of that trace.
+const around_messages: [(Str, Str)] = [
+  ("thread 'main' panicked at src/main.rs:2:5:\nfirst\n", "stack backtrace:\n   0: rust_begin\n"),
+  ("thread 'main' panicked at 'first', main.rs:2:5\n", "note: run with `RUST_BACKTRACE=1`\n"),
+  ("panic: first\n", "\ngoroutine 1 [running]:\nmain.main()\n\t/shop/main.go:8 +0x1d\n"),
+  ("Exception in thread \"main\" shop.Closed: first\n", "\tat shop.Till.sell(Till.java:12)\n"),
+  ("java.io.IOException\n\tat f(F.java:1)\nCaused by: shop.Closed: first\n", "\tat g(G.java:1)\n"),
+  ("TypeError: first\n", "    at sell (/shop/till.js:1:7)\n"),
+  (
+    "Traceback (most recent call last):\n  File \"shop.py\", line 2\nValueError: first\n",
+    "\nThe above exception was the direct cause of the following exception:\n\n{python}\n",
+  ),
+]
+
+test "a message of several lines stays in its trace" {
+  (start, rest) = around_messages[each(0..around_messages.size)]
+  message = each("second\n", "\nsecond\n  third\nf(x)\nnote: fourth\nfifth\n")
+  trace = "{start}{message}{rest}"
+  expect group("before\n{trace}{trace}after\n") == ["before\n", trace, trace, "after\n"]
+}
+
+test "the lines after a trace that doesn't resume are records of their own" {
+  start = around_messages[each(0..around_messages.size)].0
+  var grouper = Grouper()
+  expect grouper.push("{start}sold\nerror\n here\n").is_empty()
+  records = if each(true, false) { grouper.pause() } else { grouper.push("{go}\n") }
+  expect texts(records) == [start, "sold\n", "error\n here\n"]
+}
+
+test "no more lines or bytes are held back than a message may have" {
+  (start, rest) = ("panic: first\n", "goroutine 1 [running]:\n")
+  longest = "{start}{"more\n".repeat(max_message_lines)}{rest}"
+  expect group(longest) == [longest] and group(longest, 136) == [longest]
+  expect group(longest, 135).size == max_message_lines + 2
+
+  var grouper = Grouper()
+  expect grouper.push("{start}{"more\n".repeat(max_message_lines + 1)}").size == 21
+}
+
 test "a pause ends a record, but never a line" {
   var grouper = Grouper()
   expect grouper.push("error\n at f\nhalf").is_empty()
@@ -81,6 +120,7 @@ table Piece | text: Str {
   indent    | " "
   traceback | "Traceback (most recent call last):\n"
   go_panic  | "panic: no\n"
+  goroutine | "goroutine 1 [running]:\n"
 }
 
 test "the records are the stream, however it arrives" (pieces: List<Piece>, limit: u8) {
