@@ -4,10 +4,11 @@
 - **How are shares set?** The spec doesn't say. `--share NAME=SIZE` fixes a source's share, and the other sources split the rest of the limit equally. So a new source shrinks those equal shares, but never a fixed one.
 - **What should a writer do while the daemon is down, or the disk is failing?** It waits, so its service blocks once the pipe is full. Dropping instead would lose records that nobody could count.
 - **Is a repeat better than a loss?** We take it to be. If the daemon crashes between saving records and confirming them, the writer sends them again, and they're stored twice.
+- **Where does a message of several lines end, if nothing follows it?** Python's last exception has no end mark, and nor does a second Rust panic without a backtrace, so their later lines can't be told from the service's next log lines. We join as many as Python's quoted `raise` has `\n`s. Any other unindented line begins a record, which falls short of rule 1. Joining all until the writer is quiet would bury a busy service's ordinary lines in its trace.
 - **Who may use the log?** Anyone who may open the socket can read it all, and write under any name.
 
 ## Rules that must always hold
-1. My lines come back as I wrote them and in order, never mixed with another writer's, and my stack traces stay in one piece.
+1. My lines come back as I wrote them and in order, never mixed with another writer's, and my stack traces stay in one piece. The limits are the open question about messages, and those under Records.
 2. For each source, records received equal records kept plus records reported dropped.
 3. While my source is within its share, it loses nothing, however noisy the others are.
 4. The log's files never hold more bytes than the limit.
@@ -18,7 +19,7 @@
 ## Other rules
 **Records**
 - A line continues the record before it if it's indented, begins with `Caused by:`, or belongs to a Python, Go or Rust trace.
-- A trace's message may have 20 more unindented lines, if the trace resumes after them: with a Java or Node frame, a goroutine, Rust's backtrace or its note about one, or a chained Python exception. So up to 20 records after a message are held back until that's known, and ordinary lines are joined to a trace if it seems to resume after them.
+- A trace's message may have 20 more unindented lines, if the trace resumes after them: with a Java or Node frame, a goroutine, Rust's backtrace or its note about one, or a chained Python exception. So up to 20 records after a message are held back until that's known, and ordinary lines are joined to a trace if it seems to resume after them. A line that looks like the start of another trace ends the message.
 - A record is complete once the writer's input has been quiet for 250 ms. An unfinished line waits for its newline, or for the writer to end or die.
 - A record holds at most 256 KiB. A longer trace or line goes on in the next record, and loses nothing.
 - A record's time is when the daemon saved it. Sources are merged by time, so setting the clock back can change how they interleave, but never the order within one.

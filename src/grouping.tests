@@ -83,6 +83,21 @@ test "a message of several lines stays in its trace" {
   expect group("before\n{trace}{trace}after\n") == ["before\n", trace, trace, "after\n"]
 }
 
+test "Python's last message has as many lines as its `raise` shows" {
+  (code, message) = each(
+    (`raise ValueError('first\nsecond')`, "first\nsecond"),
+    (`raise ValueError(f"first\n\n{detail}\nfourth")`, "first\n\n  third\nfourth"),
+    ("raise ValueError('first\\nsecond')\n    ^^^^^", "first\nsecond"),
+    (`raise ValueError('C:\\new')`, `C:\new`),
+    (`int('first\nsecond')`, `invalid literal for int() with base 10: 'first\nsecond'`),
+    ("raise Closed(f('a\\nb'))\n  File \"shop.py\", line 9, in f", "first"),
+  )
+
+  frames = "Traceback (most recent call last):\n  File \"shop.py\", line 2\n    {code}\n"
+  trace = "{frames}ValueError: {message}\n"
+  expect group("{trace}{trace}after\n") == [trace, trace, "after\n"]
+}
+
 test "the lines after a trace that doesn't resume are records of their own" {
   start = around_messages[each(0..around_messages.size)].0
   var grouper = Grouper()

@@ -23,6 +23,10 @@ expect_text "$(stat -c %a logs)" 700
 python3 -c 'import json; json.loads("")' 2> trace || true
 logsink send python < trace
 expect_text "$(logsink read python --position place | cut -d' ' -f3 | uniq)" 1
+printf '%s\n' 'raise ValueError("first\nsecond")' > raises.py
+python3 raises.py 2>&1 | logsink send message
+expect_text "$(logsink read message --position place | untimed | tail -2)" "message 1 + ValueError: first
+message 1 + second"
 
 seq 10000 | logsink send noisy
 set -- $(logsink status | grep noisy)
