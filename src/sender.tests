@@ -3,7 +3,10 @@ import ./scenes { counts, run, start, start_daemon, stop, with_machine }
 
 with scenarios
 
-fn first_file() -> Text { read_file("logs/api/000000000001.log") else "" }
+// Returns the files that hold the first few records. A restart begins a new one.
+fn first_files() -> Text {
+  List.filled_by(4, n => read_file("logs/api/{(n + 1).zero_pad(12)}.log") else "").join("")
+}
 
 test "a writer that starts before the daemon waits for it, and says so once" {
   with_machine(() => {
@@ -39,7 +42,7 @@ test "a restart in the middle of a line neither splits it nor repeats anything" 
     _ = start_daemon()
     writer.close_input()
     expect writer.wait_for_exit(5s) == 0
-    expect counts("api").received == 2 and first_file().ends_with(" error\n at f\n")
+    expect counts("api").received == 2 and first_files().ends_with(" error\n at f\n")
   })
 }
 
@@ -55,7 +58,7 @@ test "whenever the daemon stops nothing is lost, and only a crash can repeat a r
     _ = start_daemon()
     expect writer.wait_for_exit(5s) == 0
 
-    var words = first_file().lines().filter_map(line => line.words().last())
+    var words = first_files().lines().filter_map(line => line.words().last())
     if is_crash { words.dedup() }
     expect words == ["one", "two"]
   })
@@ -91,7 +94,7 @@ test "while the disk is full a writer waits, and nothing is lost or repeated" {
 
     scenarios.set_disk_fault(:ok)
     expect writer.wait_for_exit(5s) == 0
-    expect first_file().lines().filter_map(line => line.words().last()) == ["one", "two", "three"]
+    expect first_files().lines().filter_map(line => line.words().last()) == ["one", "two", "three"]
   })
 }
 
@@ -104,7 +107,7 @@ test "after a signal, a writer still passes on its service's last words" {
     wait(2s)
     writer.type_text("goodbye\n")
     writer.close_input()
-    expect writer.wait_for_exit(1s) == 0 and first_file().ends_with(" goodbye\n")
+    expect writer.wait_for_exit(1s) == 0 and first_files().ends_with(" goodbye\n")
   })
 }
 
@@ -117,7 +120,7 @@ test "a signal does stop a writer whose input never ends" {
     writer.signal(:term)
     expect writer.wait_for_exit(6s) == 1
     wait(1s)
-    expect first_file().ends_with(" unfinished\n")
+    expect first_files().ends_with(" unfinished\n")
   })
 }
 

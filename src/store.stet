@@ -21,6 +21,7 @@ pub type Store {
   policy: Policy,
   pub readonly sources: List<Source>,
   in_doubt: Set<Size> = Set(),  // the positions of the sources whose last change failed
+  begun: Set<Size> = Set(),     // and of those whose newest file holds nothing from an earlier run
 }
 
 // Opens the log in `dir`, and trims it if the limit is lower than it was.
@@ -66,7 +67,8 @@ pub fn Store.receive(edit self, name: Name, records: [Record], now: Moment) -> S
   if @in_doubt.has(writer) { @reload(writer) }
 
   file_bytes = rotation_size(@shares()[writer], @policy.limit)
-  if @sources[writer].history.newest().bytes >= file_bytes { @change(writer, :rotate) }
+  if @needs_new_file(writer, file_bytes) { @change(writer, :rotate) }
+  @begun.add(writer)
 
   newest = @sources[writer].history.newest()
   packed = log_format.pack(records, newest.last(), now, file_bytes - newest.bytes)
@@ -91,6 +93,13 @@ fn Store.find_or_create(edit self, name: Name) -> Size {
   if @sources.size >= max_sources and not @policy.fixed_shares.has(name) { fail TooManySources {} }
   @sources.push(source.open(@dir, name))
   @sources.size - 1
+}
+
+// An earlier run's file is never added to. If that run was killed just after a sync had failed, the
+// file's end reads back but isn't on the disk, and a power cut would take what follows it too.
+fn Store.needs_new_file(self, at: Size, file_bytes: Size) -> Bool {
+  newest = @sources[at].history.newest()
+  newest.bytes >= file_bytes or (newest.records > 0 and not @begun.has(at))
 }
 
 // It's quickest to trim a whole file, so a file is small beside its source's share. It's small

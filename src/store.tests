@@ -112,6 +112,40 @@ test "whichever change fails, a file that's gone is counted as dropped" {
   expect store.settled("api").history.dropped == on_disk("api").first - 1
 }
 
+// Returns the text of each record that can be read from a source's files.
+fn readable(name: Name) -> List<Text> {
+  var texts = List<Text>()
+  for file in io.list_names("logs/{name}").filter(file => file.ends_with(".log")) {
+    for line in io.read("logs/{name}/{file}").split('\n') {
+      if log_format.parse(concat([line, "\n"])) is some(entry) {
+        texts.push(entry.text.utf8_lossy())
+      }
+    }
+  }
+
+  texts
+}
+
+fn Store.send_word(edit self, word: Str) { _ = @receive("api", [copy word.bytes], Clock.now()) }
+
+test "confirmed records outlast a failed sync, a kill before it's cut off, and a power cut" {
+  var store = new_store(1 << 20)
+  store.send_word("before")
+  Fs.failing_changes = [1, 0]  // The write works, but its sync fails, and so does the cut.
+  expect store.send("api", 1, size: each(10, 5000)) fails io.Error { .. }
+  Disk.kill_process()
+  Disk.lose_added_bytes()
+  expect Disk.has_lost_writes()
+
+  store = new_store(1 << 20)
+  store.send_word("after")
+  Disk.restart(each(0..4))
+  expect new_store(1 << 20).sources[0].history.received == 3
+
+  // The record that was never confirmed may or may not be there.
+  expect readable("api").filter(text => not text.starts_with("x")) == ["before", "after"]
+}
+
 test "records that someone deletes from a running log count as dropped" {
   var store = new_store(50_000)
   store.send("api", 7)
