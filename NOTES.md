@@ -47,5 +47,6 @@
 - On a terminal, `read` replaces control characters. A pipe gets the exact bytes.
 
 **The daemon**
+- If it rereads a source's folder after a failure, and finds a log file that someone else numbered beyond the last record, it treats that as a failing disk until the file is removed or the daemon restarts.
 - It prints `ready` once it's listening, and creates its folder private to its user. Only one may use a folder.
 - Every command exits with 2 for a wrong command line, and with 1 for any other failure.

@@ -77,6 +77,8 @@ pub fn open(dir: Path, name: Name) -> Source {
 
 // Reads the books again after a failure, which may or may not have changed the folder.
 pub fn Source.reload(edit self, dir: Path) {
+  claim @history.received == old @history.received and @name == old @name
+
   // What a failed write leaves may read back without being on the disk, so it can't be kept.
   newest = @history.newest()
   if io.stat(@path(dir, newest.after)) is some(file) and file.size > newest.bytes {
@@ -86,11 +88,22 @@ pub fn Source.reload(edit self, dir: Path) {
 
   var found = open(dir, @name)
 
+  // A drop that was reported as failed did happen. Its records will be sent and counted again.
+  if found.history.received > @history.received and found.history.is_empty() {
+    io.rename(@path(dir, found.history.received), @path(dir, @history.received))
+    found = open(dir, @name)
+  }
+
   // Someone has removed files. Readers have seen those records' numbers, so they can't be reused.
   if found.history.received < @history.received {
     io.save("{dir}/{@name}/id", @id)
     @create_next_file(dir)
     found = open(dir, @name)
+  }
+
+  // Only a file that someone else added can still make a difference, and no writer sent that.
+  if found.history.received != @history.received {
+    fail io.error(@path(dir, found.history.newest().after), :changed)
   }
 
   self = found

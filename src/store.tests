@@ -146,6 +146,35 @@ test "confirmed records outlast a failed sync, a kill before it's cut off, and a
   expect readable("api").filter(text => not text.starts_with("x")) == ["before", "after"]
 }
 
+test "whichever two changes fail, a retry is counted once and outlasts a power cut" {
+  var store = new_store(9_000)
+  store.send("api", 9)
+  size = each(950, 10_000)  // The larger is dropped as it arrives.
+  Fs.failing_changes = [each(0..24), each(0, 1, 99)]
+  loop {
+    store.send("api", 1, size) catch _ { continue }
+    break
+  }
+
+  Fs.failing_changes = []
+  expect store.sources[0].history.received == 10
+  Disk.restart(each(0..3))
+  expect new_store(9_000).sources == store.sources
+}
+
+test "a file that someone adds to a running log isn't counted as received" {
+  var store = new_store(50_000)
+  store.send("api", 2)
+  Fs.failing_changes = [0]
+  expect store.send("api", 1) fails io.Error { .. }
+  io.save("logs/api/000000000050.log", "")
+  expect store.send("api", 1) fails io.Error { reason: :changed, .. }
+
+  io.remove("logs/api/000000000050.log")
+  store.send("api", 1)
+  expect store.sources[0].history.received == 3
+}
+
 test "records that someone deletes from a running log count as dropped" {
   var store = new_store(50_000)
   store.send("api", 7)
