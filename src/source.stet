@@ -50,6 +50,8 @@ pub fn list_names(dir: Path) -> List<Name> {
 // Reads a source's books from its folder, and cuts off any write that was interrupted. Creates the
 // source if it's new.
 pub fn open(dir: Path, name: Name) -> Source {
+  claim if succeeds { result.name == name }
+
   folder: Path = "{dir}/{name}"
   io.make_folders(folder)
   _ = file_changes.remove_temps(folder)
@@ -129,10 +131,15 @@ fn Source.open_newest(self, dir: Path) -> io.Appender {
 
 pub fn Source.append(edit self, dir: Path, packed: Packed) {
   claim if fails { identical(self, old self) }
+  claim if succeeds {
+    @history.received == old @history.received + packed.records
+      and @history.dropped == old @history.dropped
+      and @history.bytes == old @history.bytes + packed.bytes.size
+  }
 
   // The books are what writers and readers are told, so they only count what's on the disk.
   claim before History.add(_, _, _) { io.Appender.sync returned _ }
-  claim before io.Appender.sync(_) { io.Appender.add returned _ }
+  claim before io.Appender.sync(log) { io.Appender.add returned _ and log.added == packed.bytes }
 
   var log = @open_newest(dir)
   if log.size != @history.newest().bytes { fail log.file.error(:changed) }
@@ -156,6 +163,7 @@ fn Source.create_next_file(self, dir: Path) {
 // Drops the oldest file's records, or as many of them as fit in `max_bytes`, and at least one.
 pub fn Source.trim(edit self, dir: Path, max_bytes: Int) {
   require not @history.is_empty()
+  claim @history.received == old @history.received and @name == old @name
 
   if @history.files.size == 1 { @rotate(dir) }
   oldest = copy @history.files[0]

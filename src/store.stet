@@ -45,6 +45,10 @@ pub fn Store.shares(self) -> List<Size> {
 
 spec fn Store.bytes(self) -> Int { @sources.sum(each => each.history.bytes) }
 
+spec fn Store.counts(self) -> [(Name, Size)] {
+  @sources.map(each => (each.name, each.history.received))
+}
+
 fn Store.demands(self) -> List<Demand> {
   claim result.size == @sources.size and result.sum(demand => demand.wanted) == @bytes()
   claim every at, demand in result {
@@ -62,6 +66,35 @@ fn Store.demands(self) -> List<Demand> {
 // when it returns, or else durably counted as dropped.
 pub fn Store.receive(edit self, name: Name, records: [Record], now: Moment) -> Size {
   require records.size > 0
+  claim if succeeds { 1 <= result <= records.size }
+
+  // The writer's count rises by just what's returned. No other count moves, nor any after a
+  // failure.
+  spec writer_at = (old @sources).find_where(each => each.name == name) else old @sources.size
+  claim old @sources.size <= @sources.size <= max(old @sources.size, writer_at + 1)
+  claim every at, was in old @sources {
+    @sources[at].name == was.name
+      and @sources[at].history.received
+        == was.history.received + if succeeds and at == writer_at { result } else { 0 }
+  }
+
+  // A new source's count starts from what its folder already had.
+  claim if succeeds and writer_at == old @sources.size {
+    @sources.get(writer_at) is some(added)
+      and added.name == name
+      and any source.open(_, _) returned opened {
+        added.history.received == opened.history.received + result
+      }
+  }
+
+  // What's written is the first of these records, numbered on from the source's last.
+  claim before Source.append(to, _, packed) {
+    to.name == name
+      and last log_format.pack(given, after, _, _) returned made
+      and given == records
+      and after == to.history.received
+      and made == packed
+  }
 
   writer = @find_or_create(name)
   if @in_doubt.has(writer) { @reload(writer) }
@@ -83,6 +116,8 @@ pub fn Store.receive(edit self, name: Name, records: [Record], now: Moment) -> S
 
 // Returns a source with books that are sure to match its folder, even after a trim that failed.
 pub fn Store.settled(edit self, name: Name) -> Source {
+  claim @counts() == (old self).counts()
+
   at = @sources.find_where(each => each.name == name) else panic("a source is never removed")
   if @in_doubt.has(at) { @reload(at) }
   @sources[at]
@@ -112,6 +147,7 @@ fn rotation_size(share: Size, limit: Size) -> Size {
 // returns false if that source is the furthest over and has nothing older to lose.
 fn Store.make_room(edit self, writer: Size, incoming: Size) -> Bool {
   claim if succeeds and result { @bytes() + incoming <= @policy.limit }
+  claim @counts() == (old self).counts()
 
   // Only a source that's over its share is touched, or the writer if this would put it over.
   claim before Store.change(store, at, _) {
