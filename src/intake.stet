@@ -22,6 +22,9 @@ pub fn serve_writer(edit connection: Connection, name: Name) {
 }
 
 fn answer_inputs(edit connection: Connection, name: Name, edit grouper: Grouper) {
+  // A receipt only comes from saving.
+  claim before wire.send<Receipt>(_, receipt) { last save returned saved and receipt == saved }
+
   loop {
     connection.mark_idle()
     input = wire.receive<Input>(edit connection, wire.max_request_bytes)
@@ -37,8 +40,26 @@ fn answer_inputs(edit connection: Connection, name: Name, edit grouper: Grouper)
   }
 }
 
+// How many records the store has said that it received.
+spec fn taken() -> Int {
+  keeper.receive.calls.sum(call => if call.result is some(:received(count)) { count } else { 0 })
+}
+
 // It takes one turn at the store for each file's worth, so a flood doesn't keep others waiting.
 fn save(name: Name, take records: List<Record>) -> Receipt {
+  // The store is offered each record until it takes it, and never again.
+  claim before keeper.receive(source, batch, from) {
+    source == name and batch == old records and from == taken()
+  }
+
+  // The receipt is for just the records that it took, which is all of them if there's no problem.
+  claim if succeeds {
+    taken() <= (old records).size
+      and result.saved_bytes == (old records)[..taken()].sum(record => record.size)
+  }
+
+  claim if succeeds and result.problem is none { taken() == (old records).size }
+
   batch = Frozen.of(records)
   var saved = 0, problem: wire.Problem? = none
   while saved < batch.size and problem is none {

@@ -28,7 +28,14 @@ type Sender {
   is_paused: Bool = false,
   has_ended: Bool = false,
   read_failure: io.Error? = none,
+  input: ProofOnly<List<u8>> = proof_only([]),                   // all that has been read
+  confirmed: ProofOnly<Tally> = proof_only(Tally { bytes: 0 }),  // the sum of the receipts
 }
+  // It keeps all that it has read, in order, but for as many bytes as the daemon has confirmed.
+  claim 0 <= @confirmed.bytes <= @input.size and @unsaved == @input[@confirmed.bytes..]
+  claim @sent <= @unsaved.size
+
+spec data Tally { bytes: Int }
 
 // Returns once the input has ended and all of it is saved.
 pub fn send(daemon: net.Host, name: Name, patience: Duration) {
@@ -42,6 +49,8 @@ pub fn send(daemon: net.Host, name: Name, patience: Duration) {
 }
 
 fn send_all(daemon: net.Host, name: Name, patience: Duration) {
+  claim if succeeds { last Sender.exchange returned true }
+
   var sender = Sender { outage: Outage(patience) }
   loop {
     sender.connect_and_send(daemon, name) catch Disconnected(cause) {
@@ -59,6 +68,9 @@ fn send_all(daemon: net.Host, name: Name, patience: Duration) {
 }
 
 fn Sender.connect_and_send(edit self, daemon: net.Host, name: Name) {
+  // The daemon forgets what it hadn't confirmed, so each connection begins with all of that.
+  claim before Sender.exchange(sender, _) { Sender.exchange called or sender.sent == 0 }
+
   var link = client.connect(daemon, :write(name))
   @sent = 0
   @is_paused = false
@@ -67,6 +79,22 @@ fn Sender.connect_and_send(edit self, daemon: net.Host, name: Name) {
 
 // Sends one Input and waits for its receipt. Returns true if that was the last.
 fn Sender.exchange(edit self, edit link: Link) -> Bool {
+  claim before Sender.forget(_, saved_bytes) {
+    last Link.receive<Receipt> returned receipt and saved_bytes == receipt.saved_bytes
+  }
+
+  claim Sender.forget.calls.size <= 1
+
+  // What counts as sent is just what was sent.
+  claim before Link.send<Input>(_, message) {
+    last Sender.next_input returned next and message == next
+  }
+
+  claim before Link.receive<Receipt>(_) { Link.send<Input> returned _ }
+
+  // It only finishes once the input has ended, and every byte of it is confirmed.
+  claim if succeeds and result { @has_ended and @confirmed.bytes == @input.size }
+
   input = @next_input()
   link.send(input)
   @sent = @unsaved.size
@@ -77,7 +105,14 @@ fn Sender.exchange(edit self, edit link: Link) -> Bool {
 
   // Bytes that the daemon is only holding don't show that it can save again.
   if receipt.saved_bytes > 0 or @is_paused and receipt.problem is none { @outage.end() }
-  problem = receipt.problem else return input is :end
+  problem = receipt.problem else {
+    if input is :end and not @unsaved.is_empty() {
+      fail error.other("the daemon confirmed less than it was sent")
+    }
+
+    return input is :end
+  }
+
   match problem {
     :too_many_sources => fail error.other("{problem}")
     :disk(_) | :stopping => fail Disconnected { why: "{problem}" }
@@ -85,15 +120,30 @@ fn Sender.exchange(edit self, edit link: Link) -> Bool {
 }
 
 fn Sender.forget(edit self, saved_bytes: Size) {
+  claim fails == (saved_bytes > old @sent)
+  claim if succeeds {
+    @unsaved == (old @unsaved)[saved_bytes..] and @sent == old @sent - saved_bytes
+  } else {
+    @unsaved == old @unsaved and @sent == old @sent
+  }
+
   if saved_bytes > @sent {
     fail error.other("the daemon confirmed more than it was sent")
   }
 
   @unsaved.remove_range(0, saved_bytes)
   @sent -= saved_bytes
+  @confirmed = proof_only(Tally { bytes: @confirmed.bytes + saved_bytes })
 }
 
 fn Sender.next_input(edit self) -> Input {
+  claim @sent == old @sent and (old @unsaved).is_prefix_of(@unsaved)
+  claim match result {
+    :bytes(bytes) => bytes == @unsaved[@sent..]
+    :pause => @sent == @unsaved.size
+    :end => @sent == @unsaved.size and @has_ended
+  }
+
   if @sent == @unsaved.size and not @has_ended {
     @read_within(if @is_paused { forever } else { quiet_time })
   }
@@ -110,9 +160,15 @@ fn Sender.read_within(edit self, patience: Duration) {
 }
 
 fn Sender.read_chunk(edit self) -> Bool {
+  claim Stdin.read.calls.size == 1
+  claim every Stdin.read(_) returned answer {
+    @input == old @input + if answer is :ok(chunk) { chunk } else { [] }
+  }
+
   match Stdin.read(64 << 10) {
     :ok(chunk) => {
       @unsaved.extend(chunk)
+      @input = proof_only(@input + chunk)
       return true
     }
     :timed_out | :canceled => {}

@@ -1,4 +1,5 @@
-import server/scenarios { read_file, wait }
+import server/listener
+import server/scenarios { main_host, read_file, wait }
 import ./scenes { counts, run, start, start_daemon, stop, with_machine }
 
 with scenarios
@@ -125,8 +126,40 @@ test "a signal does stop a writer whose input never ends" {
 }
 
 test "a receipt for more than was sent is an error" {
-  var sender = Sender { outage: Outage(0s), unsaved: [1, 2, 3], sent: 3 }
+  var sender = Sender {
+    outage: Outage(0s),
+    unsaved: [1, 2, 3],
+    sent: 3,
+    input: proof_only([1, 2, 3]),
+  }
+
   expect sender.forget(4) fails error.Error { .. }
   sender.forget(2)
   expect sender.unsaved == [3] and sender.sent == 1
+}
+
+test "a writer doesn't exit with 0 if the daemon's last receipt leaves some input unconfirmed" {
+  with_machine(() => main_host().run_function(() => {
+    writer = start("send api")
+    writer.type_text("one\n")
+    writer.close_input()
+    _ = tasks.race(
+      () => listener.serve(
+        net.socket_at("sock"),
+        0,
+        listener.Options {},
+        _ => {},
+        connection => {
+          _ = wire.receive<wire.Request>(edit connection, 100)
+          loop {
+            _ = wire.receive<Input>(edit connection, 100)
+            wire.send(edit connection, Receipt { saved_bytes: 1, problem: none })
+          }
+        },
+        (_, _) => {},
+      ),
+      () => wait(5s),
+    )
+    expect writer.wait_for_exit(1s) == 1 and writer.stderr().contains("confirmed less")
+  }))
 }
