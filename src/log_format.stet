@@ -100,11 +100,35 @@ pub fn sound_part(contents: [u8], after: Size) -> LogFile {
   sound
 }
 
+// The least that a trim can take, which is the file's first record. If that or the second is
+// damaged, this allows for the whole file.
+pub spec fn least_trim(contents: [u8], file: LogFile) -> Int {
+  first = parse(contents) else return contents.size
+  second = parse(contents[first.size..]) else return contents.size
+  if second.number == file.after + 2 and file.records >= 2 { first.size } else { contents.size }
+}
+
 // Returns the end of `file` that's left once as many records are dropped as fit in `max_bytes`, and
 // at least one. Returns none if that leaves no record.
-pub fn rest_after_trim(contents: [u8], file: LogFile, max_bytes: Int) -> LogFile? {
+pub fn rest_after_trim(contents: [u8], file: LogFile, max_bytes: Size) -> LogFile? {
+  claim contents.size - (result?.bytes else 0) <= max(max_bytes, least_trim(contents, file))
+
+  // What's left begins with a whole record, and the books are told its number.
+  claim if result is some(rest) {
+    rest.bytes <= contents.size
+      and rest.last() == file.last()
+      and parse(contents[contents.size - rest.bytes..]) is some(first)
+      and first.number == rest.after + 1
+  }
+
   var rest: LogFile? = none, at = 0
   while at < contents.size and (at <= max_bytes or rest is none) {
+    invariant if rest is some(kept) {
+      contents.size - kept.bytes <= max(max_bytes, least_trim(contents, file))
+    } else {
+      at == 0 or least_trim(contents, file) == contents.size or at == least_trim(contents, file)
+    }
+
     entry = parse(contents[at..]) else {
       at += skip_damage(contents[at..])
       continue

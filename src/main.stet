@@ -13,6 +13,9 @@ import ./source { Name }
 import ./store { Policy }
 import ./wire { Query }
 
+// Nothing trims a source but the two functions whose claims say when they may.
+claim never uses source.Source.trim except [store.open, store.Store.receive]
+
 // Collects many programs' logs in a limited amount of disk.
 data Logsink {
   socket: cli.File,  // the daemon's Unix socket

@@ -47,7 +47,7 @@ pub fn source_to_trim(demands: [Demand], limit: Size) -> Size? {
 
 // Returns the most bytes that one trim may take from a source that's over its share. It's somewhat
 // more than the excess, so that a whole file can usually go, which takes no copying.
-pub fn Demand.most_to_trim(self) -> Int {
+pub fn Demand.most_to_trim(self) -> Size {
   require @wanted > @share
   claim result >= @wanted - @share
   claim (@wanted - result) * 8 >= @share * 7

@@ -160,10 +160,22 @@ fn Source.create_next_file(self, dir: Path) {
   io.open_to_write(@path(dir, @history.received)).sync()
 }
 
+spec fn Source.bytes_lost_since(self, was: Source) -> Int { was.history.bytes - @history.bytes }
+
 // Drops the oldest file's records, or as many of them as fit in `max_bytes`, and at least one.
-pub fn Source.trim(edit self, dir: Path, max_bytes: Int) {
+pub fn Source.trim(edit self, dir: Path, max_bytes: Size) {
   require not @history.is_empty()
   claim @history.received == old @history.received and @name == old @name
+
+  // It takes no more than it may, or else one record, unless the oldest file isn't as it was left.
+  spec target = (old @history).files[0]
+  claim 0 <= @bytes_lost_since(old self) <= target.bytes
+  claim @bytes_lost_since(old self) <= max_bytes
+    or io.read failed io.Error { reason: :missing, .. }
+    or any io.read(_, _) returned contents {
+      contents.size != target.bytes
+        or @bytes_lost_since(old self) <= log_format.least_trim(contents, target)
+    }
 
   if @history.files.size == 1 { @rotate(dir) }
   oldest = copy @history.files[0]

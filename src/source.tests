@@ -50,6 +50,25 @@ test "a trim takes just the whole records that it may, and at least one" {
   expect open(dir, "api") == api
 }
 
+test "a trim drops all of a file that someone has removed or cut short, and no other" {
+  var api = with_two_files()
+  if each(true, false) {
+    io.remove("logs/api/000000000001.log")
+  } else {
+    Fs.files["logs/api/000000000001.log"].truncate(100)
+  }
+
+  api.trim(dir, 1)
+  expect api.history.dropped == 3 and open(dir, "api") == api
+}
+
+test "a trim goes past a damaged record, and keeps the next whole one" {
+  var api = with_two_files()
+  Fs.files["logs/api/000000000001.log"][50] ^= 1
+  api.trim(dir, 1)
+  expect api.history.dropped == 2 and api.history.bytes == 3 * 45 and open(dir, "api") == api
+}
+
 test "a power cut while a file is shortened leaves sound books, and no other file" {
   var api = with_two_files()
   Disk.power_loss_after = each(0..10)

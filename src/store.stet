@@ -27,6 +27,7 @@ pub type Store {
 // Opens the log in `dir`, and trims it if the limit is lower than it was.
 pub fn open(dir: Path, policy: Policy) -> Store {
   claim if succeeds { result.bytes() <= policy.limit }
+  claim before Store.change(store, at, change) { store.is_fair(at, change, writer: 0, incoming: 0) }
 
   var store = Store { dir, policy, sources: [] }
   for name in source.list_names(dir) { store.sources.push(source.open(dir, name)) }
@@ -37,22 +38,59 @@ pub fn open(dir: Path, policy: Policy) -> Store {
   }
 }
 
+// A source has its fixed share, or else an equal part of what the fixed shares leave.
+spec fn Store.share_of(self, name: Name) -> Int {
+  pool = @policy.limit - @policy.fixed_shares.values().sum()
+  @policy.fixed_shares.get(name) else pool / max(@sharers(), 1)
+}
+
+spec fn Store.sharers(self) -> Int {
+  @sources.count(each => not @policy.fixed_shares.has(each.name))
+}
+
+// The sources, their counts and their shares are as they were.
+spec fn Store.has_counts_of(self, was: Store) -> Bool {
+  identical(@policy, was.policy)
+    and @sharers() == was.sharers()
+    and @sources.size == was.sources.size
+    and every at, each in was.sources {
+      @sources[at].name == each.name and @sources[at].history.received == each.history.received
+    }
+}
+
 // Returns each source's share, in the order of `sources`.
 pub fn Store.shares(self) -> List<Size> {
+  claim result.size == @sources.size
+  claim every at, share in result { share == @share_of(@sources[at].name) }
+
   pool = @policy.limit - @policy.fixed_shares.values().sum()
   shares.divide(pool, @sources.map(each => copy @policy.fixed_shares.get(each.name)))
 }
 
 spec fn Store.bytes(self) -> Int { @sources.sum(each => each.history.bytes) }
 
-spec fn Store.counts(self) -> [(Name, Size)] {
-  @sources.map(each => (each.name, each.history.received))
+// How far a source is over its share, with `incoming` more bytes for `writer`.
+spec fn Store.excess(self, at: Int, writer: Int, incoming: Int) -> Int {
+  @sources[at].history.bytes
+    + (if at == writer { incoming } else { 0 })
+    - @share_of(@sources[at].name)
+}
+
+// A trim is only for a log that's too full. It's of the source that's furthest over its share, and
+// may not take more than that excess and an eighth of the share.
+spec fn Store.is_fair(self, at: Int, change: Change, writer: Int, incoming: Int) -> Bool {
+  excess = @excess(at, writer, incoming)
+  @bytes() + incoming > @policy.limit
+    and excess > 0
+    and (every other in 0..@sources.size { @excess(other, writer, incoming) <= excess })
+    and change is :trim(max_bytes)
+    and max_bytes <= excess + @share_of(@sources[at].name) / 8
 }
 
 fn Store.demands(self) -> List<Demand> {
   claim result.size == @sources.size and result.sum(demand => demand.wanted) == @bytes()
   claim every at, demand in result {
-    demand.wanted == @sources[at].history.bytes and demand.share == @shares()[at]
+    demand.wanted == @sources[at].history.bytes and demand.share == @share_of(@sources[at].name)
   }
 
   shares = @shares()
@@ -87,6 +125,20 @@ pub fn Store.receive(edit self, name: Name, records: [Record], now: Moment) -> S
       }
   }
 
+  // A neighbor that's within its share loses nothing.
+  claim every at, was in old @sources {
+    if at != writer_at and was.history.bytes <= @share_of(was.name) { identical(@sources[at], was) }
+  }
+
+  // Nor does the writer, if this keeps it within its share and its last change didn't fail.
+  claim if (old @sources).get(writer_at) is some(was) and not (old @in_doubt).has(writer_at) {
+    every log_format.pack(_, _, _, _) returned packed {
+      if was.history.bytes + packed.bytes.size <= @share_of(name) {
+        @sources[writer_at].history.dropped == was.history.dropped
+      }
+    }
+  }
+
   // What's written is the first of these records, numbered on from the source's last.
   claim before Source.append(to, _, packed) {
     to.name == name
@@ -116,7 +168,7 @@ pub fn Store.receive(edit self, name: Name, records: [Record], now: Moment) -> S
 
 // Returns a source with books that are sure to match its folder, even after a trim that failed.
 pub fn Store.settled(edit self, name: Name) -> Source {
-  claim @counts() == (old self).counts()
+  claim @has_counts_of(old self)
 
   at = @sources.find_where(each => each.name == name) else panic("a source is never removed")
   if @in_doubt.has(at) { @reload(at) }
@@ -147,14 +199,23 @@ fn rotation_size(share: Size, limit: Size) -> Size {
 // returns false if that source is the furthest over and has nothing older to lose.
 fn Store.make_room(edit self, writer: Size, incoming: Size) -> Bool {
   claim if succeeds and result { @bytes() + incoming <= @policy.limit }
-  claim @counts() == (old self).counts()
+  claim @has_counts_of(old self)
 
-  // Only a source that's over its share is touched, or the writer if this would put it over.
-  claim before Store.change(store, at, _) {
-    store.sources[at].history.bytes + (if at == writer { incoming } else { 0 }) > store.shares()[at]
+  claim before Store.change(store, at, change) { store.is_fair(at, change, writer, incoming) }
+
+  // A source within its share is left just as it was, and a write that keeps it there is let in.
+  claim every at, was in old @sources {
+    if (old self).excess(at, writer, incoming) <= 0 { identical(@sources[at], was) }
   }
 
+  claim if succeeds and not result { @excess(writer, writer, incoming) > 0 }
+
   loop {
+    invariant @has_counts_of(old self)
+    invariant every at, was in old @sources {
+      if (old self).excess(at, writer, incoming) <= 0 { identical(@sources[at], was) }
+    }
+
     var demands = @demands()
     demands[writer].wanted += incoming
     at = shares.source_to_trim(demands, @policy.limit) else return true
@@ -163,12 +224,45 @@ fn Store.make_room(edit self, writer: Size, incoming: Size) -> Bool {
   }
 }
 
-type Change = rotate | append(read Packed) | drop_on_arrival(records: Size) | trim(max_bytes: Int)
+type Change = rotate | append(read Packed) | drop_on_arrival(records: Size) | trim(max_bytes: Size)
+
+spec fn Change.records(self) -> Int {
+  match self {
+    :append(packed) => packed.records
+    :drop_on_arrival(records) => records
+    :rotate | :trim(_) => 0
+  }
+}
+
+// No share has changed, nor any source but the one at this position.
+spec fn Store.has_changed_only(self, at: Int, was: Store) -> Bool {
+  identical(@policy, was.policy)
+    and @sharers() == was.sharers()
+    and @sources.size == was.sources.size
+    and every other, each in was.sources {
+      if other == at { @sources[other].name == each.name } else { identical(@sources[other], each) }
+    }
+}
 
 // A change that fails may have been made, so that source is reloaded before it's changed again.
 fn Store.change(edit self, at: Size, change: Change) {
   // Nothing is ever written that would take the log over its limit.
   proved require if change is :append(packed) { @bytes() + packed.bytes.size <= @policy.limit }
+  claim before Source.trim(from, _, max_bytes) {
+    from == (old @sources)[at] and change is :trim(allowed) and max_bytes == allowed
+  }
+
+  claim @has_changed_only(at, old self)
+  claim if change is :rotate | :append(_) {
+    @sources[at].history.dropped == (old @sources)[at].history.dropped
+  }
+
+  claim if change is :rotate {
+    @sources[at].history.bytes == (old @sources)[at].history.bytes
+  }
+
+  claim @sources[at].history.received
+    == (old @sources)[at].history.received + if succeeds { change.records() } else { 0 }
 
   match change {
     :rotate => @sources[at].rotate(@dir)
@@ -182,6 +276,9 @@ fn Store.change(edit self, at: Size, change: Change) {
 }
 
 fn Store.reload(edit self, at: Size) {
+  claim @has_changed_only(at, old self)
+  claim @sources[at].history.received == (old @sources)[at].history.received
+
   @sources[at].reload(@dir)
   _ = @in_doubt.swap_remove(at)
 }

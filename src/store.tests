@@ -79,6 +79,31 @@ test "a lower limit applies as soon as the log is opened" {
   expect on_disk("quiet").records == 5 and on_disk("noisy").records == 15
 }
 
+test "a lower limit takes just from the sources over their new shares, and not much more" {
+  var store = new_store(100_000)
+  store.send("quiet", 5)
+  store.send("api", 40)
+  store.send("web", 30)
+  share = each(5_000, 11_111, 20_000)
+  _ = new_store(3 * share)
+  expect on_disk("quiet").records == 5
+  expect ["quiet", "api", "web"].sum(name => on_disk(name).bytes) <= 3 * share
+  expect ["api", "web"].all(name => on_disk(name).bytes + 1000 >= share * 7 / 8)
+}
+
+test "a neighbor whose trim failed is reloaded before it's trimmed again" {
+  var store = new_store(9_000)
+  store.send("api", 9)
+  store.send("web", 1, size: 1)
+  Fs.failing_changes = [each(0..8)]
+  for _ in 0..3 {
+    store.send("web", 1) catch _ { store.send("web", 1) }
+  }
+
+  expect store.settled("api").history.kept() == on_disk("api").records
+  expect on_disk("web").records == 4 and on_disk("api").bytes + on_disk("web").bytes <= 9_000
+}
+
 test "only a source with a fixed share gets in beyond the largest number of sources" {
   var store = new_store(50_000, [("audit", 10_000)])
   store.send("api", 1)
