@@ -22,17 +22,29 @@ pub type Grouper {
   line: List<u8> = [],          // the start of that line
   trace: Trace = :plain,
 }
+  claim @open.size <= @max_bytes and @line.size <= @max_bytes
+  claim are_storable(@undecided)
+
+// A longer record couldn't be read back, and an empty one would add a line.
+pub spec fn are_storable(records: [Record]) -> Bool {
+  every record in records { 1 <= record.size <= max_record_bytes }
+}
 
 // The bytes that the Grouper has taken, and not yet returned in a record.
 spec fn Grouper.held(self) -> [u8] { joined(@undecided) + @open + @line }
 
 spec fn joined(records: [Record]) -> [u8] { records.flat_map(record => record) }
 
+proof fn joined_size(records: [Record]) {
+  claim joined(records).size == records.sum(record => record.size)
+}
+
 pub fn Grouper.new(max_bytes: RecordLimit = max_record_bytes) -> Grouper { Grouper { max_bytes } }
 
 // Takes the next bytes of the stream, and returns the records that they show to be complete.
 pub fn Grouper.push(edit self, input: [u8]) -> List<Record> {
   claim joined(result) + @held() == (old self).held() + input
+  claim are_storable(result)
 
   var records = List<Record>(), at = 0
   while at < input.size {
@@ -50,6 +62,7 @@ pub fn Grouper.push(edit self, input: [u8]) -> List<Record> {
 // The writer has gone quiet, so its last record is complete. An unfinished line still isn't.
 pub fn Grouper.pause(edit self) -> List<Record> {
   claim joined(result) == joined(old @undecided) + old @open and @held() == old @line
+  claim are_storable(result)
 
   var records = List<Record>()
   @end_record(edit records)
@@ -59,6 +72,7 @@ pub fn Grouper.pause(edit self) -> List<Record> {
 // The stream has ended. Returns all that's left of it.
 pub fn Grouper.finish(edit self) -> List<Record> {
   claim joined(result) == (old self).held() and @held().is_empty()
+  claim are_storable(result)
 
   var records = List<Record>()
   @end_line(edit records)
@@ -68,6 +82,7 @@ pub fn Grouper.finish(edit self) -> List<Record> {
 
 fn Grouper.end_line(edit self, edit records: List<Record>) {
   claim joined(records) + @held() == joined(old records) + (old self).held() and @line.is_empty()
+  claim if are_storable(old records) { are_storable(records) }
 
   if not @undecided.is_empty() { @decide(edit records) }
   continued = if @open.is_empty() { none } else { @trace.continued_by(@line) }
@@ -89,6 +104,8 @@ fn Grouper.may_be_in_message(self) -> Bool {
 }
 
 fn Grouper.hold_record(edit self) {
+  require not @open.is_empty()
+
   if @undecided.is_empty() { @interrupted = @trace }
   @undecided.push(replace(edit @open, []))
 }
@@ -97,10 +114,12 @@ fn Grouper.hold_record(edit self) {
 // longer fit in a record.
 fn Grouper.decide(edit self, edit records: List<Record>) {
   claim joined(records) + @held() == joined(old records) + (old self).held() and @line == old @line
+  claim if are_storable(old records) { are_storable(records) }
 
   fits = @undecided.sum(record => record.size) + @open.size + @line.size <= @max_bytes
   if fits and @interrupted.is_resumed_by(@line) {
     @open = @undecided.flat_map(record => copy record) + @open
+    proof joined_size(@undecided)
     @undecided.clear()
     @trace = @interrupted
   } else if not fits {
@@ -111,6 +130,7 @@ fn Grouper.decide(edit self, edit records: List<Record>) {
 fn Grouper.end_record(edit self, edit records: List<Record>) {
   claim joined(records) == joined(old records) + joined(old @undecided) + old @open
   claim @undecided.is_empty() and @open.is_empty() and @line == old @line
+  claim if are_storable(old records) { are_storable(records) }
 
   if not @undecided.is_empty() { records.append(replace(edit @undecided, [])) }
   if not @open.is_empty() { records.push(replace(edit @open, [])) }
