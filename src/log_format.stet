@@ -4,6 +4,8 @@
 //
 // TEXT has SIZE bytes, which may be several lines, and a newline follows it. The checksum covers
 // all the rest, so that a record which was only partly written is never taken for a whole one.
+part proofs/log_format
+
 import crc
 import time
 import ./grouping { Record, max_record_bytes }
@@ -19,19 +21,64 @@ pub data Entry { time: [u8], number: Size, text: [u8], size: Size }
 // Records that are ready to be added to a file.
 pub data Packed { records: Size, bytes: List<u8> }
 
+// The format, as the top of this file gives it.
+spec fn header_of(stamp: [u8], number: Int, text: [u8]) -> [u8] {
+  stamp + " " + signed_decimal(number) + " " + signed_decimal(text.size) + " "
+}
+
+spec fn entry_of(stamp: [u8], number: Int, text: [u8]) -> [u8] {
+  header = header_of(stamp, number, text)
+  header + hex_digits(crc.crc32c_of(crc.crc32c_of(0, header), text), 8) + " " + text + "\n"
+}
+
+spec fn hex_digits(value: Int, count: Int) -> [u8] {
+  decreases count
+  claim result.size == max(count, 0) and every digit in result { digit_of(digit) < 16 }
+
+  if count <= 0 { return [] }
+  hex_digits(value / 16, count - 1) + ["0123456789abcdef".bytes[value.floor_mod(16)]]
+}
+
+// A record's last newline isn't part of its text, since a reader adds one to every line.
+spec fn text_of(record: [u8]) -> [u8] {
+  if record.last() == '\n' { record[..record.size - 1] } else { record }
+}
+
+// The first `count` of `records`, numbered from `after + 1`.
+spec fn entries_of(stamp: [u8], after: Int, records: [Record], count: Int) -> [u8] {
+  decreases count
+
+  if count <= 0 or count > records.size { return [] }
+  entries_of(stamp, after, records, count - 1)
+    + entry_of(stamp, after + count, text_of(records[count - 1]))
+}
+
+fn stamp_of(now: Moment) -> Text {
+  claim result.size == 27 and not result.has(' ')
+
+  time.Timestamp.of(now).format_fixed(6)
+}
+
 // Packs the first of `records`, numbered from `after + 1`, until they take up `room` or more.
 pub fn pack(records: [Record], after: Size, now: Moment, room: Int) -> Packed {
   require records.size > 0 and room > 0
   claim 1 <= result.records <= records.size
+  claim result.bytes == entries_of(stamp_of(now), after, records, result.records)
 
-  stamp = time.Timestamp.of(now).format_fixed(6)
+  stamp = stamp_of(now)
   var bytes = List<u8>(), count = 0
   while count < records.size and bytes.size < room {
+    invariant bytes == entries_of(stamp, after, records, count)
+
     text = records[count].strip_suffix("\n") else records[count]
     count += 1
     header = "{stamp} {after + count} {text.size} "
+    sum = checksum(header, text).hex(8)
+    prove text == text_of(records[count - 1])
+    prove header.bytes == header_of(stamp, after + count, text)
+    prove sum.bytes == hex_digits(crc.crc32c_of(crc.crc32c_of(0, header), text), 8)
     bytes.extend(header)
-    bytes.extend(checksum(header, text).hex(8))
+    bytes.extend(sum)
     bytes.push(' ')
     bytes.extend(text)
     bytes.push('\n')
