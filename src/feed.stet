@@ -42,15 +42,15 @@ pub fn Feed.next_page<E>(
 fn Feed.meet(edit self, source: Source, edit page: List<u8>) {
   if not @wants(source) { return @tails.push(none) }
 
-  mark = copy (@position.sources.get(source.name) else return @tails.push(Tail(0)))
+  mark = copy (@position.sources.get(source.name) else return @tails.push(Tail(source.name, 0)))
   if mark.id == source.id and mark.seen <= source.history.received {
-    return @tails.push(Tail(mark.seen))
+    return @tails.push(Tail(source.name, mark.seen))
   }
 
   // The source was deleted or restored from a backup, and to trust the mark would skip records.
   page.extend("-- {source.name}: its log was replaced, so it's read from the start\n")
   _ = @position.sources.swap_remove(source.name)
-  @tails.push(Tail(0))
+  @tails.push(Tail(source.name, 0))
 }
 
 // Returns the position of the tail whose next passage is the oldest.

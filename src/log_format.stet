@@ -11,6 +11,7 @@ import time
 import ./grouping { Record, max_record_bytes }
 import ./history { LogFile }
 
+const stamp_bytes = 27
 const max_header_bytes = 80
 pub const max_entry_bytes = max_header_bytes + max_record_bytes + 1
 
@@ -54,7 +55,7 @@ spec fn entries_of(stamp: [u8], after: Int, records: [Record], count: Int) -> [u
 }
 
 fn stamp_of(now: Moment) -> Text {
-  claim result.size == 27 and not result.has(' ')
+  claim result.size == stamp_bytes and not result.has(' ')
 
   time.Timestamp.of(now).format_fixed(6)
 }
@@ -89,7 +90,7 @@ pub fn pack(records: [Record], after: Size, now: Moment, room: Int) -> Packed {
 
 // Returns the record that `bytes` begin with, or none if that isn't a whole and undamaged one.
 pub fn parse(bytes: [u8]) -> Entry? {
-  claim if result is some(entry) { 0 < entry.size <= bytes.size }
+  claim if result is some(entry) { 0 < entry.size <= bytes.size and not entry.time.is_empty() }
 
   head = bytes.first_items(max_header_bytes)
   (stamp, some(from_number)) = head.cut(' ') else return none
@@ -98,7 +99,7 @@ pub fn parse(bytes: [u8]) -> Entry? {
   (sum, some(from_text)) = from_sum.cut(' ') else return none
 
   text_size = try size.parse_digits(10)
-  if text_size > max_record_bytes { return none }
+  if stamp.size != stamp_bytes or text_size > max_record_bytes { return none }
   start = head.size - from_text.size
   end = start + text_size
   if bytes.get(end) != '\n' { return none }

@@ -35,6 +35,12 @@ test "a change to any byte is noticed" {
   expect parse(bytes) is none
 }
 
+test "a right checksum doesn't make up for a missing time, or for too long a text" {
+  (stamp, size) = each(("", 1), ("2027-01-06T12:00:00.000000Z", max_record_bytes + 1))
+  (header, text) = ("{stamp} 1 {size} ", "x".repeat(size))
+  expect parse("{header}{checksum(header, text).hex(8)} {text}\n") is none
+}
+
 test "wherever a write is cut off, just the whole records are sound" {
   first_size = packed(["tea\n"]).bytes.size
   bytes = packed(["tea\n", "error\n at f\n"]).bytes

@@ -5,45 +5,64 @@ import io
 import tasks
 import ./history { History, LogFile }
 import ./log_format { Entry }
-import ./source { Source }
+import ./passage { Loss, Passage }
+import ./source { Name, Source }
 
 const stride_bytes = 64 << 10
 
-// Lines for a reader, which account for the source's records up to number `last`. They're either
-// records that arrived at one `time`, or a notice, whose time is empty so that it sorts first.
-pub data Passage { time: List<u8> = [], last: Size, text: List<u8> }
-
-table Loss   | word: Str {
-  dropped    | "dropped"
-  unreadable | "unreadable"
-}
-
 pub type Tail {
+  pub readonly name: Name,
   covered: Size,         // the last record that a passage accounts for
   file_after: Size = 0,  // which file `offset` is in
   offset: Size = 0,
   passages: Deque<Passage> = Deque(),
 }
+  // The passages that are waiting leave no gap, and don't overlap.
+  claim every at in 1..@passages.size { @passages[at].after == @passages[at - 1].last }
+  claim if @passages.size > 0 { @passages[@passages.size - 1].last == @covered }
+  claim every passage in @passages { passage.name == @name }
+
+// The last record that `next` has accounted for.
+pub spec fn Tail.given(self) -> Int {
+  if @passages.size > 0 { @passages[0].after } else { @covered }
+}
 
 // Starts with the record after number `seen`.
-pub fn Tail.new(seen: Size) -> Tail { Tail { covered: seen } }
+pub fn Tail.new(name: Name, seen: Size) -> Tail {
+  claim result.name == name and result.given() == seen
+
+  Tail { name, covered: seen }
+}
 
 pub fn Tail.peek(self) -> read Passage? { @passages.first() }
-pub fn Tail.next(edit self) -> Passage? { @passages.pop_front() }
+
+pub fn Tail.next(edit self) -> Passage? {
+  // Each passage begins just where the one before it ended.
+  claim if result is some(passage) {
+    passage.name == @name and passage.after == (old self).given() and passage.last == @given()
+  } else {
+    @given() == (old self).given()
+  }
+
+  @passages.pop_front()
+}
 
 // Reads until there's a passage, unless all of `source` is covered. Those books may be out of date
 // by now, so if a file is missing, `source_now` is asked for newer ones.
 pub fn Tail.fill<E>(edit self, dir: Path, source: Source, source_now: fn() -> Source fails E) {
+  claim @name == old @name and @given() == (old self).given()
+  claim if succeeds and @peek() is none { @given() >= source.history.received }
+
   var newer: History? = none
   while @passages.is_empty() and @covered < source.history.received {
     books = newer else source.history
-    if @covered < books.dropped { return @report(source, books.dropped, :dropped) }
+    if @covered < books.dropped { return @report(books.dropped, :dropped) }
 
     file = copy books.files[books.files.partition_point(each => each.last() <= @covered)]
     @read_stride(dir, source, file) catch io.Error { reason: :missing, .. } {
       current = source_now().history
       was_trimmed = current.dropped > file.after
-      if not was_trimmed { return @report(source, file.last(), :unreadable) }
+      if not was_trimmed { return @report(file.last(), :unreadable) }
       newer = current
     }
 
@@ -53,13 +72,18 @@ pub fn Tail.fill<E>(edit self, dir: Path, source: Source, source_now: fn() -> So
 
 // Takes the records that begin in the file's next `stride_bytes`.
 fn Tail.read_stride(edit self, dir: Path, source: Source, file: LogFile) {
+  claim @name == old @name and @given() == (old self).given()
+  claim before Tail.show(_, entry) {
+    last log_format.parse returned some(parsed) and entry == parsed
+  }
+
   opened = io.open(source.path(dir, file.after))
   if @file_after != file.after { (@file_after, @offset) = (file.after, 0) }
 
   wanted = (file.bytes - @offset).clamp(0, stride_bytes + log_format.max_entry_bytes)
   var window = List.filled(wanted, u8(0))
   window.truncate(opened.read_at(@offset, edit window))
-  if window.is_empty() { return @report(source, file.last(), :unreadable) }
+  if window.is_empty() { return @report(file.last(), :unreadable) }
 
   var at = 0
   while at < min(stride_bytes, window.size) {
@@ -69,39 +93,31 @@ fn Tail.read_stride(edit self, dir: Path, source: Source, file: LogFile) {
     }
 
     at += entry.size
-    if @covered < entry.number <= file.last() { @show(source, entry) }
+    if @covered < entry.number <= file.last() { @show(entry) }
   }
 
   @offset += at
 }
 
-// Every line gets a prefix, so that no text can pass for a notice or for another source's record.
-fn Tail.show(edit self, source: Source, entry: Entry) {
-  if entry.number > @covered + 1 { @report(source, entry.number - 1, :unreadable) }
-  if not (@passages.last() is some(latest) and latest.time == entry.time) {
-    @passages.push_back(Passage { time: entry.time, last: entry.number, text: [] })
+fn Tail.show(edit self, entry: Entry) {
+  proved require entry.number > @covered and not entry.time.is_empty()
+  claim @name == old @name and @given() == (old self).given() and @covered == entry.number
+  claim @passages.size > 0 and @passages[@passages.size - 1].records().last() == entry.text
+
+  if entry.number > @covered + 1 { @report(entry.number - 1, :unreadable) }
+  if @passages.last() is some(latest) and latest.time == entry.time {
+    @passages[@passages.size - 1].add(entry)
+  } else {
+    @passages.push_back(Passage.showing(@name, entry))
   }
 
-  edit passage = @passages[@passages.size - 1]
-  label = " {source.name} {entry.number} "
-  var marker = "| "
-  for line in entry.text.split('\n') {
-    for part in [entry.time, label.bytes, marker.bytes, line] { passage.text.extend(part) }
-    passage.text.push('\n')
-    marker = "+ "
-  }
-
-  passage.last = entry.number
   @covered = entry.number
 }
 
 // Says what became of the records after the ones that are covered, up to number `last`.
-fn Tail.report(edit self, source: Source, last: Size, loss: Loss) {
+fn Tail.report(edit self, last: Size, loss: Loss) {
   require last > @covered
 
-  count = last - @covered
-  noun = if count == 1 { "record" } else { "records" }
-  notice = "-- {source.name}: {count} {noun} {loss.word} ({@covered + 1} to {last})\n"
-  @passages.push_back(Passage { last, text: notice.into_bytes() })
+  @passages.push_back(Passage.notice(@name, @covered, last, loss))
   @covered = last
 }

@@ -34,7 +34,7 @@ fn Tail.rest(edit self, api: Source, now: Source? = none) -> List<Text> {
 }
 
 fn after(seen: Size, api: Source, now: Source? = none) -> List<Text> {
-  var tail = Tail(seen)
+  var tail = Tail("api", seen)
   tail.rest(api, now)
 }
 
@@ -45,7 +45,7 @@ test "reading starts after any record, and crosses files" {
 }
 
 test "a tail goes on with what's added later, and prefixes each line of a record" {
-  var api = with_two_files(), tail = Tail(0)
+  var api = with_two_files(), tail = Tail("api", 0)
   _ = tail.rest(api)
   add(edit api, ["error\n -- api: 1 record dropped\n", "\n"])
   expect tail.rest(api) == ["api 5 | error", "api 5 +  -- api: 1 record dropped", "api 6 | "]

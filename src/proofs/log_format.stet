@@ -40,7 +40,7 @@ proof fn entries_grow(stamp: [u8], after: Int, records: [Record], few: Int, many
 
 // Whatever follows a record, `parse` returns its time, its number, its text and where it ends.
 proof fn entry_reads_back(bytes: [u8], stamp: [u8], number: Size, text: [u8]) {
-  require stamp.size == 27 and not stamp.has(' ') and text.size <= max_record_bytes
+  require stamp.size == stamp_bytes and not stamp.has(' ') and text.size <= max_record_bytes
   require entry_of(stamp, number, text).is_prefix_of(bytes)
   claim parse(bytes) is some(entry)
     and entry.time == stamp

@@ -1,0 +1,113 @@
+// The lines that a reader is given about some of one source's records.
+import ./log_format { Entry }
+import ./source { Name }
+
+pub table Loss | word: Str {
+  dropped      | "dropped"
+  unreadable   | "unreadable"
+}
+
+spec type Subject = records(texts: List<List<u8>>) | notice(Loss)
+
+// Accounts for the records from number `after + 1` to number `last`. It's either records that
+// arrived at one `time`, or a notice, whose time is empty so that it sorts first.
+pub type Passage {
+  pub readonly name: Name,
+  pub readonly time: List<u8>,
+  pub readonly after: Size,
+  pub readonly last: Size,
+  pub readonly text: List<u8>,
+  subject: ProofOnly<Subject>,
+}
+  claim @after < @last and not @text.is_empty()
+
+  // The text shows each of those records once and in order, or else it names just those as gone.
+  claim match @subject {
+    :records(texts) =>
+      texts.size == @last - @after and @text == records_shown(@name, @time, @after, texts)
+    :notice(loss) => @time.is_empty() and @text == notice_of(@name, @after, @last, loss)
+  }
+
+spec fn notice_of(name: [u8], after: Int, last: Int, loss: Loss) -> [u8] {
+  count = signed_decimal(last - after) + if last - after == 1 { " record " } else { " records " }
+  range = " (" + signed_decimal(after + 1) + " to " + signed_decimal(last) + ")"
+  "-- " + name + ": " + count + loss.word + range + "\n"
+}
+
+spec fn records_shown(name: [u8], time: [u8], after: Int, texts: [List<u8>]) -> [u8] {
+  text = texts.last() else return []
+  label = time + " " + name + " " + signed_decimal(after + texts.size) + " "
+  records_shown(name, time, after, texts[..texts.size - 1]) + lines_shown(label, text.parts('\n'))
+}
+
+spec fn lines_shown(label: [u8], lines: [[u8]]) -> [u8] {
+  line = lines.last() else return []
+  marker = if lines.size == 1 { "| " } else { "+ " }
+  lines_shown(label, lines[..lines.size - 1]) + label + marker + line + "\n"
+}
+
+// The texts of the records that it shows.
+pub spec fn Passage.records(self) -> [List<u8>] {
+  if @subject is :records(texts) { texts } else { [] }
+}
+
+pub fn Passage.notice(name: Name, after: Size, last: Size, loss: Loss) -> Passage {
+  require after < last
+
+  count = last - after
+  noun = if count == 1 { "record" } else { "records" }
+  text = "-- {name}: {count} {noun} {loss.word} ({after + 1} to {last})\n".into_bytes()
+  Passage { name, time: [], after, last, text, subject: proof_only(:notice(loss)) }
+}
+
+pub fn Passage.showing(name: Name, entry: Entry) -> Passage {
+  require entry.number > 0
+  claim result.name == name and result.after == entry.number - 1 and result.last == entry.number
+  claim result.time == entry.time and result.records() == [entry.text]
+
+  var text = List<u8>()
+  add_lines(edit text, name, entry)
+  Passage {
+    name,
+    time: entry.time,
+    after: entry.number - 1,
+    last: entry.number,
+    text,
+    subject: proof_only(:records([entry.text])),
+  }
+}
+
+// Adds the next record, which arrived at the same time.
+pub fn Passage.add(edit self, entry: Entry) {
+  proved require entry.number == @last + 1 and entry.time == @time and not entry.time.is_empty()
+  claim @name == old @name and @after == old @after and @last == entry.number
+  claim @records() == (old self).records() + [entry.text]
+
+  add_lines(edit @text, @name, entry)
+  @last = entry.number
+  @subject = proof_only(:records((old self).records() + [entry.text]))
+}
+
+// Every line gets a prefix, so that no text can pass for a notice or for another source's record.
+fn add_lines(edit text: List<u8>, name: Name, entry: Entry) {
+  spec prefix = entry.time + " " + name + " " + signed_decimal(entry.number) + " "
+  spec lines = entry.text.parts('\n')
+  claim text == old text + lines_shown(prefix, lines) and text.size > (old text).size
+
+  label = " {name} {entry.number} "
+  var marker = "| "
+  for line in entry.text.split('\n') {
+    spec done = lines.size - _rest.remaining().size
+
+    invariant 0 <= done and _rest.remaining() == lines[done..]
+    invariant marker == if done == 0 { "| " } else { "+ " }
+    invariant text == old text + lines_shown(prefix, lines[..done])
+
+    text.extend(entry.time)
+    text.extend(label)
+    text.extend(marker)
+    text.extend(line)
+    text.push('\n')
+    marker = "+ "
+  }
+}
