@@ -1,4 +1,5 @@
 // Merges the sources that one reader asked for into pages of text, oldest record first.
+import ./passage { Passage }
 import ./position { Mark, Position }
 import ./source { Name, Source }
 import ./tail { Tail }
@@ -8,6 +9,21 @@ const page_bytes = 256 << 10
 // `position` is just after the last page. `tails` has an item for each source that the feed has
 // met, in the store's order, which is none if the reader didn't ask for it.
 pub type Feed { only: List<Name>, pub readonly position: Position, tails: List<Tail?> = [] }
+  // The position is just where each tail has got to.
+  claim if has_distinct_names(@tails) {
+    every slot in @tails {
+      if slot is some(tail) { @position.seen(tail.name) == tail.given() }
+    }
+  }
+
+// True unless the store has two sources of one name.
+spec fn has_distinct_names(tails: [Tail?]) -> Bool {
+  every a, first in tails {
+    every b, second in tails {
+      if a != b and first is some(x) and second is some(y) { x.name != y.name }
+    }
+  }
+}
 
 // Reads the sources in `only`, or all of them if that's empty.
 pub fn Feed.new(take only: List<Name>, take position: Position) -> Feed { Feed { only, position } }
@@ -21,40 +37,103 @@ pub fn Feed.next_page<E>(
   sources: [Source],
   source_now: fn(Name) -> Source fails E,
 ) -> List<u8> {
+  // A page is any notices of replaced logs, and then every passage that the position moved past.
+  claim if succeeds {
+    result
+      == Feed.meet.calls.flat_map(call => call.result else [])
+        + Feed.next_passage.calls.flat_map(call => if call.result is some(some(passage)) {
+          passage.text
+        } else {
+          []
+        })
+  }
+
+  // It only says that there's no more once each tail has accounted for all of its source.
+  claim if succeeds and result.is_empty() {
+    every at, source in sources {
+      @tails.get(at) is some(slot)
+        and if slot is some(tail) { tail.given() >= source.history.received }
+    }
+  }
+
   var page = List<u8>()
-  for source in sources[@tails.size..] { @meet(source, edit page) }
+  for source in sources[@tails.size..] { page.extend(@meet(source)) }
 
   while page.size < page_bytes {
     for at, source in sources {
+      invariant every done in 0..at {
+        @tails.get(done) is some(slot)
+          and if slot is some(tail) and tail.peek() is none {
+            tail.given() >= sources[done].history.received
+          }
+      }
+
       if edit @tails[at] is some(tail) { tail.fill(dir, source, () => source_now(source.name)) }
     }
 
-    at = @earliest() else break
-    edit tail = @tails[at] else panic("the earliest source has a tail")
-    passage = tail.next() else panic("the earliest source has a passage")
+    passage = @next_passage(sources) else break
     page.extend(passage.text)
-    @position.sources[sources[at].name] = Mark { id: sources[at].id, seen: passage.last }
   }
 
   page
 }
 
-fn Feed.meet(edit self, source: Source, edit page: List<u8>) {
-  if not @wants(source) { return @tails.push(none) }
-
-  mark = copy (@position.sources.get(source.name) else return @tails.push(Tail(source.name, 0)))
-  if mark.id == source.id and mark.seen <= source.history.received {
-    return @tails.push(Tail(source.name, mark.seen))
+// Takes the oldest passage that's waiting, and moves the position past it.
+fn Feed.next_passage(edit self, sources: [Source]) -> Passage? {
+  claim if result is some(passage) and has_distinct_names(old @tails) {
+    passage.after == (old @position).seen(passage.name)
+      and passage.last == @position.seen(passage.name)
   }
 
-  // The source was deleted or restored from a backup, and to trust the mark would skip records.
-  page.extend("-- {source.name}: its log was replaced, so it's read from the start\n")
-  _ = @position.sources.swap_remove(source.name)
-  @tails.push(Tail(source.name, 0))
+  claim every name: Name {
+    result?.name == name or @position.seen(name) == (old @position).seen(name)
+  }
+
+  claim if result is none {
+    identical(self, old self) and every slot in @tails { slot?.peek() is none }
+  }
+
+  at = try @earliest()
+  edit tail = @tails[at] else panic("the earliest source has a tail")
+  passage = tail.next() else panic("the earliest source has a passage")
+  @position.sources[passage.name] = Mark { id: sources[at].id, seen: passage.last }
+  passage
+}
+
+// Starts on a source. Returns a notice if it can't go on from the reader's position.
+fn Feed.meet(edit self, source: Source) -> List<u8> {
+  claim @tails.size == old @tails.size + 1
+  claim @tails[old @tails.size]?.name
+    == if @only.is_empty() or @only.has(source.name) { source.name } else { none }
+  claim if result.is_empty() {
+    identical(@position, old @position)
+  } else {
+    @position.seen(source.name) == 0
+  }
+
+  if not @wants(source) {
+    @tails.push(none)
+    return []
+  }
+
+  // If the source was deleted or restored from a backup, to trust the mark would skip records.
+  var notice = ""
+  if @position.sources.get(source.name) is some(mark)
+      and (mark.id != source.id or mark.seen > source.history.received) {
+    notice = "-- {source.name}: its log was replaced, so it's read from the start\n"
+    _ = @position.sources.swap_remove(source.name)
+  }
+
+  @tails.push(Tail(source.name, @position.sources.get(source.name)?.seen else 0))
+  notice.into_bytes()
 }
 
 // Returns the position of the tail whose next passage is the oldest.
 fn Feed.earliest(self) -> Size? {
+  claim if result is none {
+    every slot in @tails { slot?.peek() is none }
+  }
+
   var earliest: (Size, [u8])? = none
   for at, tail in @tails {
     passage = tail?.peek() else continue

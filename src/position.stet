@@ -13,6 +13,8 @@ pub data Position { sources: Map<Name, Mark> = Map() }
 
 Position is Json { is_saved = true }
 
+pub spec fn Position.seen(self, name: Name) -> Int { @sources.get(name)?.seen else 0 }
+
 pub fn at_end(sources: [Source]) -> Position {
   Position {
     sources: Map.of(

@@ -1,0 +1,61 @@
+import io
+import system { FakeDisk, FakeLog }
+import ./store { Policy }
+
+with Fs, Disk, FileInfo, FileControl = FakeDisk.new(), Log = FakeLog.new()
+
+const dir: Path = "logs"
+
+type Writer = api | web
+type Burst = Int where 1 <= it <= 6
+
+// `look` takes the books that later pages are read from, so writes can make them out of date.
+type Step = send(Writer, Burst) | send_huge(Writer) | look | page | resume | restart
+type Steps = List<Step> where it.size <= 24
+
+fn text_for(writer: Writer, number: Int) -> Text { "{writer.name}{number}{"x".repeat(900)}" }
+
+// Checks that a page goes on from `told`, which is how many records each source has accounted for.
+fn check_page(page: [u8], edit told: [Int], log: store.Store) {
+  for line in page.utf8_lossy().lines() {
+    words = line.words().list()
+    writer = Writer.from_name(words[1].trim_suffix(":")) else panic("a line names its source")
+    edit last = told[Int(writer)]
+    if words[0] == "--" {
+      count = words[2].to_int() else panic("a notice has a count")
+      expect words[4..].join(" ") == "dropped ({last + 1} to {last + count})"
+      last += count
+      expect log.sources.any(each => each.name == writer.name and last <= each.history.dropped)
+    } else {
+      last += 1
+      expect words[2..].join(" ") == "{last} | {text_for(writer, last)}"
+    }
+  }
+}
+
+test "each record is shown once, or named once as dropped if it really was" (steps: Steps) {
+  io.make_folders(dir)
+  policy = Policy { limit: 7_000 }
+  var log = store.open(dir, policy), view = List<Source>(), feed = Feed([], Position {})
+  var sent = [0, 0], told = [0, 0]
+  for step in steps + [:look, :page] {
+    match step {
+      :send(writer, count) => for _ in 0..count {
+        record = text_for(writer, sent[Int(writer)] + 1).into_bytes()
+        sent[Int(writer)] += log.receive(writer.name, [record], Clock.now())
+      }
+      :send_huge(writer) => {
+        sent[Int(writer)] += log.receive(writer.name, [List.filled(8_000, u8('x'))], Clock.now())
+      }
+      :look => view = log.sources
+      :page => check_page(feed.next_page(dir, view, name => log.settled(name)), edit told, log)
+      :resume | :restart => {
+        if step is :restart { log = store.open(dir, policy) }
+        view = log.sources
+        feed = Feed([], feed.position)
+      }
+    }
+  }
+
+  expect told == sent
+}
