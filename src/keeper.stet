@@ -39,6 +39,8 @@ fn ChangeCounter.add(edit self) {
 
 // Does jobs until it's canceled.
 pub fn run(edit log: Store) {
+  claim never uses network
+
   var next_complaint = Clock.monotonic()
   var view = view_of(log)  // All readers share it, so that many cost the writers no more than one.
   mailbox.serve(Jobs, job => match job {
@@ -65,6 +67,10 @@ fn view_of(log: Store) -> Frozen<View> {
 }
 
 fn store_records(edit log: Store, name: Name, records: [Record]) -> Saving {
+  claim Store.receive.calls.size == 1
+  claim before Store.receive(_, source, given, _) { source == name and given == records }
+  claim if result is :received(count) { last Store.receive returned taken and count == taken }
+
   :received(log.receive(name, records, Clock.now())) catch e {
     match e {
       store.TooManySources(_) => :failed(:too_many_sources)

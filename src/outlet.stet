@@ -10,6 +10,9 @@ import ./position
 import ./wire { Delivery, Query }
 
 pub fn serve_reader(edit connection: Connection, dir: Path, query: Query) {
+  // A reader changes no file, and takes no lock that a writer could have to wait for.
+  claim never uses files except [io.open, io.File.read_at]
+
   // A shutdown doesn't wait for a reader, which may have stalled, since writers wait for the
   // restart.
   tasks.cancel_when(
@@ -41,6 +44,13 @@ fn deliver(edit connection: Connection, dir: Path, query: Query) {
 
 // Sends all that `view` counts and no more, so that a reader can finish even during a flood.
 fn send_pages(edit connection: Connection, edit feed: Feed, dir: Path, view: keeper.View) {
+  // Every page is sent, and just once.
+  claim if succeeds { last Feed.next_page returned page and page.is_empty() }
+  claim before Feed.next_page(_, _, _, _) { wire.send.calls.size == Feed.next_page.calls.size }
+  claim before wire.send<Delivery>(_, delivery) {
+    delivery is :page(text, _) and last Feed.next_page returned page and text == page
+  }
+
   loop {
     text = feed.next_page(dir, view.sources, keeper.settled)
     if text.is_empty() { return }

@@ -38,6 +38,14 @@ fn keep_reading(daemon: net.Host, edit query: Query, position_file: Path?) {
 }
 
 fn read_pages(daemon: net.Host, edit query: Query, position_file: Path?, edit outage: Outage) {
+  // A position is only saved once the page that it came with has been printed.
+  claim before Position.save(saved, _) {
+    last client.Link.receive<Delivery> returned :page(text, after)
+      and identical(saved, after)
+      and last print(printed) returned _
+      and printed == text
+  }
+
   var link = client.connect(daemon, :read(query))
   loop {
     match link.receive<Delivery>() {

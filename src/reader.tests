@@ -49,6 +49,15 @@ test "the log begins by naming what was dropped" {
   })
 }
 
+test "records whose file someone has removed are named as unreadable" {
+  with_machine(() => {
+    _ = start_daemon("--limit 100K")
+    _ = run("send api", "{"x".repeat(5000)}\nlast\n")
+    scenarios.main_host().run_function(() => io.remove("logs/api/000000000001.log"))
+    expect untimed(run("read").stdout) == ["-- api: 1 record unreadable (1 to 1)", "api 2 | last"]
+  })
+}
+
 test "a pipe gets a record's exact bytes, and a terminal gets no control characters" {
   with_machine(() => {
     _ = start_daemon()
