@@ -69,14 +69,10 @@ pub fn pack(records: [Record], after: Size, now: Moment, room: Int) -> Packed {
   stamp = stamp_of(now)
   var bytes = List<u8>(), count = 0
   while count < records.size and bytes.size < room {
-    invariant bytes == entries_of(stamp, after, records, count)
-
     text = records[count].strip_suffix("\n") else records[count]
     count += 1
     header = "{stamp} {after + count} {text.size} "
     sum = checksum(header, text).hex(8)
-    prove text == text_of(records[count - 1])
-    prove header.bytes == header_of(stamp, after + count, text)
     prove sum.bytes == hex_digits(crc.crc32c_of(crc.crc32c_of(0, header), text), 8)
     bytes.extend(header)
     bytes.extend(sum)

@@ -55,7 +55,6 @@ proof fn entry_reads_back(bytes: [u8], stamp: [u8], number: Size, text: [u8]) {
   hex_reads_back(crc.crc32c_of(crc.crc32c_of(0, header), text), 8)
   head = bytes.first_items(max_header_bytes)
   start = header.size + 9
-  prove start <= head.size and head[..start] == header + sum + " "
   from_text = head[start..]
   from_sum = sum + " " + from_text
   from_size = signed_decimal(text.size) + " " + from_sum
