@@ -91,6 +91,7 @@ fn Sender.exchange(edit self, edit link: Link) -> Bool {
   }
 
   claim before Link.receive<Receipt>(_) { Link.send<Input> returned _ }
+  claim before Sender.forget(sender, _) { sender.sent == sender.unsaved.size }
 
   // It only finishes once the input has ended, and every byte of it is confirmed.
   claim if succeeds and result { @has_ended and @confirmed.bytes == @input.size }
