@@ -79,3 +79,85 @@ const samples: [Str] = [
 test "the traces that real programs print stay whole" {
   expect_whole("{samples[each(0..samples.size)]}\n")
 }
+
+// The tests below put each language's parts together in any order.
+
+table Message | text: Str {
+  one_line    | "no stock\n"
+  two_lines   | "no stock\nof tea\n"
+  paragraphs  | "expected:\n\n1 !== 2\n\n"
+}
+
+table GoHeading | text: Str {
+  panicked      | "panic: "
+  overflowed    | "fatal error: "
+  quit          | "SIGQUIT: quit\nPC="
+  crashed       | "SIGSEGV: segmentation violation\nPC="
+}
+
+table GoPart | text: Str {
+  call       | "main.(*Shop[...]).sell(\{0x1, 0x2}, ...)\n\t/shop/main.go:8 +0x1d\n"
+  elided     | "...102 frames elided...\n"
+  cut_off    | "...additional frames elided...\n"
+  creator    | "created by main.main in goroutine 1\n\t/shop/main.go:12 +0x25\n"
+  ancestor   | "[originating from goroutine 1]:\n"
+  goroutine  | "\ngoroutine 2 [sleep]:\n"
+  runtime    | "\nruntime stack:\n"
+  registers  | "\nrax    0x0\nr8     0x1f\n"
+}
+
+test "any Go trace stays whole" (heading: GoHeading, message: Message, parts: List<GoPart>) {
+  first = each(GoPart.goroutine, GoPart.runtime)
+  expect_whole("{heading.text}{message.text}{first.text}{parts.map(each => each.text).join("")}")
+}
+
+table JavaLink | heading: Str    | indent: Str {
+  cause        | "Caused by:"    | "\t"
+  suppressed   | "\tSuppressed:" | "\t\t"
+  inner_cause  | "\tCaused by:"  | "\t\t"
+}
+
+table JavaFrames | text: Str {
+  own            | "at shop.Till.sell(Till.java:12)\n"
+  inherited      | "... 3 more\n"
+}
+
+test "any Java trace stays whole" (first: Message, links: List<(JavaLink, Message, JavaFrames)>) {
+  var trace = "java.io.IOException: {first.text}\t{JavaFrames.own.text}"
+  for (link, message, frames) in links {
+    trace.add("{link.heading} shop.Closed: {message.text}{link.indent}{frames.text}")
+  }
+
+  expect_whole(trace)
+}
+
+test "any Node trace stays whole" {
+  class = each("Error", "TypeError", "TypeError [ERR_INVALID_ARG_TYPE]")
+  properties =
+    each("", " \{\n  errno: -2\n}", " \{\n  [cause]: Error: b\n      at g \{\n    code: 1\n  }\n}")
+  expect_whole("{class}: {each(Message.all).text}    at sell (/shop/till.js:1:7){properties}\n")
+}
+
+table PythonError | text: Str {
+  raised          | "Traceback (most recent call last):\n  File \"a.py\", line 2, in f\nKeyError: 2\n"
+  never_raised    | "ValueError: b\n"
+  syntax          | "  File \"a.py\", line 1\n    x = (\n        ^\nSyntaxError: never closed\n"
+  group           | "  + Exception Group Traceback (most recent call last):\n  | ExceptionGroup: g\n"
+}
+
+table PythonLink | text: Str {
+  context        | "During handling of the above exception, another exception occurred:"
+  cause          | "The above exception was the direct cause of the following exception:"
+}
+
+test "any Python trace stays whole" (first: PythonError, links: List<(PythonLink, PythonError)>) {
+  var trace = "{first.text}"
+  for (link, next) in links { trace.add("\n{link.text}\n\n{next.text}") }
+  expect_whole(trace)
+}
+
+test "frames that no exception follows don't take the next line" {
+  var grouper = Grouper()
+  records = grouper.push("stack:\n  File \"a.py\", line 2, in f\nafter\n}\n") + grouper.finish()
+  expect records.size == 3
+}
