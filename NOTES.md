@@ -19,7 +19,8 @@
 
 ## Other rules
 **Records**
-- A line continues the record before it if it's indented, begins with `Caused by:`, or belongs to a Python, Go or Rust trace.
+- A line continues the record before it if it's indented, begins with `Caused by:`, or belongs to a Python, Go, Node or Rust trace. Python's syntax errors and exception groups begin a record, though they're indented.
+- What a runtime prints around a trace is in records of its own: Node's quoted source and its version, Go's `runtime:` lines, and Python's `Exception in thread`.
 - A trace's message may have 20 more unindented lines, if the trace resumes after them: with a Java or Node frame, a goroutine, Rust's backtrace or its note about one, or a chained Python exception. So up to 20 records after a message are held back until that's known, and ordinary lines are joined to a trace if it seems to resume after them. A line that looks like the start of another trace ends the message.
 - A record is complete once the writer's input has been quiet for 250 ms. An unfinished line waits for its newline, or for the writer to end or die.
 - A record holds at most 256 KiB. A longer trace or line goes on in the next record, and loses nothing.

@@ -4,6 +4,7 @@
 pub type Trace =
   | plain
   | java_message  // after a line that names an exception, until its first frame
+  | node_properties  // after a frame that ends with a brace, until the one that closes it
   | python_frames(newlines: Size)  // after "Traceback", until the line that names the exception
   | python_exception(lines_left: Size)  // after that line
   | python_chain  // after a line that says that another traceback follows
@@ -13,12 +14,15 @@ pub type Trace =
   | rust_message  // after that line, until the backtrace or the note about it
   | rust
 
-const python_heading = "Traceback (most recent call last):"
+const go_headings: [Str] = [
+  "panic: ", "fatal error: ", "SIGQUIT: ", "SIGSEGV: ", "SIGABRT: ", "SIGBUS: ", "SIGILL: ",
+  "SIGFPE: ",
+]
 
 // Returns the state of a record whose first line is this one.
 pub fn begun_by(line: [u8]) -> Trace {
-  if line.starts_with(python_heading) { return :python_frames(0) }
-  if starts_with_any(line, ["panic: ", "fatal error: "]) { return :go_message }
+  if python_begun_by(line) is some(trace) { return trace }
+  if starts_with_any(line, go_headings) { return :go_message }
   if line.starts_with("goroutine ") { return :go }
   if line.starts_with("thread '") and line.contains(" panicked at ") {
     return if line.trim_end().ends_with(":") { :rust_heading } else { :rust_message }
@@ -34,7 +38,13 @@ pub fn Trace.continued_by(self, line: [u8]) -> Trace? {
   is_cause = line.starts_with("Caused by:")
   match self {
     :rust_heading => :rust_message
-    :plain if is_cause => :java_message
+    :plain
+      if starts_with_any(line.trim_start(), ["Caused by:", "Suppressed: "])
+        and (is_indented or is_cause) => :java_message
+    :plain | :java_message if line.starts_with("    at ") and line.trim_end().ends_with(" \{") => {
+      :node_properties
+    }
+    :java_message if is_python_link(line) => :python_chain
     :java_message if @is_resumed_by(line) => :plain
     :go_message if @is_resumed_by(line) => :go
     :rust_message if @is_resumed_by(line) => :rust
@@ -43,12 +53,15 @@ pub fn Trace.continued_by(self, line: [u8]) -> Trace? {
         if left > 0 and not is_python_link(line) and begun_by(line) is :plain => {
       :python_exception(left - 1)
     }
+    :python_chain if not is_blank => python_begun_by(line) else :python_exception(0)
+    _ if is_indented and python_begun_by(line) is not none => none
     _ if is_indented or is_cause => self
+    :node_properties => if line.trim_end() == "}" { :plain } else { none }
     :plain | :java_message => none
     :python_frames(newlines) => :python_exception(newlines)
-    :python_exception(_) | :python_chain if is_blank => self
+    :python_exception(_) if is_blank => self
     :python_exception(_) => if is_python_link(line) { :python_chain } else { none }
-    :python_chain => if line.starts_with(python_heading) { :python_frames(0) } else { none }
+    :python_chain => self
     :go_message | :go => if is_blank or is_go_line(line) { self } else { none }
     :rust_message | :rust => {
       if starts_with_any(line, ["stack backtrace:", "note: "]) { self } else { none }
@@ -64,19 +77,35 @@ pub fn Trace.is_in_message(self) -> Bool {
 // Returns whether `line` is what this kind of trace prints once its message is over.
 pub fn Trace.is_resumed_by(self, line: [u8]) -> Bool {
   match self {
-    :java_message => starts_with_any(line, ["\tat ", "    at "])
+    // A Python exception that was never raised has no frames, so it looks like Java's heading.
+    :java_message => is_java_frame(line) or is_python_link(line)
     :python_exception(_) => is_python_link(line)
-    :go_message => starts_with_any(line, ["goroutine ", "[signal "])
+    :go_message => starts_with_any(line, ["goroutine ", "[signal ", "runtime stack:"])
     :rust_message => starts_with_any(line, ["stack backtrace:", "note: run with `RUST_BACKTRACE"])
-    :plain | :python_frames(_) | :python_chain | :go | :rust_heading | :rust => false
+    :plain | :node_properties | :python_frames(_) | :python_chain => false
+    :go | :rust_heading | :rust => false
   }
 }
 
-// Node's traces begin as Java's do, with a line such as `TypeError: no stock`.
+// Node's traces begin as Java's do, with a line such as `TypeError [ERR_CODE]: no stock`.
 fn is_java_heading(line: [u8]) -> Bool {
-  class = line.cut(':').0.trim_end()
+  class = line.cut(':').0.cut('[').0.trim_end()
   line.starts_with("Exception in thread ")
     or ((class.ends_with("Exception") or class.ends_with("Error")) and not class.has(' '))
+}
+
+fn is_java_frame(line: [u8]) -> Bool {
+  line.starts_with("    at ")
+    or (line.starts_with("\t") and starts_with_any(line.trim_start(), ["at ", "... "]))
+}
+
+// A group of exceptions is indented throughout. A syntax error has no heading, but begins with a
+// frame that names no function.
+fn python_begun_by(line: [u8]) -> Trace? {
+  if line.starts_with("Traceback (most recent call last):") { return :python_frames(0) }
+  if line.starts_with("  + Exception Group Traceback") { return :python_exception(0) }
+  line_number = try (try line.strip_prefix("  File \"")).cut_bytes("\", line ").1
+  if line_number.trim_end().parse_digits(10) is none { none } else { :python_frames(0) }
 }
 
 // Nothing marks the end of Python's last message. But the traceback quotes the `raise`, and each
@@ -96,7 +125,17 @@ fn is_python_link(line: [u8]) -> Bool {
 fn is_go_line(line: [u8]) -> Bool {
   (function, arguments) = line.trim_end().cut('(')
   is_call = not function.has(' ') and arguments is some(rest) and rest.ends_with(")")
-  is_call or starts_with_any(line, ["goroutine ", "created by ", "[signal ", "exit status "])
+  is_call
+    or is_register(line)
+    or line.trim_end().ends_with(" frames elided...")
+    or starts_with_any(line, ["goroutine ", "runtime stack:", "created by ", "[originating from "])
+    or starts_with_any(line, ["[signal ", "exit status "])
+}
+
+// After a signal, Go ends with lines such as `rflags 0x216`.
+fn is_register(line: [u8]) -> Bool {
+  (name, some(value)) = line.cut(' ') else return false
+  name.size <= "rflags".size and value.trim().starts_with("0x") and not value.trim().has(' ')
 }
 
 fn starts_with_any(line: [u8], prefixes: [Str]) -> Bool {
