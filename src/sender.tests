@@ -163,3 +163,13 @@ test "a writer doesn't exit with 0 if the daemon's last receipt leaves some inpu
     expect writer.wait_for_exit(1s) == 1 and writer.stderr().contains("confirmed less")
   }))
 }
+
+test "with --wait, a writer gives up on a daemon that's frozen" {
+  with_machine(() => {
+    start_daemon().signal(:stop)
+    writer = start("send api --wait 10s")
+    writer.type_text("one\n")
+    writer.close_input()
+    expect writer.wait_for_exit(12s) == 1 and writer.stderr().contains("isn't answering")
+  })
+}
