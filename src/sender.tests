@@ -173,3 +173,37 @@ test "with --wait, a writer gives up on a daemon that's frozen" {
     expect writer.wait_for_exit(12s) == 1 and writer.stderr().contains("isn't answering")
   })
 }
+
+type Trouble = killed | frozen | full_disk | hung_disk
+
+test "--wait ends a writer on time, whatever keeps the daemon from saving" {
+  with_machine(() => {
+    daemon = start_daemon()
+    writer = start("send api --wait 10s")
+    wait(1s)
+    match each(Trouble.all) {
+      :killed => daemon.signal(:kill)
+      :frozen => daemon.signal(:stop)
+      :full_disk => scenarios.set_disk_fault(:full)
+      :hung_disk => scenarios.set_disk_fault(:stalled("logs"))
+    }
+
+    // The larger input is more than the socket holds.
+    writer.type_text(scenes.numbered("x".repeat(1000), each(1, 300)))
+    expect writer.wait_for_exit(9s) is none
+    expect writer.wait_for_exit(3s) == 1
+  })
+}
+
+test "--wait doesn't end a writer whose daemon is saving, however long its batch takes" {
+  with_machine(() => {
+    _ = start_daemon("--limit 100K")
+    (patience, sync_time) = each((0s, 1ms), (5s, 300ms))
+    scenarios.set_disk_fault(:slow(sync_time))
+    writer = start("send api --wait {patience}")
+    writer.type_text(scenes.numbered("x".repeat(1000), 100))
+    writer.close_input()
+    expect writer.wait_for_exit(2 * patience) is none
+    expect writer.wait_for_exit(2m) == 0 and counts("api").received == 100
+  })
+}
