@@ -37,7 +37,7 @@
 - A source's name is 1 to 64 letters, digits or `. _ - @`, and doesn't begin with a dot. Several writers may use one name.
 
 **Writers**
-- `send` exits with 0 only when all of its input is durable, or counted as dropped. With `--wait`, it exits with 1 once it has been unable to reach the daemon, or to have it save, for that long.
+- `send` exits with 0 only when all of its input is durable, or counted as dropped. With `--wait`, it exits with 1 once it has been unable to reach the daemon, or to have it save, for that long. A daemon that's connected but silent gets up to 2 s more, and may still save what it was sent.
 - After SIGTERM, SIGINT or SIGHUP, `send` goes on for up to 5 s, to pass on its service's last words.
 - Stopping the daemon with SIGTERM repeats no record, as long as it can finish within 10 s.
 

@@ -4,7 +4,7 @@ import io
 import tasks
 import ./client { Disconnected }
 
-pub type Outage { patience: Duration, began: MonotonicTime? = none, failures: Int = 0 }
+pub type Outage { pub readonly patience: Duration, began: MonotonicTime? = none, failures: Int = 0 }
 
 pub fn Outage.new(patience: Duration) -> Outage { Outage { patience } }
 

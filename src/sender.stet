@@ -71,7 +71,7 @@ fn Sender.connect_and_send(edit self, daemon: net.Host, name: Name) {
   // The daemon forgets what it hadn't confirmed, so each connection begins with all of that.
   claim before Sender.exchange(sender, _) { Sender.exchange called or sender.sent == 0 }
 
-  var link = client.connect(daemon, :write(name))
+  var link = client.connect(daemon, :write(name), @outage.patience)
   @sent = 0
   @is_paused = false
   while not @exchange(edit link) {}

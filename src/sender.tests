@@ -207,3 +207,14 @@ test "--wait doesn't end a writer whose daemon is saving, however long its batch
     expect writer.wait_for_exit(2m) == 0 and counts("api").received == 100
   })
 }
+
+test "a signal stops a writer that's waiting for a frozen daemon" {
+  with_machine(() => {
+    start_daemon().signal(:stop)
+    writer = start("send api {each("", "--wait 1h")}")
+    writer.type_text("one\n")
+    wait(500ms)
+    writer.signal(:term)
+    expect writer.wait_for_exit(6s) == 1 and writer.stderr().contains("stopped before")
+  })
+}
