@@ -1,6 +1,6 @@
 #!/usr/bin/env python3
 """Floods the built program while it's restarted, and tries the largest inputs that it allows."""
-import collections, contextlib, glob, os, re, signal, socket, subprocess, threading, time
+import collections, contextlib, glob, os, re, resource, signal, socket, subprocess, threading, time
 
 LOGSINK = [os.environ["PROGRAM"], "--socket", "sock"]
 MAX_RECORD = 256 << 10
@@ -16,8 +16,8 @@ def run(*arguments, input=b""):
     return subprocess.run(LOGSINK + list(arguments), input=input, stdout=subprocess.PIPE, check=True).stdout
 
 
-def start_daemon(folder, limit):
-    daemon = start("serve", "--dir", folder, "--limit", str(limit), stdout=subprocess.PIPE)
+def start_daemon(folder, limit, **options):
+    daemon = start("serve", "--dir", folder, "--limit", str(limit), stdout=subprocess.PIPE, **options)
     assert daemon.stdout.readline() == b"ready\n"
     return daemon
 
@@ -114,6 +114,17 @@ def floods_with_restarts_and_a_stalled_reader():
     stop(daemon)
 
 
+def stalled_readers_leave_room_for_writers():
+    daemon = start_daemon("crowd", 1 << 30, preexec_fn=lambda: resource.setrlimit(resource.RLIMIT_NOFILE, (128, 128)))
+    run("send", "api", input=b"x\n" * 30_000)
+    stalled = [start("read", "--follow", stdout=subprocess.PIPE) for _ in range(70)]
+    time.sleep(1)
+    run("send", "api", "--wait", "10s", input=b"x\n")
+    for reader in stalled:
+        reader.kill()
+    stop(daemon)
+
+
 def crashes_lose_nothing():
     daemon = start_daemon("crashes", 1 << 30)
     done = threading.Event()
@@ -164,7 +175,12 @@ def largest_inputs():
 
 
 try:
-    for case in floods_with_restarts_and_a_stalled_reader, crashes_lose_nothing, largest_inputs:
+    for case in (
+        floods_with_restarts_and_a_stalled_reader,
+        stalled_readers_leave_room_for_writers,
+        crashes_lose_nothing,
+        largest_inputs,
+    ):
         began = time.monotonic()
         case()
         print(f"{case.__name__}: {time.monotonic() - began:.1f}s", flush=True)
