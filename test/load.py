@@ -117,11 +117,21 @@ def floods_with_restarts_and_a_stalled_reader():
 def stalled_readers_leave_room_for_writers():
     daemon = start_daemon("crowd", 1 << 30, preexec_fn=lambda: resource.setrlimit(resource.RLIMIT_NOFILE, (128, 128)))
     run("send", "api", input=b"x\n" * 30_000)
-    stalled = [start("read", "--follow", stdout=subprocess.PIPE) for _ in range(70)]
-    time.sleep(1)
-    run("send", "api", "--wait", "10s", input=b"x\n")
-    for reader in stalled:
-        reader.kill()
+
+    # They're stuck in a page, stuck with more to follow, and waiting for a source that's silent.
+    for arguments in [], ["--follow"], ["--follow", "silent"]:
+        crowd = [start("read", *arguments, stdout=subprocess.PIPE) for _ in range(70)]
+        time.sleep(1)
+        run("send", "api", "--wait", "10s", input=b"x\n")
+        count = status()["api"][0]
+        for reader in crowd:
+            reader.kill()
+            reader.wait()
+
+        # Their places are free again.
+        follower = start("read", "--follow", stdout=subprocess.PIPE)
+        assert all(follower.stdout.readline() for _ in range(count))
+        follower.kill()
     stop(daemon)
 
 
