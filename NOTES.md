@@ -45,6 +45,7 @@
 - A position is saved after its lines are printed. So a reader that's killed, or is stopped while its output is blocked, may repeat some lines, but it skips none.
 - A source that was deleted, or that ends before the reader's position, is read from its start, with a notice.
 - Records whose file was damaged or removed by someone else are reported as `unreadable`, and `status` may still count them as kept. Damage in a source's last two writes looks like an interrupted write, and is cut off at startup.
+- Readers may have half of the daemon's connections, whose number depends on its memory and its limit on open files. A follower beyond that waits for a place, and any other reader fails.
 - On a terminal, `read` replaces control characters. A pipe gets the exact bytes.
 
 **The daemon**

@@ -2,13 +2,14 @@
 import error
 import io
 import net
+import semaphore
 import tasks
 import unicode
 import server/listener { Connection, EndReason }
 import server/mailbox
 import ./intake
 import ./keeper { ChangeCounter, Changes, Jobs, View }
-import ./outlet
+import ./outlet { Readers }
 import ./store { Policy }
 import ./wire { Report, Request }
 
@@ -22,7 +23,12 @@ pub fn serve(socket: net.Host, dir: Path, policy: Policy) {
   }
 
   var log = store.open(dir, policy)
-  with Jobs = mailbox.new(), Changes = ChangeCounter() {
+
+  // A reader that stalls keeps its connection, so half of them are kept for writers.
+  max_readers = options.effective_max_connections() / 2
+  with Jobs = mailbox.new(),
+      Changes = ChangeCounter(),
+      Readers = semaphore.Semaphore.new(max_readers) {
     (_, has_listened) = tasks.race(
       () => keeper.run(edit log),
       () => listener.serve(

@@ -2,6 +2,7 @@
 // that a writer needs while it waits for its reader.
 import io
 import net
+import semaphore
 import tasks
 import server/listener { Connection }
 import ./feed { Feed }
@@ -9,10 +10,23 @@ import ./keeper { Changes }
 import ./position
 import ./wire { Delivery, Query }
 
+// Has a permit for each reader that may be connected at once.
+pub shared port Readers = semaphore.Semaphore
+
 pub fn serve_reader(edit connection: Connection, dir: Path, query: Query) {
   // A reader changes no file, and takes no lock that a writer could have to wait for.
   claim never uses files except [io.open, io.File.read_at]
 
+  semaphore.with_permit(
+    Readers,
+    0s,
+    () => deliver_until_shutdown(edit connection, dir, query),
+  ) catch tasks.CancelReason(_) {
+    wire.send(edit connection, Delivery.failed("it has as many readers as it can take"))
+  }
+}
+
+fn deliver_until_shutdown(edit connection: Connection, dir: Path, query: Query) {
   // A shutdown doesn't wait for a reader, which may have stalled, since writers wait for the
   // restart.
   tasks.cancel_when(
