@@ -135,6 +135,26 @@ def stalled_readers_leave_room_for_writers():
     stop(daemon)
 
 
+def peak_memory(process):
+    return int(re.search(r"VmHWM:\s*(\d+) kB", open(f"/proc/{process.pid}/status").read())[1]) << 10
+
+
+def expect_cheap_readers(folder, sources, text, readers):
+    daemon = start_daemon(folder, 1 << 30)
+    for n in range(sources):
+        run("send", f"{n:064}", input=text)
+    stalled = [start("read", stdout=subprocess.PIPE) for _ in range(readers)]
+    assert all(reader.stdout.readline() for reader in stalled)
+    assert peak_memory(daemon) < 400 << 20, f"{folder}: {peak_memory(daemon) >> 20} MiB"
+    for reader in stalled:
+        reader.kill()
+    stop(daemon)
+
+
+def readers_take_little_memory():
+    expect_cheap_readers("tall", 40, b"panic: x\n" + b"\n" * 260_000, readers=1)
+
+
 def crashes_lose_nothing():
     daemon = start_daemon("crashes", 1 << 30)
     done = threading.Event()
@@ -188,6 +208,7 @@ try:
     for case in (
         floods_with_restarts_and_a_stalled_reader,
         stalled_readers_leave_room_for_writers,
+        readers_take_little_memory,
         crashes_lose_nothing,
         largest_inputs,
     ):
