@@ -152,6 +152,9 @@ def expect_cheap_readers(folder, sources, text, readers):
 
 
 def readers_take_little_memory():
+    expect_cheap_readers("wide", 1000, (b"x" * 60 + b"\n") * 700, readers=20)
+    expect_cheap_readers("long", 1, b"x\n" * 500_000, readers=20)
+    expect_cheap_readers("traces", 100, (b"error\n" + b" f\n" * 100) * 300, readers=20)
     expect_cheap_readers("tall", 40, b"panic: x\n" + b"\n" * 260_000, readers=1)
 
 
