@@ -2,9 +2,12 @@
 import ./passage { Passage }
 import ./position { Mark, Position }
 import ./source { Name, Source }
-import ./tail { Tail }
+import ./tail { Tail, stride_near }
 
 const page_bytes = 256 << 10
+
+// How far a reader reads ahead, in all of its sources together.
+const read_ahead_bytes = 2 << 20
 
 // `position` is just after the last page. `tails` has an item for each source that the feed has
 // met, in the store's order, which is none if the reader didn't ask for it.
@@ -42,7 +45,7 @@ pub fn Feed.next_page<E>(
     result
       == Feed.meet.calls.flat_map(call => call.result else [])
         + Feed.next_passage.calls.flat_map(call => if call.result is some(some(passage)) {
-          passage.text
+          passage.text()
         } else {
           []
         })
@@ -59,6 +62,7 @@ pub fn Feed.next_page<E>(
   var page = List<u8>()
   for source in sources[@tails.size..] { page.extend(@meet(source)) }
 
+  stride = stride_near(read_ahead_bytes / max(@tails.count(slot => slot is not none), 1))
   while page.size < page_bytes {
     for at, source in sources {
       invariant every done in 0..at {
@@ -68,11 +72,13 @@ pub fn Feed.next_page<E>(
           }
       }
 
-      if edit @tails[at] is some(tail) { tail.fill(dir, source, () => source_now(source.name)) }
+      if edit @tails[at] is some(tail) {
+        tail.fill(dir, source, stride, () => source_now(source.name))
+      }
     }
 
     passage = @next_passage(sources) else break
-    page.extend(passage.text)
+    passage.add_to(edit page)
   }
 
   page

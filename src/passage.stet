@@ -7,7 +7,7 @@ pub table Loss | word: Str {
   unreadable   | "unreadable"
 }
 
-spec type Subject = records(texts: List<List<u8>>) | notice(Loss)
+type Subject = records(texts: List<List<u8>>) | notice(Loss)
 
 // Accounts for the records from number `after + 1` to number `last`. It's either records that
 // arrived at one `time`, or a notice, whose time is empty so that it sorts first.
@@ -16,17 +16,21 @@ pub type Passage {
   pub readonly time: List<u8>,
   pub readonly after: Size,
   pub readonly last: Size,
-  pub readonly text: List<u8>,
-  subject: ProofOnly<Subject>,
+  subject: Subject,
 }
-  claim @after < @last and not @text.is_empty()
-
-  // The text shows each of those records once and in order, or else it names just those as gone.
+  claim @after < @last
   claim match @subject {
-    :records(texts) =>
-      texts.size == @last - @after and @text == records_shown(@name, @time, @after, texts)
-    :notice(loss) => @time.is_empty() and @text == notice_of(@name, @after, @last, loss)
+    :records(texts) => texts.size == @last - @after
+    :notice(_) => @time.is_empty()
   }
+
+// Shows each of its records once and in order, or else names just those as gone.
+pub spec fn Passage.text(self) -> [u8] {
+  match @subject {
+    :records(texts) => records_shown(@name, @time, @after, texts)
+    :notice(loss) => notice_of(@name, @after, @last, loss)
+  }
+}
 
 spec fn notice_of(name: [u8], after: Int, last: Int, loss: Loss) -> [u8] {
   count = signed_decimal(last - after) + if last - after == 1 { " record " } else { " records " }
@@ -54,10 +58,7 @@ pub spec fn Passage.records(self) -> [List<u8>] {
 pub fn Passage.notice(name: Name, after: Size, last: Size, loss: Loss) -> Passage {
   require after < last
 
-  count = last - after
-  noun = if count == 1 { "record" } else { "records" }
-  text = "-- {name}: {count} {noun} {loss.word} ({after + 1} to {last})\n".into_bytes()
-  Passage { name, time: [], after, last, text, subject: proof_only(:notice(loss)) }
+  Passage { name, time: [], after, last, subject: :notice(loss) }
 }
 
 pub fn Passage.showing(name: Name, entry: Entry) -> Passage {
@@ -65,15 +66,12 @@ pub fn Passage.showing(name: Name, entry: Entry) -> Passage {
   claim result.name == name and result.after == entry.number - 1 and result.last == entry.number
   claim result.time == entry.time and result.records() == [entry.text]
 
-  var text = List<u8>()
-  add_lines(edit text, name, entry)
   Passage {
     name,
     time: entry.time,
     after: entry.number - 1,
     last: entry.number,
-    text,
-    subject: proof_only(:records([entry.text])),
+    subject: :records([entry.text]),
   }
 }
 
@@ -83,27 +81,49 @@ pub fn Passage.add(edit self, entry: Entry) {
   claim @name == old @name and @after == old @after and @last == entry.number
   claim @records() == (old self).records() + [entry.text]
 
-  add_lines(edit @text, @name, entry)
+  match edit @subject {
+    :records(texts) => texts.push(entry.text)
+    :notice(_) => panic("a notice has no time")
+  }
+
   @last = entry.number
-  @subject = proof_only(:records((old self).records() + [entry.text]))
+}
+
+// The text can be 100 times the size of the records, so it isn't made until a page needs it.
+pub fn Passage.add_to(self, edit page: List<u8>) {
+  claim page == old page + @text() and page.size > (old page).size
+
+  match @subject {
+    :records(texts) => for at, text in texts {
+      invariant page == old page + records_shown(@name, @time, @after, texts[..at])
+      invariant page.size >= (old page).size + at
+
+      add_lines(edit page, @name, @time, @after + at + 1, text)
+    }
+    :notice(loss) => {
+      count = @last - @after
+      noun = if count == 1 { "record" } else { "records" }
+      page.extend("-- {@name}: {count} {noun} {loss.word} ({@after + 1} to {@last})\n")
+    }
+  }
 }
 
 // Every line gets a prefix, so that no text can pass for a notice or for another source's record.
-fn add_lines(edit text: List<u8>, name: Name, entry: Entry) {
-  spec prefix = entry.time + " " + name + " " + signed_decimal(entry.number) + " "
-  spec lines = entry.text.parts('\n')
+fn add_lines(edit text: List<u8>, name: Name, time: [u8], number: Size, record: [u8]) {
+  spec prefix = time + " " + name + " " + signed_decimal(number) + " "
+  spec lines = record.parts('\n')
   claim text == old text + lines_shown(prefix, lines) and text.size > (old text).size
 
-  label = " {name} {entry.number} "
+  label = " {name} {number} "
   var marker = "| "
-  for line in entry.text.split('\n') {
+  for line in record.split('\n') {
     spec done = lines.size - _rest.remaining().size
 
     invariant 0 <= done and _rest.remaining() == lines[done..]
     invariant marker == if done == 0 { "| " } else { "+ " }
     invariant text == old text + lines_shown(prefix, lines[..done])
 
-    text.extend(entry.time)
+    text.extend(time)
     text.extend(label)
     text.extend(marker)
     text.extend(line)

@@ -8,7 +8,13 @@ import ./log_format { Entry }
 import ./passage { Loss, Passage }
 import ./source { Name, Source }
 
-const stride_bytes = 64 << 10
+const min_stride = 1 << 10
+const max_stride = 64 << 10
+
+// How many bytes of a file to read ahead.
+pub type Stride = Int where min_stride <= it <= max_stride
+
+pub fn stride_near(bytes: Int) -> Stride { bytes.clamp(min_stride, max_stride) }
 
 pub type Tail {
   pub readonly name: Name,
@@ -49,7 +55,13 @@ pub fn Tail.next(edit self) -> Passage? {
 
 // Reads until there's a passage, unless all of `source` is covered. Those books may be out of date
 // by now, so if a file is missing, `source_now` is asked for newer ones.
-pub fn Tail.fill<E>(edit self, dir: Path, source: Source, source_now: fn() -> Source fails E) {
+pub fn Tail.fill<E>(
+  edit self,
+  dir: Path,
+  source: Source,
+  stride: Stride,
+  source_now: fn() -> Source fails E,
+) {
   claim @name == old @name and @given() == (old self).given()
   claim if succeeds and @peek() is none { @given() >= source.history.received }
 
@@ -59,7 +71,7 @@ pub fn Tail.fill<E>(edit self, dir: Path, source: Source, source_now: fn() -> So
     if @covered < books.dropped { return @report(books.dropped, :dropped) }
 
     file = copy books.files[books.files.partition_point(each => each.last() <= @covered)]
-    @read_stride(dir, source, file) catch io.Error { reason: :missing, .. } {
+    @read_stride(dir, source, file, stride) catch io.Error { reason: :missing, .. } {
       current = source_now().history
       was_trimmed = current.dropped > file.after
       if not was_trimmed { return @report(file.last(), :unreadable) }
@@ -70,8 +82,8 @@ pub fn Tail.fill<E>(edit self, dir: Path, source: Source, source_now: fn() -> So
   }
 }
 
-// Takes the records that begin in the file's next `stride_bytes`.
-fn Tail.read_stride(edit self, dir: Path, source: Source, file: LogFile) {
+// Takes the records in the file's next `stride` bytes. Only the last of them may end beyond that.
+fn Tail.read_stride(edit self, dir: Path, source: Source, file: LogFile, stride: Stride) {
   claim @name == old @name and @given() == (old self).given()
   claim before Tail.show(_, entry) {
     last log_format.parse returned some(parsed) and entry == parsed
@@ -80,14 +92,19 @@ fn Tail.read_stride(edit self, dir: Path, source: Source, file: LogFile) {
   opened = io.open(source.path(dir, file.after))
   if @file_after != file.after { (@file_after, @offset) = (file.after, 0) }
 
-  wanted = (file.bytes - @offset).clamp(0, stride_bytes + log_format.max_entry_bytes)
-  var window = List.filled(wanted, u8(0))
-  window.truncate(opened.read_at(@offset, edit window))
+  // Only a wide window tells damage from a record that goes on beyond the stride.
+  var window = @read_window(opened, file, stride)
+  is_wide = log_format.parse(window) is none
+  if is_wide {
+    window = @read_window(opened, file, stride + log_format.max_entry_bytes)
+  }
+
   if window.is_empty() { return @report(file.last(), :unreadable) }
 
   var at = 0
-  while at < min(stride_bytes, window.size) {
+  while at < min(stride, window.size) {
     entry = log_format.parse(window[at..]) else {
+      if not is_wide { break }
       at += log_format.skip_damage(window[at..])
       continue
     }
@@ -97,6 +114,12 @@ fn Tail.read_stride(edit self, dir: Path, source: Source, file: LogFile) {
   }
 
   @offset += at
+}
+
+fn Tail.read_window(self, opened: io.File, file: LogFile, max_bytes: Size) -> List<u8> {
+  var window = List.filled((file.bytes - @offset).clamp(0, max_bytes), u8(0))
+  window.truncate(opened.read_at(@offset, edit window))
+  window
 }
 
 fn Tail.show(edit self, entry: Entry) {

@@ -22,12 +22,19 @@ fn with_two_files() -> Source {
 }
 
 // Returns the remaining lines, without their times.
-fn Tail.rest(edit self, api: Source, now: Source? = none) -> List<Text> {
+fn Tail.rest(
+  edit self,
+  api: Source,
+  now: Source? = none,
+  stride: Stride = max_stride,
+) -> List<Text> {
   var lines = List<Text>()
   loop {
-    @fill(dir, api, () => copy (now else api))
+    @fill(dir, api, stride, () => copy (now else api))
     passage = @next() else return lines
-    for line in passage.text.utf8_lossy().lines() {
+    var page = List<u8>()
+    passage.add_to(edit page)
+    for line in page.utf8_lossy().lines() {
       lines.push(line.trim_prefix("2027-01-06T12:00:00.000000Z "))
     }
   }
@@ -88,6 +95,25 @@ test "a file that someone cut short or removed is reported" {
 test "the largest record is read whole, even if it begins at the end of a stride" {
   var api = source.open(dir, "api")
   largest = "y".repeat(max_record_bytes)
-  add(edit api, ["x".repeat(stride_bytes - each(47, 46, 45)), largest, "z"])
+  add(edit api, ["x".repeat(max_stride - each(47, 46, 45)), largest, "z"])
   expect after(1, api) == ["api 2 | {largest}", "api 3 | z"]
+}
+
+type Length = Int where 0 <= it <= 3000
+
+test "any stride shows every record but a damaged one" (lengths: List<Length>, damaged: u8) {
+  var api = source.open(dir, "api"), expected = List<Text>()
+  for at, length in lengths {
+    (number, text) = (at + 1, "x".repeat(length))
+    add(edit api, [text])
+    if at == Int(damaged) % (lengths.size + 1) {
+      Fs.files[first_file][api.history.bytes - 2] ^= 1
+      expected.push("-- api: 1 record unreadable ({number} to {number})")
+    } else {
+      expected.push("api {number} | {text}")
+    }
+  }
+
+  var tail = Tail("api", 0)
+  expect tail.rest(api, stride: each(min_stride, 2500, max_stride)) == expected
 }
