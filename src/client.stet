@@ -45,6 +45,10 @@ pub fn Link.receive<T: Bytes<bytes.Anywhere> + Owned>(edit self) -> T {
     in_time(@patience, () => { _ = status(@daemon) }) catch Disconnected(_) {}
   }
 
+  @read_reply<T>()
+}
+
+fn Link.read_reply<T: Bytes<bytes.Anywhere> + Owned>(edit self) -> T {
   wire.receive<T>(edit @connection, max_reply_bytes) catch _ { fail lost() }
 }
 
@@ -69,5 +73,5 @@ fn lost() -> Disconnected { Disconnected { why: "lost the connection to the daem
 
 pub fn status(daemon: net.Host) -> Text {
   var link = connect(daemon, :status)
-  link.receive<Report>().text
+  link.read_reply<Report>().text
 }
