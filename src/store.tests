@@ -187,6 +187,15 @@ test "whichever two changes fail, a retry is counted once and outlasts a power c
   expect new_store(9_000).sources == store.sources
 }
 
+test "what a failed write leaves on the disk counts toward the limit" {
+  var store = new_store(20_000)
+  store.send("api", 1)
+  Fs.failing_changes = [1, 0]  // The write works, but its sync fails, and so does the cut.
+  expect store.send("api", 1, size: 5000) fails io.Error { .. }
+  store.send("web", 18)
+  expect on_disk("api").bytes + on_disk("web").bytes <= 20_000
+}
+
 test "a file that someone adds to a running log isn't counted as received" {
   var store = new_store(50_000)
   store.send("api", 2)
