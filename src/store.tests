@@ -196,6 +196,23 @@ test "what a failed write leaves on the disk counts toward the limit" {
   expect on_disk("api").bytes + on_disk("web").bytes <= 20_000
 }
 
+test "whichever two changes fail, the files stay within the limit while others write" {
+  var store = new_store(12_000)
+  records = each(1, 8)  // With more, it's over its share.
+  store.send("api", records)
+  Fs.failing_changes = [each(0..12), each(0, 1, 99)]
+  store.send("api", 1, size: each(3000, 7000)) catch _ {}
+  Fs.failing_changes = []
+  for _ in 0..12 {
+    store.send("web", 1)
+    expect on_disk("api").bytes + on_disk("web").bytes <= 12_000
+  }
+
+  // A write that failed doesn't put its source over its share.
+  books = store.settled("api").history
+  expect books.received > 1 or books.dropped == 0
+}
+
 test "a file that someone adds to a running log isn't counted as received" {
   var store = new_store(50_000)
   store.send("api", 2)
