@@ -19,7 +19,11 @@ pub fn is_name(text: Str) -> Bool {
 }
 
 // The id is random. It tells this source from an earlier one of the same name that was deleted.
-pub data Source { name: Name, id: Text, history: History }
+// `stray_bytes` is the most that a failed write may have left, until a reload cuts that off.
+pub data Source { name: Name, id: Text, history: History, stray_bytes: Size = 0 }
+
+// Returns the most that its files may hold.
+pub fn Source.bytes(self) -> Int { @history.bytes + @stray_bytes }
 
 fn file_name(after: Size) -> Text { "{(after + 1).zero_pad(12)}.log" }
 
@@ -130,7 +134,8 @@ fn Source.open_newest(self, dir: Path) -> io.Appender {
 }
 
 pub fn Source.append(edit self, dir: Path, packed: Packed) {
-  claim if fails { identical(self, old self) }
+  claim if fails { identical(@history, old @history) }
+  claim @stray_bytes == old @stray_bytes + if fails { packed.bytes.size } else { 0 }
   claim if succeeds {
     @history.received == old @history.received + packed.records
       and @history.dropped == old @history.dropped
@@ -141,10 +146,12 @@ pub fn Source.append(edit self, dir: Path, packed: Packed) {
   claim before History.add(_, _, _) { io.Appender.sync returned _ }
   claim before io.Appender.sync(log) { io.Appender.add returned _ and log.added == packed.bytes }
 
+  @stray_bytes += packed.bytes.size
   var log = @open_newest(dir)
   if log.size != @history.newest().bytes { fail log.file.error(:changed) }
   log.add(packed.bytes)
   log.sync()
+  @stray_bytes -= packed.bytes.size
   @history.add(packed.records, packed.bytes.size)
 }
 

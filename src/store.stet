@@ -67,13 +67,11 @@ pub fn Store.shares(self) -> List<Size> {
   shares.divide(pool, @sources.map(each => copy @policy.fixed_shares.get(each.name)))
 }
 
-spec fn Store.bytes(self) -> Int { @sources.sum(each => each.history.bytes) }
+spec fn Store.bytes(self) -> Int { @sources.sum(each => each.bytes()) }
 
 // How far a source is over its share, with `incoming` more bytes for `writer`.
 spec fn Store.excess(self, at: Int, writer: Int, incoming: Int) -> Int {
-  @sources[at].history.bytes
-    + (if at == writer { incoming } else { 0 })
-    - @share_of(@sources[at].name)
+  @sources[at].bytes() + (if at == writer { incoming } else { 0 }) - @share_of(@sources[at].name)
 }
 
 // A trim is only for a log that's too full. It's of the source that's furthest over its share, and
@@ -90,14 +88,11 @@ spec fn Store.is_fair(self, at: Int, change: Change, writer: Int, incoming: Int)
 fn Store.demands(self) -> List<Demand> {
   claim result.size == @sources.size and result.sum(demand => demand.wanted) == @bytes()
   claim every at, demand in result {
-    demand.wanted == @sources[at].history.bytes and demand.share == @share_of(@sources[at].name)
+    demand.wanted == @sources[at].bytes() and demand.share == @share_of(@sources[at].name)
   }
 
   shares = @shares()
-  List.filled_by(@sources.size, at => Demand {
-    wanted: @sources[at].history.bytes,
-    share: shares[at],
-  })
+  List.filled_by(@sources.size, at => Demand { wanted: @sources[at].bytes(), share: shares[at] })
 }
 
 // Receives as many of `records` as go in one file, and returns how many that was. They're durable
@@ -127,13 +122,13 @@ pub fn Store.receive(edit self, name: Name, records: [Record], now: Moment) -> S
 
   // A neighbor that's within its share loses nothing.
   claim every at, was in old @sources {
-    if at != writer_at and was.history.bytes <= @share_of(was.name) { identical(@sources[at], was) }
+    if at != writer_at and was.bytes() <= @share_of(was.name) { identical(@sources[at], was) }
   }
 
   // Nor does the writer, if this keeps it within its share and its last change didn't fail.
   claim if (old @sources).get(writer_at) is some(was) and not (old @in_doubt).has(writer_at) {
     every log_format.pack(_, _, _, _) returned packed {
-      if was.history.bytes + packed.bytes.size <= @share_of(name) {
+      if was.bytes() + packed.bytes.size <= @share_of(name) {
         @sources[writer_at].history.dropped == was.history.dropped
       }
     }
@@ -257,9 +252,7 @@ fn Store.change(edit self, at: Size, change: Change) {
     @sources[at].history.dropped == (old @sources)[at].history.dropped
   }
 
-  claim if change is :rotate {
-    @sources[at].history.bytes == (old @sources)[at].history.bytes
-  }
+  claim if change is :rotate { @sources[at].bytes() == (old @sources)[at].bytes() }
 
   claim @sources[at].history.received
     == (old @sources)[at].history.received + if succeeds { change.records() } else { 0 }
