@@ -59,3 +59,40 @@ test "each record is shown once, or named once as dropped if it really was" (ste
 
   expect told == sent
 }
+
+fn send_word(edit log: store.Store, name: Name, word: Str) {
+  _ = log.receive(name, [copy word.bytes], Clock.now())
+}
+
+// Reads all that follows a saved position, and moves that on.
+fn resume(edit position: Position, edit log: store.Store) -> Text {
+  var feed = Feed([], position)
+  view = copy log.sources
+  page = feed.next_page(dir, view, name => log.settled(name))
+  position = feed.position
+  page.utf8_lossy()
+}
+
+// Leaves a record that reads back but isn't on the disk, if its sync is the change that fails.
+fn kill_after_failure(edit log: store.Store, good_changes: Int) {
+  Fs.failing_changes = [good_changes, 0]
+  send_word(edit log, "api", "unconfirmed") catch _ {}
+  Fs.failing_changes = []
+  Disk.kill_process()
+  Disk.lose_added_bytes()
+}
+
+test "a reader skips nothing after a failed sync, a kill and a power cut" {
+  io.make_folders(dir)
+  policy = Policy { limit: 1 << 20 }
+  var log = store.open(dir, policy), position = Position {}
+  send_word(edit log, "api", "before")
+  kill_after_failure(edit log, 1)
+  log = store.open(dir, policy)
+  expect resume(edit position, edit log).ends_with("unconfirmed\n")
+
+  Disk.restart(each(0..4))
+  log = store.open(dir, policy)
+  send_word(edit log, "api", "after")
+  expect resume(edit position, edit log).ends_with("after\n")
+}
