@@ -96,3 +96,25 @@ test "a reader skips nothing after a failed sync, a kill and a power cut" {
   send_word(edit log, "api", "after")
   expect resume(edit position, edit log).ends_with("after\n")
 }
+
+type Mishap = restart | failed_sync | power_cut
+
+test "after any mishaps, a reader is shown the next confirmed record" {
+  io.make_folders(dir)
+  policy = Policy { limit: 1 << 20 }
+  var log = store.open(dir, policy), position = Position {}
+  send_word(edit log, "api", "before")
+  for _ in 0..3 {
+    match each(Mishap.all) {
+      :restart => {}
+      :failed_sync => kill_after_failure(edit log, each(0..4))
+      :power_cut => Disk.restart(each(0..3))
+    }
+
+    log = store.open(dir, policy)
+    if each(true, false) { _ = resume(edit position, edit log) }  // The reader may be away.
+  }
+
+  send_word(edit log, "api", "after")
+  expect resume(edit position, edit log).ends_with("after\n")
+}
