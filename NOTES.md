@@ -5,7 +5,7 @@
 - **What should a writer do while the daemon is down, or the disk is failing?** It waits, so its service blocks once the pipe is full. Dropping instead would lose records that nobody could count.
 - **Is a repeat better than a loss?** We take it to be. If the daemon crashes between saving records and confirming them, the writer sends them again, and they're stored twice.
 - **Where does a message of several lines end, if nothing follows it?** Python's last exception has no end mark, and nor does a second Rust panic without a backtrace, so their later lines can't be told from the service's next log lines. We join as many as Python's quoted `raise` has `\n`s. Any other unindented line begins a record, which falls short of rule 1. Joining all until the writer is quiet would bury a busy service's ordinary lines in its trace.
-- **Is it worth going over the limit to repair a failed sync?** We take it not to be. If a sync fails, and the daemon ends before it has cut those records off, the next run can't tell them from saved ones, and shows them to readers. A later power cut loses them, which falls short of rule 7. They were never confirmed, so their writer sends them again, and they're then reported as `unreadable`. But if the power fails before that source's next write, their numbers are used again, and a reader that saw them may skip as many new ones, against rule 5. Only a copy of each source's newest file at startup would close this, which would break rule 4 and need free disk.
+- **Is it worth going over the limit to repair a failed sync?** We take it not to be. If a sync fails, and the daemon ends before it has cut those records off, the next run can't tell them from saved ones, and shows them to readers. A later power cut loses them, which falls short of rule 7. They were never confirmed, so their writer sends them again, and they're then reported as `unreadable`. Their numbers aren't used again, unless that next run couldn't begin a new file either, which it logs. Only a copy of each source's newest file at startup would close this, which would break rule 4 and need free disk.
 - **Who may use the log?** Anyone who may open the socket can read it all, and write under any name.
 
 ## Rules that must always hold
@@ -30,7 +30,7 @@
 - The limit counts the bytes in the log files, including some 50 for each record's header. It doesn't count the file system's own overhead. K, M and G are powers of 1,024.
 - A trim may take a source down to seven eighths of its share, and one record more. If the daemon crashes or the disk fails while it shortens a file, that whole file is dropped.
 - Records that don't fit even when their source has lost all its older ones are dropped as they arrive, and counted. They're judged about 4 KiB at a time, so a smaller share than that may keep nothing.
-- A source's first write after a restart begins a new file.
+- A restart begins a new file for each source that had written to its newest one.
 - A lower limit applies as soon as the daemon starts.
 - A source counts toward the equal shares from its first record on. To retire one, stop the daemon and delete its folder.
 - There may be 1,000 sources, and more only if they have fixed shares. `send` fails for another.

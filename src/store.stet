@@ -27,15 +27,29 @@ pub type Store {
 // Opens the log in `dir`, and trims it if the limit is lower than it was.
 pub fn open(dir: Path, policy: Policy) -> Store {
   claim if succeeds { result.bytes() <= policy.limit }
-  claim before Store.change(store, at, change) { store.is_fair(at, change, writer: 0, incoming: 0) }
+  claim before Store.change(store, at, change) {
+    change is :rotate or store.is_fair(at, change, writer: 0, incoming: 0)
+  }
 
   var store = Store { dir, policy, sources: [] }
   for name in source.list_names(dir) { store.sources.push(source.open(dir, name)) }
   loop {
     demands = store.demands()
-    at = shares.source_to_trim(demands, policy.limit) else return store
+    at = shares.source_to_trim(demands, policy.limit) else break
     store.change(at, :trim(demands[at].most_to_trim()))
   }
+
+  // Readers are about to see the last run's records, which a failed sync may have kept off the
+  // disk. A new file's name keeps their numbers from being used again. If the disk has no room for
+  // one, the log still opens, and the source's first write tries again.
+  for at in 0..store.sources.size {
+    invariant store.bytes() <= policy.limit
+
+    if store.sources[at].history.newest().records == 0 { continue }
+    store.change(at, :rotate) catch e { Log.line("can't begin a new file: {e}") }
+  }
+
+  store
 }
 
 // A source has its fixed share, or else an equal part of what the fixed shares leave.

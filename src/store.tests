@@ -16,6 +16,9 @@ fn Store.send(edit self, name: Name, count: Size, size: Size = 950) {
   while sent < count { sent += @receive(name, records[sent..], Clock.now()) }
 }
 
+// Returns the books that the next run would find, before it changes anything.
+fn sources_on_disk() -> List<Source> { source.list_names(dir).map(name => source.open(dir, name)) }
+
 data OnDisk { first: Int, records: Int, bytes: Int }
 
 // Looks at the files themselves, and not at the books. These tests' records are one line each.
@@ -124,7 +127,7 @@ test "whichever change fails, the books match the disk once a retry has worked" 
     store.send(name, 1) catch _ { store.send(name, 1) }
   }
 
-  expect store.sources == new_store(9_000).sources
+  expect store.sources == sources_on_disk()
   expect store.sources.map(each => each.history.received) == [10, 1]
   expect on_disk("api").bytes + on_disk("web").bytes <= 9_000
 }
@@ -184,7 +187,7 @@ test "whichever two changes fail, a retry is counted once and outlasts a power c
   Fs.failing_changes = []
   expect store.sources[0].history.received == 10
   Disk.restart(each(0..3))
-  expect new_store(9_000).sources == store.sources
+  expect sources_on_disk() == store.sources
 }
 
 test "what a failed write leaves on the disk counts toward the limit" {
@@ -211,6 +214,22 @@ test "whichever two changes fail, the files stay within the limit while others w
   // A write that failed doesn't put its source over its share.
   books = store.settled("api").history
   expect books.received > 1 or books.dropped == 0
+}
+
+test "the log opens even if it can't begin a new file, and a write then begins one" {
+  var store = new_store(50_000)
+  store.send("api", 2)
+
+  // Fails the first change that it can do without.
+  for good_changes in 0..20 {
+    Fs.failing_changes = [good_changes]
+    store = new_store(50_000) catch _ { continue }
+    break
+  }
+
+  expect store.sources[0].history.files.size == 1
+  store.send("api", 1)
+  expect store.sources[0].history.files.map(file => file.records) == [2, 1]
 }
 
 test "a file that someone adds to a running log isn't counted as received" {
