@@ -6,6 +6,8 @@
 - **Is a repeat better than a loss?** We take it to be. If the daemon crashes between saving records and confirming them, the writer sends them again, and they're stored twice.
 - **Where does a message of several lines end, if nothing follows it?** Python's last exception has no end mark, and nor does a second Rust panic without a backtrace, so their later lines can't be told from the service's next log lines. We join as many as Python's quoted `raise` has `\n`s. Any other unindented line begins a record, which falls short of rule 1. Joining all until the writer is quiet would bury a busy service's ordinary lines in its trace.
 - **Is it worth going over the limit to repair a failed sync?** We take it not to be. If a sync fails, and the daemon ends before it has cut those records off, the next run can't tell them from saved ones, and shows them to readers. A later power cut loses them, which falls short of rule 7. They were never confirmed, so their writer sends them again, and they're then reported as `unreadable`. Their numbers aren't used again, unless that next run couldn't begin a new file either, which it logs. Only a copy of each source's newest file at startup would close this, which would break rule 4 and need free disk.
+- **Should damage at the very end of a source be reported?** Damage in its last two writes can look like an interrupted write, so startup cuts it off and logs that. If those records had been confirmed, they leave the count of records received, and their numbers are used again, so a reader that saw them may skip as many new ones. That falls short of rules 2 and 5. To keep their numbers instead would report a loss after an ordinary power cut, when nothing was lost.
+- **Should one source's bad file stop the others?** Today it can. If the source that has to be trimmed can't be, every write that needs the room waits, and a file that can't be read at all ends a `read` that includes its source. To trim the next source instead would break the spec's order, and to skip the file would lose records to a passing fault.
 - **Who may use the log?** Anyone who may open the socket can read it all, and write under any name.
 
 ## Rules that must always hold
@@ -13,7 +15,7 @@
 2. For each source, records received equal records kept plus records reported dropped.
 3. While my source is within its share, it loses nothing, however noisy the others are.
 4. The log's files never hold more bytes than the limit.
-5. When I follow the log or resume from a saved position, each later record is either shown to me or named as gone, even across rotations and restarts.
+5. When I follow the log or resume from a saved position, each later record is either shown to me or named as gone, even across rotations and restarts. The limits are the open questions about failed syncs and damage.
 6. A reader that has stalled never delays a writer.
 7. A record that was confirmed to its writer survives a crash or a power cut. So does one that was shown to a reader, except as the open question about failed syncs says.
 
@@ -44,8 +46,9 @@
 **Readers**
 - A position is saved after its lines are printed. So a reader that's killed, or is stopped while its output is blocked, may repeat some lines, but it skips none.
 - A source that was deleted, or that ends before the reader's position, is read from its start, with a notice.
-- Records whose file was damaged or removed by someone else are reported as `unreadable`, and `status` may still count them as kept. Damage in a source's last two writes looks like an interrupted write, and is cut off at startup.
+- Records whose file was damaged or removed by someone else are reported as `unreadable`, and `status` may still count them as kept.
 - Readers may have half of the daemon's connections, whose number depends on its memory and its limit on open files. A follower beyond that waits for a place, and any other reader fails.
+- A reader costs the daemon memory for about 2 MiB of records, one more record from each of its sources, and a page of text. A page ends with a whole record, so a huge trace of short lines can make it tens of megabytes.
 - On a terminal, `read` replaces control characters. A pipe gets the exact bytes.
 
 **The daemon**
