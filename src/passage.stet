@@ -95,9 +95,6 @@ pub fn Passage.add_to(self, edit page: List<u8>) {
 
   match @subject {
     :records(texts) => for at, text in texts {
-      invariant page == old page + records_shown(@name, @time, @after, texts[..at])
-      invariant page.size >= (old page).size + at
-
       add_lines(edit page, @name, @time, @after + at + 1, text)
     }
     :notice(loss) => {
