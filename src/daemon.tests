@@ -1,5 +1,5 @@
-import server/scenarios { CommandResult }
-import ./scenes { run, start_daemon, stop, with_machine }
+import server/scenarios { CommandResult, HostProcess }
+import ./scenes { counts, numbered, run, start_daemon, stop, untimed, with_machine }
 
 with scenarios
 
@@ -45,5 +45,76 @@ test "sizes and shares that make no sense are refused" {
   with_machine(() => {
     result = run("serve --dir logs {flags}")
     expect result.exit_code == 2 and result.stderr.contains(message)
+  })
+}
+
+const first_file = "logs/a/000000000001.log"
+
+fn first_file_text() -> Text {
+  scenarios.read_file(first_file) else panic("it has been written")
+}
+
+fn read_all() -> List<Text> { untimed(run("read").stdout) }
+fn read_on() -> List<Text> { untimed(run("read --position p").stdout) }
+
+// Returns what a reader is shown of `numbered(word, count)`, sent after record number `after`.
+fn shown(word: Str, count: Size, after: Size = 0) -> List<Text> {
+  List.filled_by(count, n => "a {after + n + 1} | {word} {n + 1}")
+}
+
+// Starts a daemon that has 100 records, which a reader has seen.
+fn start_with_100_lines() -> HostProcess {
+  daemon = start_daemon()
+  expect run("send a", numbered("line", 100)).exit_code == 0
+  expect read_on() == shown("line", 100)
+  daemon
+}
+
+test "a last record that's changed after a stop keeps its number" {
+  with_machine(() => {
+    stop(start_with_100_lines())
+    scenarios.write_file(first_file, first_file_text().replace("line 100", "lime 100"))
+    _ = start_daemon()
+    expect counts("a").received == 100
+    expect read_all() == shown("line", 99) + ["-- a: 1 record unreadable (100 to 100)"]
+    _ = run("send a", "new\n")
+    expect read_on() == ["a 101 | new"]
+  })
+}
+
+test "records that are emptied before a stop keep their numbers" {
+  with_machine(() => {
+    daemon = start_with_100_lines()
+    scenarios.write_file(first_file, "")
+    stop(daemon)
+    _ = start_daemon()
+    expect counts("a").received == 100
+    _ = run("send a", numbered("new", 120))
+    expect read_on() == shown("new", 120, after: 100)
+    expect read_all() == ["-- a: 100 records dropped (1 to 100)"] + shown("new", 120, after: 100)
+  })
+}
+
+test "records that are cut short after a stop keep their numbers" {
+  with_machine(() => {
+    stop(start_with_100_lines())
+    scenarios.write_file(first_file, first_file_text()[..4984 - 60])
+    _ = start_daemon()
+    expect read_all() == shown("line", 98) + ["-- a: 2 records unreadable (99 to 100)"]
+    _ = run("send a", "new\n")
+    expect read_on() == ["a 101 | new"]
+  })
+}
+
+test "stops and starts that harm nothing change nothing" {
+  with_machine(() => {
+    var daemon = start_with_100_lines()
+    for _ in 0..5 {
+      stop(daemon)
+      daemon = start_daemon()
+    }
+
+    expect run("status").stdout.lines()[1].words().list()[..5] == ["a", "100", "100", "0", "4984"]
+    expect read_all() == shown("line", 100) and read_on() == []
   })
 }
