@@ -118,3 +118,85 @@ test "stops and starts that harm nothing change nothing" {
     expect read_all() == shown("line", 100) and read_on() == []
   })
 }
+
+type Harm = overwritten | lengthened | cut_short | emptied | removed
+data Damage { harm: Harm, from_end: u8, extra_bytes: u8 }
+type Few = Int where 1 <= it <= 4
+type Step = send(Few) | harm(Damage) | read | restart(while_stopped: Damage?)
+type Steps = List<Step> where it.size <= 8
+
+// Returns the path and contents of each log file that isn't empty, oldest first.
+fn log_files() -> List<(Text, List<u8>)> {
+  files = scenarios.main_host().edit_disk(disk => copy disk.files)
+  files
+    .filter_map((path, bytes) => if path.ends_with(".log") and bytes.size > 0 {
+      (copy path, copy bytes)
+    } else {
+      none
+    })
+    .sorted()
+}
+
+// Harms the file that holds the newest records.
+fn Damage.apply(self) {
+  files = log_files()
+  (path, bytes) = files.last() else return
+  at = bytes.size - 1 - Int(@from_end) % bytes.size
+  end = min(at + 1 + Int(@extra_bytes), bytes.size)
+  line_end = at + bytes[at..].find_or_end('\n')
+  harmed = match @harm {
+    :overwritten => concat([bytes[..at], "#".repeat(end - at), bytes[end..]])
+    :lengthened => concat([bytes[..line_end], "#".repeat(1 + Int(@extra_bytes)), bytes[line_end..]])
+    :cut_short => copy bytes[..at]
+    :emptied => []
+    :removed => return scenarios.remove_file(path)
+  }
+
+  scenarios.write_file(path, harmed)
+}
+
+// Adds an item to `account` for each record in `lines`, which is whether it was shown. They have to
+// go on from its end, and each record has to be the one that was sent with its number.
+fn extend_account(edit account: List<Bool>, lines: [Text]) {
+  for line in lines {
+    next = account.size + 1
+    if line.starts_with("-- ") {
+      words = line.words().list()
+      expect words[4] is "dropped" | "unreadable" and words[5] == "({next}"
+      account.grow_by(words[2].to_int() else panic("a notice has a count"), false)
+    } else {
+      expect line == "a {next} | line {next}"
+      account.push(true)
+    }
+  }
+}
+
+test "whatever harm is done between clean stops, each number keeps its record" (steps: Steps) {
+  set_time_limit(120s)
+  with_machine(() => {
+    var daemon = start_daemon(), sent = 0, followed = List<Bool>()
+    for step in [Step.send(3)] + steps + [Step.restart(none), Step.send(1), Step.read] {
+      match step {
+        :send(count) => {
+          lines = List.filled_by(count, n => "line {sent + n + 1}\n")
+          expect run("send a", lines.join("")).exit_code == 0
+          sent += count
+        }
+        :harm(damage) => damage.apply()
+        :read => {
+          extend_account(edit followed, read_on())
+          expect followed.size == sent
+        }
+        :restart(while_stopped) => {
+          stop(daemon)
+          if while_stopped is some(damage) { damage.apply() }
+          daemon = start_daemon()
+        }
+      }
+
+      expect counts("a").received == sent
+    }
+
+    expect followed.last() == true
+  })
+}
