@@ -6,7 +6,6 @@
 - **Is a repeat better than a loss?** We take it to be. If the daemon crashes between saving records and confirming them, the writer sends them again, and they're stored twice.
 - **Where does a message of several lines end, if nothing follows it?** Python's last exception has no end mark, and nor does a second Rust panic without a backtrace, so their later lines can't be told from the service's next log lines. We join as many as Python's quoted `raise` has `\n`s. Any other unindented line begins a record, which falls short of rule 1. Joining all until the writer is quiet would bury a busy service's ordinary lines in its trace.
 - **Is it worth going over the limit to repair a failed sync?** We take it not to be. If a sync fails, and the daemon ends before it has cut those records off, the next run can't tell them from saved ones, and shows them to readers. A later power cut loses them, which falls short of rule 7. They were never confirmed, so their writer sends them again, and they're then reported as `unreadable`. Their numbers aren't used again, unless that next run couldn't begin a new file either, which it logs. Only a copy of each source's newest file at startup would close this, which would break rule 4 and need free disk.
-- **Should damage at the very end of a source be reported?** Damage in its last two writes can look like an interrupted write, so startup cuts it off and logs that. If those records had been confirmed, they leave the count of records received, and their numbers are used again, so a reader that saw them may skip as many new ones. That falls short of rules 2 and 5. To keep their numbers instead would report a loss after an ordinary power cut, when nothing was lost.
 - **Should one source's bad file stop the others?** Today it can. If the source that has to be trimmed can't be, every write that needs the room waits, and a file that can't be read at all ends a `read` that includes its source. To trim the next source instead would break the spec's order, and to skip the file would lose records to a passing fault.
 - **Who may use the log?** Anyone who may open the socket can read it all, and write under any name.
 
@@ -15,9 +14,10 @@
 2. For each source, records received equal records kept plus records reported dropped.
 3. While my source is within its share, it loses nothing, however noisy the others are.
 4. The log's files never hold more bytes than the limit.
-5. When I follow the log or resume from a saved position, each later record is either shown to me or named as gone, even across rotations and restarts. The limits are the open questions about failed syncs and damage.
+5. When I follow the log or resume from a saved position, each later record is either shown to me or named as gone, even across rotations and restarts. The limits are the open question about failed syncs, and damage without a clean stop, under Stops and damage.
 6. A reader that has stalled never delays a writer.
 7. A record that was confirmed to its writer survives a crash or a power cut. So does one that was shown to a reader, except as the open question about failed syncs says.
+8. After a clean stop, a source's count of records received never falls, and each number still means the same record. That holds whether its newest records were changed, cut short or emptied, and whether before or after the stop.
 
 ## Other rules
 **Records**
@@ -32,7 +32,6 @@
 - The limit counts the bytes in the log files, including some 50 for each record's header. It doesn't count the file system's own overhead. K, M and G are powers of 1,024.
 - A trim may take a source down to seven eighths of its share, and one record more. If the daemon crashes or the disk fails while it shortens a file, that whole file is dropped.
 - Records that don't fit even when their source has lost all its older ones are dropped as they arrive, and counted. They're judged about 4 KiB at a time, so a smaller share than that may keep nothing.
-- A restart begins a new file for each source that had written to its newest one.
 - A lower limit applies as soon as the daemon starts.
 - A source counts toward the equal shares from its first record on. To retire one, stop the daemon and delete its folder.
 - There may be 1,000 sources, and more only if they have fixed shares. `send` fails for another.
@@ -50,6 +49,11 @@
 - Readers may have half of the daemon's connections, whose number depends on its memory and its limit on open files. A follower beyond that waits for a place, and any other reader fails.
 - A reader costs the daemon memory for about 2 MiB of records, one more record from each of its sources, and a page of text. A page ends with a whole record, so a huge trace of short lines can make it tens of megabytes.
 - On a terminal, `read` replaces control characters. A pipe gets the exact bytes.
+
+**Stops and damage**
+- A clean stop is one by SIGTERM that exits with 0. It leaves each source an empty newest file, whose name holds the count. With 1,000 sources it finishes within 10 s.
+- A stop that can't do that for some source still does it for the others, logs why, and exits with 1.
+- After any other end, startup begins those files. Damage at a source's end is then cut off as an interrupted write, and logged, and its numbers are used again.
 
 **The daemon**
 - If it rereads a source's folder after a failure, and finds a log file that someone else numbered beyond the last record, it treats that as a failing disk until the file is removed or the daemon restarts.

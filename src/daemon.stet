@@ -17,6 +17,8 @@ const options = listener.Options { shutdown_timeout: 10s, memory_per_connection:
 
 // Runs until SIGTERM.
 pub fn serve(socket: net.Host, dir: Path, policy: Policy) {
+  claim if succeeds { last store.Store.close returned true }
+
   io.make_private_folders(dir)
   _lock = io.lock("{dir}/", 0s) catch io.Error { reason: :busy, .. } {
     fail error.other("another daemon is using {dir.display()}")
@@ -41,6 +43,10 @@ pub fn serve(socket: net.Host, dir: Path, policy: Policy) {
       ),
     )
     if not has_listened { fail error.other("can't listen on the socket") }
+  }
+
+  if not log.close() {
+    fail error.other("stopped before every source's count was saved")
   }
 }
 

@@ -200,3 +200,16 @@ test "whatever harm is done between clean stops, each number keeps its record" (
     expect followed.last() == true
   })
 }
+
+test "a stop that can't save the counts says so, and loses no record" {
+  with_machine(() => {
+    daemon = start_with_100_lines()
+    scenarios.set_disk_fault(:error)
+    daemon.signal(:term)
+    expect daemon.wait_for_exit(10s) == 1 and daemon.stderr().contains("stopped before")
+
+    scenarios.set_disk_fault(:ok)
+    _ = start_daemon()
+    expect read_all() == shown("line", 100)
+  })
+}

@@ -167,6 +167,15 @@ fn Source.create_next_file(self, dir: Path) {
   io.open_to_write(@path(dir, @history.received)).sync()
 }
 
+// Creates the next record's file if it's missing, and returns the paths in `dir` that then need a
+// sync. The books don't show that file, so this is only for a log that's closing.
+pub fn Source.mark_end(self, dir: Path) -> List<Text> {
+  next = @path(dir, @history.received)
+  if io.exists(next) { return [] }
+  _ = io.open_to_write(next, durable: false)
+  ["{@name}/{file_name(@history.received)}", "{@name}"]
+}
+
 spec fn Source.bytes_lost_since(self, was: Source) -> Int { was.history.bytes - @history.bytes }
 
 // Drops the oldest file's records, or as many of them as fit in `max_bytes`, and at least one.

@@ -52,6 +52,43 @@ pub fn open(dir: Path, policy: Policy) -> Store {
   store
 }
 
+// Ends each source with an empty file, whose name tells the next run how many records came before
+// it, whatever becomes of them. Returns false if that may have failed for some, and logs why.
+pub fn Store.close(edit self) -> Bool {
+  claim @has_counts_of(old self)
+
+  // They're synced together, since a sync for each could take longer than a stop may.
+  var unsynced = List<Text>(), is_closed = true
+  for at in 0..@sources.size {
+    unsynced.append(@sources[at].mark_end(@dir)) catch _ { @in_doubt.add(at) }
+  }
+
+  io.Folder.open_to_edit(@dir).sync_all(unsynced) catch e {
+    Log.line("can't sync the new files: {e}")
+    is_closed = false
+  }
+
+  for at in @in_doubt.keys() {
+    invariant @has_counts_of(old self)
+
+    @settle_end(at) catch e {
+      Log.line("can't close {@sources[at].name}: {e}")
+      is_closed = false
+    }
+  }
+
+  is_closed
+}
+
+// Undoes what's left of a source's failed change, and sees that its newest file is empty.
+fn Store.settle_end(edit self, at: Size) {
+  claim @has_counts_of(old self)
+  claim if succeeds { @sources[at].history.newest().records == 0 }
+
+  @reload(at)
+  if @sources[at].history.newest().records > 0 { @sources[at].rotate(@dir) }
+}
+
 // A source has its fixed share, or else an equal part of what the fixed shares leave.
 spec fn Store.share_of(self, name: Name) -> Int {
   pool = @policy.limit - @policy.fixed_shares.values().sum()

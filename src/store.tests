@@ -261,6 +261,57 @@ test "records that someone deletes from a running log count as dropped" {
   expect store.sources[0].id == id
 }
 
+// Empties every log file, and returns the counts of records received that the next run finds.
+fn received_once_emptied() -> List<Int> {
+  for each in sources_on_disk() {
+    for file in each.history.files { io.save(each.path(dir, file.after), "") }
+  }
+
+  sources_on_disk().map(each => each.history.received)
+}
+
+test "a close saves each count across a power cut, whichever changes had failed" {
+  var store = new_store(12_000)
+  store.send("api", 9)
+  store.send("web", 1)
+  Fs.failing_changes = [each(0..24), each(0, 1, 99)]
+  store.send("api", 1, size: each(3000, 20_000)) catch _ {}  // The larger is dropped as it arrives.
+  Fs.failing_changes = []
+  expect store.close()
+  Disk.restart(each(0..3))
+  expect received_once_emptied() == store.sources.map(each => each.history.received)
+}
+
+test "whichever of its own changes fail, a close saves each count or says that it didn't" {
+  var store = new_store(12_000)
+  for name in ["api", "web"] { store.send(name, 2) }
+  Fs.failing_changes = [each(0..8), each(0, 1, 99)]
+  is_closed = store.close()
+  Fs.failing_changes = []
+  Disk.restart(each(0..3))
+  expect sources_on_disk().map(each => each.history.received) == [2, 2]
+  if is_closed { expect received_once_emptied() == [2, 2] }
+}
+
+test "a source that can't be closed doesn't keep the others from it" {
+  var store = new_store(12_000)
+  for name in ["api", "web"] { store.send(name, 2) }
+  Fs.denied = ["logs/api/000000000003.log"]
+  expect not store.close()
+  Fs.denied = []
+  Disk.restart(each(0..3))
+  expect received_once_emptied()[1] == 2
+}
+
+test "a close saves the count of a source whose folder someone has deleted" {
+  var store = new_store(12_000)
+  store.send("api", 2)
+  id = copy store.sources[0].id
+  io.remove_tree("logs/api")
+  expect store.close()
+  expect sources_on_disk().map(each => (copy each.id, each.history.dropped)) == [(id, 2)]
+}
+
 table Writer | share: Int {
   audit      | 15_000
   api        | 7_500

@@ -1,6 +1,6 @@
 #!/usr/bin/env python3
 """Floods the built program while it's restarted, and tries the largest inputs that it allows."""
-import collections, contextlib, glob, os, re, resource, signal, socket, subprocess, threading, time
+import collections, contextlib, glob, os, re, resource, shutil, signal, socket, subprocess, threading, time
 
 LOGSINK = [os.environ["PROGRAM"], "--socket", "sock"]
 MAX_RECORD = 256 << 10
@@ -200,7 +200,18 @@ def largest_inputs():
     for n in range(997):
         run("send", f"source{n}", input=b"hello\n")
     assert subprocess.run(LOGSINK + ["send", "extra"], input=b"hello\n", stderr=subprocess.DEVNULL).returncode == 1
+
+    # A stop saves every source's count in time, though their records are then emptied.
+    received, began = {name: counts[0] for name, counts in status().items()}, time.monotonic()
     stop(daemon)
+    assert time.monotonic() - began < 10
+    shutil.copytree("largest", "emptied")
+    for path in glob.glob("emptied/*/*.log"):
+        os.truncate(path, 0)
+    daemon = start_daemon("emptied", 1 << 30)
+    assert status() == {name: (count, 0, count) for name, count in received.items()}
+    stop(daemon)
+
     daemon = start_daemon("largest", 1 << 30)
     assert len(status()) == 1000 and run("read", "--position", "all").count(b"| hello\n") == 997
     assert run("read", "--position", "all") == b""
