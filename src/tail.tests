@@ -84,6 +84,13 @@ test "a damaged record is reported, and those around it are shown" {
     == ["api 1 | a", "-- api: 1 record unreadable (2 to 2)", "api 3 | c", "api 4 | d"]
 }
 
+test "a record is shown though the newline before it is damaged" {
+  api = with_two_files()
+  Fs.files[first_file][api.history.files[0].bytes / 3 - 1] = ' '
+  expect after(0, api)
+    == ["-- api: 1 record unreadable (1 to 1)", "api 2 | b", "api 3 | c", "api 4 | d"]
+}
+
 test "a file that someone cut short or removed is reported" {
   api = with_two_files()
   Fs.files[first_file].truncate(50)
