@@ -124,3 +124,54 @@ test "any stride shows every record but a damaged one" (lengths: List<Length>, d
   var tail = Tail("api", 0)
   expect tail.rest(api, stride: each(min_stride, 2500, max_stride)) == expected
 }
+
+// Returns whether each record after the first `seen` was shown. It has to be as in `texts`.
+fn shown_after(seen: Size, api: Source, texts: [Text], stride: Stride) -> List<Bool> {
+  var tail = Tail("api", seen), shown = List<Bool>()
+  for line in tail.rest(api, stride: stride) {
+    if line.starts_with("-- ") {
+      shown.grow_by(line.words().get(2)?.to_int() else panic("a notice has a count"), false)
+    } else {
+      expect line == "api {seen + shown.size + 1} | {texts[seen + shown.size]}"
+      shown.push(true)
+    }
+  }
+
+  shown
+}
+
+test "whichever bytes are overwritten, just the records that they were in are unreadable" {
+  var api = source.open(dir, "api"), ends = [0] + List<Int>()
+  texts: List<Text> = ["tea", "x".repeat(each(0, min_stride - 44, 2 * min_stride)), "", "milk"]
+  for text in texts {
+    add(edit api, [text])
+    ends.push(api.history.bytes)
+  }
+
+  // The damage begins and ends at a record's edge, or on either side of one, or in its header.
+  places = ends.flat_map(end => [end - 1, end, end + 1, end + 28]).filter(at => at >= 0)
+  (from, to) = (each(places), each(places))
+  if not (from < to <= api.history.bytes) { return }
+  for at in from..to { Fs.files[first_file][at] = 0 }
+
+  is_whole = List.filled_by(texts.size, at => ends[at + 1] <= from or to <= ends[at])
+  for seen in 0..texts.size {
+    expect shown_after(seen, api, texts, min_stride) == is_whole[seen..]
+  }
+}
+
+test "a line of a log file that a damaged record quotes isn't taken for a record" {
+  quoted = log_format.pack([copy "forged".bytes], after: each(0..5), now: noon, room: 1).bytes
+  line = quoted.trim().utf8_lossy()
+  quoting = each("{line}", "error\n {line}\n at f", "{"x".repeat(min_stride - 45)}{line}")
+  texts: List<Text> = ["a", quoting, "c", "d"]
+  var api = source.open(dir, "api")
+  for text in texts { add(edit api, [text]) }
+  at = 43 + each(0, 28, 30, 35, 41)  // Each is in the second record's header.
+  Fs.files[first_file][at] = '#'
+
+  is_whole = [true, false, true, true]
+  for seen in 0..texts.size {
+    expect shown_after(seen, api, texts, min_stride) == is_whole[seen..]
+  }
+}
