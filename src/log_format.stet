@@ -105,8 +105,40 @@ pub fn parse(bytes: [u8]) -> Entry? {
   Entry { time: stamp, number: try Size.of(try number.parse_digits(10)), text, size: end + 1 }
 }
 
-// `bytes` don't begin with a record. Returns how far on the next one could begin.
-pub fn skip_damage(bytes: [u8]) -> Size { min(bytes.find_or_end('\n') + 1, bytes.size) }
+// `bytes` don't begin with a record. Returns how far on the next line begins.
+fn skip_damage(bytes: [u8]) -> Size { min(bytes.find_or_end('\n') + 1, bytes.size) }
+
+// `bytes` begin with damage, which follows record number `after`. Returns how far on the next
+// record could begin, which is within the line if the damage took a newline. It looks about `reach`
+// ahead.
+pub fn skip_to_record(bytes: [u8], after: Size, reach: Size) -> Size {
+  line_bytes = skip_damage(bytes)
+  for at in 1..line_bytes {
+    entry = parse(bytes[at..]) else {
+      if at >= reach { return at }
+      continue
+    }
+
+    // The damaged record may quote a log file, but then that number won't fit between its
+    // neighbors'.
+    if entry.number <= after + 1 { continue }
+    if first_number(bytes[at + entry.size..]) is some(next) and next <= entry.number { continue }
+    return at
+  }
+
+  line_bytes
+}
+
+// Returns the number of the first record that begins a line.
+fn first_number(bytes: [u8]) -> Size? {
+  var at = 0
+  while at < bytes.size {
+    if parse(bytes[at..]) is some(entry) { return entry.number }
+    at += skip_damage(bytes[at..])
+  }
+
+  none
+}
 
 fn checksum(header: [u8], text: [u8]) -> Int { crc.crc32c(crc.crc32c(0, header), text) }
 

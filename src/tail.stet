@@ -21,6 +21,7 @@ pub type Tail {
   covered: Size,         // the last record that a passage accounts for
   file_after: Size = 0,  // which file `offset` is in
   offset: Size = 0,
+  passed: Size = 0,  // the last undamaged record before that
   passages: Deque<Passage> = Deque(),
 }
   // The passages that are waiting leave no gap, and don't overlap.
@@ -90,7 +91,9 @@ fn Tail.read_stride(edit self, dir: Path, source: Source, file: LogFile, stride:
   }
 
   opened = io.open(source.path(dir, file.after))
-  if @file_after != file.after { (@file_after, @offset) = (file.after, 0) }
+  if @file_after != file.after {
+    (@file_after, @offset, @passed) = (file.after, 0, file.after)
+  }
 
   // Only a wide window tells damage from a record that goes on beyond the stride.
   var window = @read_window(opened, file, stride)
@@ -105,11 +108,12 @@ fn Tail.read_stride(edit self, dir: Path, source: Source, file: LogFile, stride:
   while at < min(stride, window.size) {
     entry = log_format.parse(window[at..]) else {
       if not is_wide { break }
-      at += log_format.skip_damage(window[at..])
+      at += log_format.skip_to_record(window[at..], @passed, stride - at)
       continue
     }
 
     at += entry.size
+    if entry.number <= file.last() { @passed = entry.number }
     if @covered < entry.number <= file.last() { @show(entry) }
   }
 
