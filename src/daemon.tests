@@ -106,6 +106,19 @@ test "records that are cut short after a stop keep their numbers" {
   })
 }
 
+test "a record that's changed while the daemon runs costs no other, though a write follows" {
+  changed = each("50", "line fifty")
+  with_machine(() => {
+    daemon = start_with_100_lines()
+    scenarios.write_file(first_file, first_file_text().replace("line 50", changed))
+    expect run("send a", "line 101\n").exit_code == 0
+    stop(daemon)
+    _ = start_daemon()
+    all = shown("line", 101)
+    expect read_all() == all[..49] + ["-- a: 1 record unreadable (50 to 50)"] + all[50..]
+  })
+}
+
 test "stops and starts that harm nothing change nothing" {
   with_machine(() => {
     var daemon = start_with_100_lines()
