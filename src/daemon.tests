@@ -1,4 +1,5 @@
 import server/scenarios { CommandResult, HostProcess }
+import ./log_format
 import ./scenes { counts, numbered, run, start_daemon, stop, untimed, with_machine }
 
 with scenarios
@@ -150,8 +151,18 @@ fn log_files() -> List<(Text, List<u8>)> {
     .sorted()
 }
 
-// Harms the file that holds the newest records.
-fn Damage.apply(self) {
+// Returns the number of each whole record, wherever it begins.
+fn whole_records(bytes: [u8]) -> Set<Size> {
+  var numbers = Set<Size>()
+  for at in 0..bytes.size {
+    if log_format.parse(bytes[at..]) is some(entry) { numbers.add(entry.number) }
+  }
+
+  numbers
+}
+
+// Harms the file that holds the newest records, and adds those that this spoils to `spoiled`.
+fn Damage.apply(self, edit spoiled: Set<Size>) {
   files = log_files()
   (path, bytes) = files.last() else return
   at = bytes.size - 1 - Int(@from_end) % bytes.size
@@ -161,11 +172,11 @@ fn Damage.apply(self) {
     :overwritten => concat([bytes[..at], "#".repeat(end - at), bytes[end..]])
     :lengthened => concat([bytes[..line_end], "#".repeat(1 + Int(@extra_bytes)), bytes[line_end..]])
     :cut_short => copy bytes[..at]
-    :emptied => []
-    :removed => return scenarios.remove_file(path)
+    :emptied | :removed => []
   }
 
-  scenarios.write_file(path, harmed)
+  spoiled.add_all(whole_records(bytes).difference(whole_records(harmed)))
+  if @harm is :removed { scenarios.remove_file(path) } else { scenarios.write_file(path, harmed) }
 }
 
 // Adds an item to `account` for each record in `lines`, which is whether it was shown. They have to
@@ -187,7 +198,7 @@ fn extend_account(edit account: List<Bool>, lines: [Text]) {
 test "whatever harm is done between clean stops, each number keeps its record" (steps: Steps) {
   set_time_limit(120s)
   with_machine(() => {
-    var daemon = start_daemon(), sent = 0, followed = List<Bool>()
+    var daemon = start_daemon(), sent = 0, followed = List<Bool>(), spoiled = Set<Size>()
     for step in [Step.send(3)] + steps + [Step.restart(none), Step.send(1), Step.read] {
       match step {
         :send(count) => {
@@ -195,14 +206,14 @@ test "whatever harm is done between clean stops, each number keeps its record" (
           expect run("send a", lines.join("")).exit_code == 0
           sent += count
         }
-        :harm(damage) => damage.apply()
+        :harm(damage) => damage.apply(edit spoiled)
         :read => {
           extend_account(edit followed, read_on())
           expect followed.size == sent
         }
         :restart(while_stopped) => {
           stop(daemon)
-          if while_stopped is some(damage) { damage.apply() }
+          if while_stopped is some(damage) { damage.apply(edit spoiled) }
           daemon = start_daemon()
         }
       }
@@ -211,6 +222,11 @@ test "whatever harm is done between clean stops, each number keeps its record" (
     }
 
     expect followed.last() == true
+
+    // A new reader is shown every record but those that the harm itself spoiled.
+    var account = List<Bool>()
+    extend_account(edit account, read_all())
+    expect account == List.filled_by(sent, at => not spoiled.has(at + 1))
   })
 }
 
