@@ -17,7 +17,7 @@
 5. When I follow the log or resume from a saved position, each later record is either shown to me or named as gone, even across rotations and restarts. The limits are the open question about failed syncs, and damage without a clean stop, under Stops and damage.
 6. A reader that has stalled never delays a writer.
 7. A record that was confirmed to its writer survives a crash or a power cut. So does one that was shown to a reader, except as the open question about failed syncs says.
-8. After a clean stop, a source's count of records received never falls, and each number still means the same record. That holds whether its newest records were changed, cut short or emptied, and whether before or after the stop.
+8. After a clean stop, a source's count of records received never falls, and each number still means the same record. That holds whether its newest records were changed, cut short or emptied, and whether before or after the stop. Readers are told of those records, and are shown every undamaged one.
 
 ## Other rules
 **Records**

@@ -176,6 +176,22 @@ pub fn sound_part(contents: [u8], after: Size) -> LogFile {
   sound
 }
 
+// Returns where the last of `file`'s records that's still whole ends, wherever damage has moved it.
+pub fn end_of_records(contents: [u8], file: LogFile) -> Size {
+  var end = 0, last = file.after, at = 0
+  while at < contents.size and last < file.last() {
+    entry = parse(contents[at..]) else {
+      at += skip_to_record(contents[at..], last, contents.size)
+      continue
+    }
+
+    at += entry.size
+    if last < entry.number <= file.last() { (end, last) = (at, entry.number) }
+  }
+
+  end
+}
+
 // The least that a trim can take, which is the file's first record. If that or the second is
 // damaged, this allows for the whole file.
 pub spec fn least_trim(contents: [u8], file: LogFile) -> Int {

@@ -85,13 +85,7 @@ pub fn open(dir: Path, name: Name) -> Source {
 pub fn Source.reload(edit self, dir: Path) {
   claim @history.received == old @history.received and @name == old @name
 
-  // What a failed write leaves may read back without being on the disk, so it can't be kept.
-  newest = @history.newest()
-  if io.stat(@path(dir, newest.after)) is some(file) and file.size > newest.bytes {
-    var log = @open_newest(dir)
-    log.cut_to(newest.bytes)
-  }
-
+  @cut_to_confirmed(dir)
   var found = open(dir, @name)
 
   // A drop that was reported as failed did happen. Its records will be sent and counted again.
@@ -113,6 +107,20 @@ pub fn Source.reload(edit self, dir: Path) {
   }
 
   self = found
+}
+
+// What a failed write leaves may read back without being on the disk, so it can't be kept.
+fn Source.cut_to_confirmed(self, dir: Path) {
+  newest = @history.newest()
+  contents = io.read(@path(dir, newest.after)) catch io.Error { reason: :missing, .. } { return }
+  end = log_format.end_of_records(contents, newest)
+  if end < contents.size {
+    var log = @open_newest(dir)
+    log.cut_to(end)
+  }
+
+  // `open` would take damage among the rest for an interrupted write, but only in the newest file.
+  if log_format.sound_part(contents[..end], newest.after).bytes < end { @create_next_file(dir) }
 }
 
 fn Source.recover_newest(edit self, dir: Path) {

@@ -102,6 +102,17 @@ test "a reload doesn't keep records whose write was reported as failed" {
   expect api.history.received == 5 and open(dir, "api") == api
 }
 
+test "a reload keeps the confirmed records that follow damage, but no failed write after them" {
+  var api = with_two_files(), unconfirmed = copy api
+  unconfirmed.add_lines(1)
+  path = "logs/api/000000000004.log"
+  damage = each("", "#", "##")
+  Fs.files[path] = concat([Fs.files[path][..44], damage, Fs.files[path][45..]])
+  api.reload(dir)
+  expect log_format.parse(Fs.files[path].last_items(45))?.number == 5
+  expect api.history.received == 5 and open(dir, "api") == api
+}
+
 test "a source that was deleted comes back with another id" {
   api = with_two_files()
   io.remove_tree("logs/api")
