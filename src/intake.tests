@@ -1,5 +1,5 @@
 import server/scenarios { CommandResult, read_file, wait }
-import ./scenes { Counts, counts, numbered, run, start, start_daemon, with_machine }
+import ./scenes { Counts, counts, numbered, run, start, start_daemon, untimed, with_machine }
 
 with scenarios
 
@@ -52,6 +52,29 @@ test "a flood is trimmed and counted, and its quiet neighbor isn't" {
     expect run("send noisy", numbered("roar", 1000)) == CommandResult {}
     expect counts("quiet") == Counts { received: 50, kept: 50, dropped: 0 }
     expect counts("noisy").received == 1000 and 200 < counts("noisy").kept < 400
+  })
+}
+
+test "a record that fits isn't dropped with the one that came before it" {
+  with_machine(() => {
+    _ = start_daemon("--limit 64K")
+    long = "y".repeat(64_000)
+    expect run("send a", "{"x".repeat(3000)}\n{long}\nend\n") == CommandResult {}
+    expect run("status").stdout.lines()[1].words().list()[..5] == ["a", "3", "2", "1", "64091"]
+    expect untimed(run("read").stdout)
+      == ["-- a: 1 record dropped (1 to 1)", "a 2 | {long}", "a 3 | end"]
+  })
+}
+
+test "a small share keeps the newest of the records that arrive together" {
+  with_machine(() => {
+    _ = start_daemon("--limit 3K")
+    expect run("send a", List.filled_by(70, n => "{n + 1}\n").join("")) == CommandResult {}
+    Counts { received, kept, dropped } = counts("a")
+    expect received == 70 and 59 <= kept <= 68
+    expect untimed(run("read").stdout)
+      == ["-- a: {dropped} records dropped (1 to {dropped})"]
+        + List.filled_by(70, n => "a {n + 1} | {n + 1}").last_items(kept)
   })
 }
 
