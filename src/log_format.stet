@@ -54,6 +54,16 @@ spec fn entries_of(stamp: [u8], after: Int, records: [Record], count: Int) -> [u
     + entry_of(stamp, after + count, text_of(records[count - 1]))
 }
 
+// How much of a file the records from position `from` on would take up.
+pub spec fn bytes_from(records: [Record], after: Int, from: Int) -> Int {
+  decreases records.size - from
+  claim result >= 0
+
+  if from < 0 or from >= records.size { return 0 }
+  entry_of([0; stamp_bytes], after + from + 1, text_of(records[from])).size
+    + bytes_from(records, after, from + 1)
+}
+
 fn stamp_of(now: Moment) -> Text {
   claim result.size == stamp_bytes and not result.has(' ')
 

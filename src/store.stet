@@ -185,6 +185,13 @@ pub fn Store.receive(edit self, name: Name, records: [Record], now: Moment) -> S
     }
   }
 
+  // A record is only dropped as it arrives if it and those after it are more than the whole share.
+  claim before Source.drop_on_arrival(from, _, count) {
+    from.name == name
+      and last Store.make_room(store, _, _) returned false
+      and log_format.bytes_from(records, from.history.received, count - 1) > store.share_of(name)
+  }
+
   // What's written is the first of these records, numbered on from the source's last.
   claim before Source.append(to, _, packed) {
     to.name == name

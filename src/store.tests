@@ -11,9 +11,12 @@ fn new_store(limit: Size, fixed: [(Name, Size)] = []) -> Store {
 
 // Sends `count` records of `size` bytes each.
 fn Store.send(edit self, name: Name, count: Size, size: Size = 950) {
-  records = List.filled(count, List.filled(size, u8('x')))
+  @send_together(name, List.filled(count, List.filled(size, u8('x'))))
+}
+
+fn Store.send_together(edit self, name: Name, records: [Record]) {
   var sent = 0
-  while sent < count { sent += @receive(name, records[sent..], Clock.now()) }
+  while sent < records.size { sent += @receive(name, records[sent..], Clock.now()) }
 }
 
 // Returns the books that the next run would find, before it changes anything.
@@ -362,5 +365,30 @@ test "the files on disk obey the rules after every step" (steps: Steps) {
         expect now.bytes + longest[at] + 50 >= writer.share * 7 / 8
       }
     }
+  }
+}
+
+// A size in hundredths of the share.
+type Percent = Int where 0 <= it <= 130
+type Batch = List<Percent> where it.size <= 12
+type Batches = List<Batch> where it.size <= 4
+
+test "records that arrive together lose no more than a trim may take" (batches: Batches) {
+  share = each(0, 50, 700, 3 << 10, 5000, 64 << 10)
+  var store = new_store(share + 2000, [("api", share)]), sizes = List<Int>()
+  store.send("neighbor", each(0, 2, 4))  // It lends its share, uses it, or borrows more.
+  for batch in batches {
+    records = batch.map(percent => List.filled(1 + share * percent / 100, u8('x')))
+    for record in records {
+      sizes.push(log_format.pack([record], sizes.size, Clock.now(), 1).bytes.size)
+    }
+
+    store.send_together("api", records)
+    kept = on_disk("api")
+    dropped = sizes.size - kept.records
+    expect kept.bytes == sizes[dropped..].sum() and (kept.records == 0 or kept.first == dropped + 1)
+    expect dropped == 0 or (kept.bytes + sizes[dropped - 1]) * 8 >= share * 7
+    expect kept.bytes + on_disk("neighbor").bytes <= share + 2000
+    expect store.sources.sorted_by(each => each.name[..]) == sources_on_disk()
   }
 }
