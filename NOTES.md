@@ -31,7 +31,7 @@
 **Space**
 - The limit counts the bytes in the log files, including some 50 for each record's header. It doesn't count the file system's own overhead. K, M and G are powers of 1,024.
 - A trim may take a source down to seven eighths of its share, and one record more. If the daemon crashes or the disk fails while it shortens a file, that whole file is dropped.
-- Records that don't fit even when their source has lost all its older ones are dropped as they arrive, and counted. They're judged about 4 KiB at a time, so a smaller share than that may keep nothing.
+- Records that don't fit even when their source has lost all its older ones are dropped as they arrive, and counted. Of records that arrive together, just the oldest go, and no more than a trim may take, at any size of share.
 - A lower limit applies as soon as the daemon starts.
 - A source counts toward the equal shares from its first record on. To retire one, stop the daemon and delete its folder.
 - There may be 1,000 sources, and more only if they have fixed shares. `send` fails for another.

@@ -94,6 +94,31 @@ pub fn pack(records: [Record], after: Size, now: Moment, room: Int) -> Packed {
   Packed { records: count, bytes }
 }
 
+// `records` don't fit in `room`. Returns how many of the first have to go, so that the rest do.
+pub fn overflow(records: [Record], after: Size, room: Int) -> Size {
+  require records.size > 0
+  claim 1 <= result <= records.size
+  claim result == 1 or bytes_from(records, after, result - 1) > room
+
+  var count = records.size, bytes = 0
+  while count > 1 {
+    invariant bytes == bytes_from(records, after, count)
+
+    bytes += entry_bytes(records[count - 1], after + count)
+    if bytes > room { break }
+    count -= 1
+  }
+
+  count
+}
+
+fn entry_bytes(record: [u8], number: Int) -> Int {
+  claim result == entry_of([0; stamp_bytes], number, text_of(record)).size
+
+  text = record.strip_suffix("\n") else record
+  stamp_bytes + " {number} {text.size} checksum \n".size + text.size
+}
+
 // Returns the record that `bytes` begin with, or none if that isn't a whole and undamaged one.
 pub fn parse(bytes: [u8]) -> Entry? {
   claim if result is some(entry) { 0 < entry.size <= bytes.size and not entry.time.is_empty() }

@@ -45,6 +45,16 @@ pub fn source_to_trim(demands: [Demand], limit: Size) -> Size? {
   demands.find_max_by(demand => demand.wanted - demand.share)
 }
 
+// Returns how much the source at this position may want before it's the one to trim: what the
+// others leave, or else enough to put it as far over its share as any.
+pub fn room_for(demands: [Demand], at: Size, limit: Size) -> Int {
+  claim result >= demands[at].share
+
+  left = limit - demands.sum(demand => demand.wanted) + demands[at].wanted
+  greatest_excess = demands.map(demand => max(demand.wanted - demand.share, 0)).max() else 0
+  max(left, demands[at].share + greatest_excess)
+}
+
 // Returns the most bytes that one trim may take from a source that's over its share. It's somewhat
 // more than the excess, so that a whole file can usually go, which takes no copying.
 pub fn Demand.most_to_trim(self) -> Size {

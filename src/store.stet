@@ -146,8 +146,8 @@ fn Store.demands(self) -> List<Demand> {
   List.filled_by(@sources.size, at => Demand { wanted: @sources[at].bytes(), share: shares[at] })
 }
 
-// Receives as many of `records` as go in one file, and returns how many that was. They're durable
-// when it returns, or else durably counted as dropped.
+// Receives as many of `records` as go in one file, or else as many as have to be dropped, and
+// returns how many that was. They're durable when it returns, or durably counted as dropped.
 pub fn Store.receive(edit self, name: Name, records: [Record], now: Moment) -> Size {
   require records.size > 0
   claim if succeeds { 1 <= result <= records.size }
@@ -185,11 +185,12 @@ pub fn Store.receive(edit self, name: Name, records: [Record], now: Moment) -> S
     }
   }
 
-  // A record is only dropped as it arrives if it and those after it are more than the whole share.
+  // A record is only dropped as it arrives if it and those after it would overfill the share.
   claim before Source.drop_on_arrival(from, _, count) {
     from.name == name
       and last Store.make_room(store, _, _) returned false
-      and log_format.bytes_from(records, from.history.received, count - 1) > store.share_of(name)
+      and from.bytes() + log_format.bytes_from(records, from.history.received, count - 1)
+        > store.share_of(name)
   }
 
   // What's written is the first of these records, numbered on from the source's last.
@@ -204,19 +205,31 @@ pub fn Store.receive(edit self, name: Name, records: [Record], now: Moment) -> S
   writer = @find_or_create(name)
   if @in_doubt.has(writer) { @reload(writer) }
 
-  file_bytes = rotation_size(@shares()[writer], @policy.limit)
+  share = @shares()[writer]
+  file_bytes = rotation_size(share, @policy.limit)
   if @needs_new_file(writer, file_bytes) { @change(writer, :rotate) }
   @begun.add(writer)
 
+  // A tiny share's one file is trimmed for every write, so topping it up would make a flood crawl.
   newest = @sources[writer].history.newest()
-  packed = log_format.pack(records, newest.last(), now, file_bytes - newest.bytes)
+  write_bytes = if share < 2 * file_bytes { file_bytes } else { file_bytes - newest.bytes }
+  packed = log_format.pack(records, newest.last(), now, write_bytes)
   if @make_room(writer, packed.bytes.size) {
     @change(writer, :append(packed))
-  } else {
-    @change(writer, :drop_on_arrival(packed.records))
+    return packed.records
   }
 
-  packed.records
+  // Just the oldest go. All of `records` are judged at once, since each drop costs a sync.
+  room = shares.room_for(@demands(), writer, @policy.limit)
+  dropped = log_format.overflow(records, newest.last(), room)
+  proof log_format.packed_bytes(records, newest.last(), now, packed.records)
+  prove @sources[writer].name == name and @sources[writer].history.received == newest.last()
+  prove room >= @share_of(name)
+  prove @sources[writer].bytes() + packed.bytes.size > @share_of(name)
+  prove @sources[writer].bytes() + log_format.bytes_from(records, newest.last(), dropped - 1)
+    > @share_of(name)
+  @change(writer, :drop_on_arrival(dropped))
+  dropped
 }
 
 // Returns a source with books that are sure to match its folder, even after a trim that failed.

@@ -77,6 +77,26 @@ test "a record that can't fit is dropped and counted, at no cost to the others" 
   expect store.sources[1].history.received == 1 and store.sources[1].history.dropped == 1
 }
 
+test "the records after one that can't fit may still borrow space, or take it from a borrower" {
+  var store = new_store(50_000, [("api", 5000), ("noisy", 5000)])
+  store.send("noisy", each(1, 48))
+  store.send_together(
+    "api",
+    ([60_000] + List.filled(15, 950)).map(size => List.filled(size, u8('x'))),
+  )
+  expect on_disk("api").first == 2 and on_disk("api").records == 15
+}
+
+test "each batch that floods a small share takes one drop and one write" {
+  var store = new_store(each(1000, 2500, 3000, 4000))
+  records = List.filled(1000, List.filled(each(1, 100, 900), u8('x')))
+  for _ in 0..3 {
+    dropped = store.receive("api", records, Clock.now())
+    kept = store.receive("api", records[dropped..], Clock.now())
+    expect dropped + kept == 1000 and on_disk("api").records == kept
+  }
+}
+
 test "a lower limit applies as soon as the log is opened" {
   var store = new_store(100_000)
   store.send("quiet", 5)

@@ -38,6 +38,16 @@ proof fn entries_grow(stamp: [u8], after: Int, records: [Record], few: Int, many
   if few < many { entries_grow(stamp, after, records, few, many - 1) }
 }
 
+// What `pack` makes of the first `count` records takes up as much as `bytes_from` says.
+pub proof fn packed_bytes(records: [Record], after: Int, now: Moment, count: Int) {
+  require 0 <= count <= records.size
+  decreases count
+  claim entries_of(stamp_of(now), after, records, count).size
+    == bytes_from(records, after, 0) - bytes_from(records, after, count)
+
+  if count > 0 { packed_bytes(records, after, now, count - 1) }
+}
+
 // Whatever follows a record, `parse` returns its time, its number, its text and where it ends.
 proof fn entry_reads_back(bytes: [u8], stamp: [u8], number: Size, text: [u8]) {
   require stamp.size == stamp_bytes and not stamp.has(' ') and text.size <= max_record_bytes
