@@ -177,6 +177,22 @@ fn first_number(bytes: [u8]) -> Size? {
 
 fn checksum(header: [u8], text: [u8]) -> Int { crc.crc32c(crc.crc32c(0, header), text) }
 
+// Where a run of records ends, and the number of its last.
+pub spec data Run { bytes: Int, last: Int }
+
+// The whole, undamaged records that follow each other from byte `at`, numbered from `after + 1`.
+pub spec fn whole_run(contents: [u8], at: Int, after: Int) -> Run {
+  decreases contents.size - at
+
+  if 0 <= at < contents.size
+      and parse(contents[at..]) is some(entry)
+      and entry.number == after + 1 {
+    whole_run(contents, at + entry.size, after + 1)
+  } else {
+    Run { bytes: at, last: after }
+  }
+}
+
 // Returns the part of a source's newest file to keep. What follows is an interrupted write.
 //
 // A power cut can leave holes in the last write, whose records all have one time. So if records of
@@ -185,9 +201,17 @@ fn checksum(header: [u8], text: [u8]) -> Int { crc.crc32c(crc.crc32c(0, header),
 pub fn sound_part(contents: [u8], after: Size) -> LogFile {
   claim result.after == after and result.bytes <= contents.size
 
+  // It has all the whole, undamaged records that the file begins with.
+  spec whole = whole_run(contents, 0, after)
+  claim result.bytes >= whole.bytes and result.last() >= whole.last
+
   var sound = LogFile { after }, last = after, at = 0
   var time_after_damage: [u8]? = none
   while at < contents.size {
+    invariant sound.after == after and sound.bytes <= at and sound.last() <= last <= after + at
+    invariant (whole.bytes <= sound.bytes and whole.last <= sound.last())
+      or (at == sound.bytes and last == sound.last() and whole_run(contents, at, last) == whole)
+
     entry = parse(contents[at..]) else {
       at += skip_damage(contents[at..])
       continue

@@ -54,7 +54,8 @@ pub fn list_names(dir: Path) -> List<Name> {
 // Reads a source's books from its folder, and cuts off any write that was interrupted. Creates the
 // source if it's new.
 pub fn open(dir: Path, name: Name) -> Source {
-  claim if succeeds { result.name == name }
+  claim if succeeds { result.name == name and Source.recover_newest returned _ }
+  claim never uses io.Appender.cut_to except [Source.recover_newest]
 
   folder: Path = "{dir}/{name}"
   io.make_folders(folder)
@@ -124,6 +125,19 @@ fn Source.cut_to_confirmed(self, dir: Path) {
 }
 
 fn Source.recover_newest(edit self, dir: Path) {
+  // The whole, undamaged records that the file begins with are never cut off, and are all counted.
+  claim before io.Appender.cut_to(_, size) {
+    last io.File.read_all returned contents
+      and size >= log_format.whole_run(contents, 0, old @history.received).bytes
+  }
+
+  claim if succeeds {
+    last io.File.read_all returned contents
+      and @history.received >= log_format.whole_run(contents, 0, old @history.received).last
+      and @history.bytes
+        >= old @history.bytes + log_format.whole_run(contents, 0, old @history.received).bytes
+  }
+
   var log = @open_newest(dir)
   sound = log_format.sound_part(log.file.read_all(), @history.received)
   if sound.bytes < log.size {

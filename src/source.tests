@@ -86,6 +86,13 @@ test "an interrupted write is cut off" {
   expect io.read("logs/api/000000000004.log").size == api.history.newest().bytes
 }
 
+test "the next run keeps all of a file that's larger than any that the store writes" {
+  var api = open(dir, "api")
+  records = List.filled(20, List.filled(256 << 10, u8('x')))
+  api.append(dir, log_format.pack(records, 0, Clock.now(), 1 << 30))
+  expect open(dir, "api") == api and api.history.received == 20
+}
+
 test "a power cut while the last records are trimmed doesn't lose count of them" {
   var api = with_two_files()
   api.trim(dir, 1000)

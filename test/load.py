@@ -179,6 +179,16 @@ def crashes_lose_nothing():
     stop(daemon)
 
 
+def a_crash_keeps_all_of_a_large_file():
+    daemon = start_daemon("large", 1 << 30)
+    run("send", "a", input=b"".join(b"line %d\n" % n for n in range(1, 50_001)))
+    daemon.kill()
+    daemon.wait()
+    daemon = start_daemon("large", 1 << 30)
+    assert run("status").splitlines()[1].split()[:5] == [b"a", b"50000", b"50000", b"0", b"2817789"]
+    stop(daemon)
+
+
 def largest_inputs():
     daemon = start_daemon("largest", 1 << 30)
     line = bytes(range(33, 256)) * 100_000
@@ -224,6 +234,7 @@ try:
         stalled_readers_leave_room_for_writers,
         readers_take_little_memory,
         crashes_lose_nothing,
+        a_crash_keeps_all_of_a_large_file,
         largest_inputs,
     ):
         began = time.monotonic()
