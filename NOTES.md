@@ -1,22 +1,16 @@
 # Notes
 
 ## Open questions
-- **How are shares set?** The spec doesn't say. `--share NAME=SIZE` fixes a source's share, and the other sources split the rest of the limit equally. So a new source shrinks those equal shares, but never a fixed one.
-- **What should a writer do while the daemon is down, or the disk is failing?** It waits, so its service blocks once the pipe is full. Dropping instead would lose records that nobody could count.
-- **Is a repeat better than a loss?** We take it to be. If the daemon crashes between saving records and confirming them, the writer sends them again, and they're stored twice.
-- **Where does a message of several lines end, if nothing follows it?** Python's last exception has no end mark, and nor does a second Rust panic without a backtrace, so their later lines can't be told from the service's next log lines. We join as many as Python's quoted `raise` has `\n`s. Any other unindented line begins a record, which falls short of rule 1. Joining all until the writer is quiet would bury a busy service's ordinary lines in its trace.
-- **Is it worth going over the limit to repair a failed sync?** We take it not to be. If a sync fails, and the daemon ends before it has cut those records off, the next run can't tell them from saved ones, and shows them to readers. A later power cut loses them, which falls short of rule 7. They were never confirmed, so their writer sends them again, and they're then reported as `unreadable`. Their numbers aren't used again, unless that next run couldn't begin a new file either, which it logs. Only a copy of each source's newest file at startup would close this, which would break rule 4 and need free disk.
-- **Should one source's bad file stop the others?** Today it can. If the source that has to be trimmed can't be, every write that needs the room waits, and a file that can't be read at all ends a `read` that includes its source. To trim the next source instead would break the spec's order, and to skip the file would lose records to a passing fault.
-- **Who may use the log?** Anyone who may open the socket can read it all, and write under any name.
+None.
 
 ## Rules that must always hold
-1. My lines come back as I wrote them and in order, never mixed with another writer's, and my stack traces stay in one piece. The limits are the open question about messages, and those under Records.
+1. My lines come back as I wrote them and in order, never mixed with another writer's, and my stack traces stay in one piece. The limits are under Records.
 2. For each source, records received equal records kept plus records reported dropped.
 3. While my source is within its share, it loses nothing, however noisy the others are.
 4. The log's files never hold more bytes than the limit.
-5. When I follow the log or resume from a saved position, each later record is either shown to me or named as gone, even across rotations and restarts. The limits are the open question about failed syncs, and damage without a clean stop, under Stops and damage.
+5. When I follow the log or resume from a saved position, each later record is either shown to me or named as gone, even across rotations and restarts. The limits are failed syncs, and damage without a clean stop, under Stops and damage.
 6. A reader that has stalled never delays a writer.
-7. A record that was confirmed to its writer survives a crash or a power cut. So does one that was shown to a reader, except as the open question about failed syncs says.
+7. A record that was confirmed to its writer survives a crash or a power cut. So does one that was shown to a reader, except after a failed sync, under Stops and damage.
 8. After a clean stop, a source's count of records received never falls, and each number still means the same record. That holds whether its newest records were changed, cut short or emptied, and whether before or after the stop. Readers are told of those records, and are shown every undamaged one.
 
 ## Other rules
@@ -24,11 +18,13 @@
 - A line continues the record before it if it's indented, begins with `Caused by:`, or belongs to a Python, Go, Node or Rust trace. Python's syntax errors and exception groups begin a record, though they're indented.
 - What a runtime prints around a trace is in records of its own: Node's quoted source and its version, Go's `runtime:` lines, and Python's `Exception in thread`.
 - A trace's message may have 20 more unindented lines, if the trace resumes after them: with a Java or Node frame, a goroutine, Rust's backtrace or its note about one, or a chained Python exception. So up to 20 records after a message are held back until that's known, and ordinary lines are joined to a trace if it seems to resume after them. A line that looks like the start of another trace ends the message.
+- Python's last exception has no end mark, and nor does a second Rust panic without a backtrace. As many later lines are joined as Python's quoted `raise` has `\n`s. Any other unindented line begins a record, with no further guessing.
 - A record is complete once the writer's input has been quiet for 250 ms. An unfinished line waits for its newline, or for the writer to end or die.
 - A record holds at most 256 KiB. A longer trace or line goes on in the next record, and loses nothing.
 - A record's time is when the daemon saved it. Sources are merged by time, so setting the clock back can change how they interleave, but never the order within one.
 
 **Space**
+- `--share NAME=SIZE` fixes a source's share, and the other sources split the rest of the limit equally. So a new source shrinks those equal shares, but never a fixed one.
 - The limit counts the bytes in the log files, including some 50 for each record's header. It doesn't count the file system's own overhead. K, M and G are powers of 1,024.
 - A trim may take a source down to seven eighths of its share, and one record more. If the daemon crashes or the disk fails while it shortens a file, that whole file is dropped.
 - Records that don't fit even when their source has lost all its older ones are dropped as they arrive, and counted. Of records that arrive together, just the oldest go, and no more than a trim may take, at any size of share.
@@ -38,6 +34,8 @@
 - A source's name is 1 to 64 letters, digits or `. _ - @`, and doesn't begin with a dot. Several writers may use one name.
 
 **Writers**
+- A writer waits while the daemon is down or its disk is failing, so its service blocks once the pipe is full.
+- A repeat is better than a loss. If the daemon crashes between saving records and confirming them, the writer sends them again, and they're stored twice.
 - `send` exits with 0 only when all of its input is durable, or counted as dropped. With `--wait`, it exits with 1 once it has been unable to reach the daemon, or to have it save, for that long. A daemon that's connected but silent gets up to 2 s more, and may still save what it was sent.
 - After SIGTERM, SIGINT or SIGHUP, `send` goes on for up to 5 s, to pass on its service's last words.
 - Stopping the daemon with SIGTERM repeats no record, as long as it can finish within 10 s.
@@ -54,6 +52,9 @@
 - A clean stop is one by SIGTERM that exits with 0. It leaves each source an empty newest file, whose name holds the count. With 1,000 sources it finishes within 10 s.
 - A stop that can't do that for some source still does it for the others, logs why, and exits with 1.
 - After any other end, startup begins those files. Damage at a source's end is then cut off as an interrupted write, and logged, and its numbers are used again.
+- The limit outranks repairing a failed sync, which would take a copy of each source's newest file. If a sync fails, and the daemon ends before it has cut those records off, the next run shows them to readers, and a later power cut loses them. They were never confirmed, so their writer sends them again, and they're reported as `unreadable`. Their numbers aren't used again, unless that next run couldn't begin a new file either, which it logs.
+- A file that can't be read or removed gives an error that names it, and is never skipped. So if the source that has to be trimmed can't be, every write that needs the room waits, and a file that can't be read at all ends a `read` that includes its source.
+- If someone lengthens a file while the daemon runs, records that this pushes past its old end are `unreadable` until the folder is read again, at the next start at the latest.
 
 **The daemon**
 - If it rereads a source's folder after a failure, and finds a log file that someone else numbered beyond the last record, it treats that as a failing disk until the file is removed or the daemon restarts.
