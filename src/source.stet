@@ -54,7 +54,8 @@ pub fn list_names(dir: Path) -> List<Name> {
 // Reads a source's books from its folder, and cuts off any write that was interrupted. Creates the
 // source if it's new.
 pub fn open(dir: Path, name: Name) -> Source {
-  claim if succeeds { result.name == name and Source.recover_newest returned _ }
+  claim if succeeds { result.name == name and result.stray_bytes == 0 }
+  claim if succeeds { Source.recover_newest returned _ }
   claim never uses io.Appender.cut_to except [Source.recover_newest]
 
   folder: Path = "{dir}/{name}"
@@ -85,6 +86,7 @@ pub fn open(dir: Path, name: Name) -> Source {
 // Reads the books again after a failure, which may or may not have changed the folder.
 pub fn Source.reload(edit self, dir: Path) {
   claim @history.received == old @history.received and @name == old @name
+  claim @stray_bytes == if succeeds { 0 } else { old @stray_bytes }
 
   @cut_to_confirmed(dir)
   var found = open(dir, @name)

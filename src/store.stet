@@ -23,6 +23,8 @@ pub type Store {
   in_doubt: Set<Size> = Set(),  // the positions of the sources whose last change failed
   begun: Set<Size> = Set(),     // and of those whose newest file holds nothing from an earlier run
 }
+  // So a source is reloaded before a failed write's bytes could be held against it.
+  claim every at, each in @sources { each.stray_bytes == 0 or @in_doubt.has(at) }
 
 // Opens the log in `dir`, and trims it if the limit is lower than it was.
 pub fn open(dir: Path, policy: Policy) -> Store {
@@ -34,6 +36,8 @@ pub fn open(dir: Path, policy: Policy) -> Store {
   var store = Store { dir, policy, sources: [] }
   for name in source.list_names(dir) { store.sources.push(source.open(dir, name)) }
   loop {
+    invariant every each in store.sources { each.stray_bytes == 0 }
+
     demands = store.demands()
     at = shares.source_to_trim(demands, policy.limit) else break
     store.change(at, :trim(demands[at].most_to_trim()))
@@ -126,11 +130,12 @@ spec fn Store.excess(self, at: Int, writer: Int, incoming: Int) -> Int {
 }
 
 // A trim is only for a log that's too full. It's of the source that's furthest over its share, and
-// may not take more than that excess and an eighth of the share.
+// may not take more than that excess and an eighth of the share. None of it is a failed write's.
 spec fn Store.is_fair(self, at: Int, change: Change, writer: Int, incoming: Int) -> Bool {
   excess = @excess(at, writer, incoming)
   @bytes() + incoming > @policy.limit
     and excess > 0
+    and @sources[at].stray_bytes == 0
     and (every other in 0..@sources.size { @excess(other, writer, incoming) <= excess })
     and change is :trim(max_bytes)
     and max_bytes <= excess + @share_of(@sources[at].name) / 8
@@ -176,7 +181,17 @@ pub fn Store.receive(edit self, name: Name, records: [Record], now: Moment) -> S
     if at != writer_at and was.bytes() <= @share_of(was.name) { identical(@sources[at], was) }
   }
 
-  // Nor does the writer, if this keeps it within its share and its last change didn't fail.
+  // Nor is it trimmed for what a failed write left: its records alone have to be over its share.
+  claim before Store.change(store, at, change) {
+    if store.sources[at].name != name {
+      change is :trim(_)
+        and store.sources[at].history.bytes > store.share_of(store.sources[at].name)
+    }
+  }
+
+  claim never uses Source.trim except [Store.change]
+
+  // The writer loses nothing if this keeps it within its share and its last change didn't fail.
   claim if (old @sources).get(writer_at) is some(was) and not (old @in_doubt).has(writer_at) {
     every log_format.pack(_, _, _, _) returned packed {
       if was.bytes() + packed.bytes.size <= @share_of(name) {

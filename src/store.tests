@@ -222,6 +222,20 @@ test "what a failed write leaves on the disk counts toward the limit" {
   expect on_disk("api").bytes + on_disk("web").bytes <= 20_000
 }
 
+test "a neighbor that's over its share only by a failed write's bytes loses nothing" {
+  var store = new_store(12_000)
+  store.send("api", 1, size: 1000)
+  Fs.failing_changes = [1, 0]  // The write works, but its sync fails, and so does the cut.
+  expect store.send("api", 1, size: 7000) fails io.Error { .. }
+  expect on_disk("api").bytes > 8000
+  for _ in 0..12 {
+    store.send("web", 1, size: 1000)
+    expect on_disk("api").bytes + on_disk("web").bytes <= 12_000
+  }
+
+  expect store.settled("api").history.dropped == 0 and readable("api") == ["x".repeat(1000)]
+}
+
 test "whichever two changes fail, the files stay within the limit while others write" {
   var store = new_store(12_000)
   records = each(1, 8)  // With more, it's over its share.
