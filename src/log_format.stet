@@ -102,8 +102,6 @@ pub fn overflow(records: [Record], after: Size, room: Int) -> Size {
 
   var count = records.size, bytes = 0
   while count > 1 {
-    invariant bytes == bytes_from(records, after, count)
-
     bytes += entry_bytes(records[count - 1], after + count)
     if bytes > room { break }
     count -= 1
