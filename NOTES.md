@@ -58,5 +58,6 @@ None.
 
 **The daemon**
 - If it rereads a source's folder after a failure, and finds a log file that someone else numbered beyond the last record, it treats that as a failing disk until the file is removed or the daemon restarts.
+- Whoever may open the socket may read the whole log, and write under any name.
 - It prints `ready` once it's listening, and creates its folder private to its user. Only one may use a folder.
 - Every command exits with 2 for a wrong command line, and with 1 for any other failure.
