@@ -23,7 +23,7 @@ pub type Store {
   in_doubt: Set<Size> = Set(),  // the positions of the sources whose last change failed
   begun: Set<Size> = Set(),     // and of those whose newest file holds nothing from an earlier run
 }
-  // So a source is reloaded before a failed write's bytes could be held against it.
+  // A source with a failed write's bytes is in doubt, so it's reloaded before it's trimmed.
   claim every at, each in @sources { each.stray_bytes == 0 or @in_doubt.has(at) }
 
 // Opens the log in `dir`, and trims it if the limit is lower than it was.
