@@ -34,7 +34,13 @@ pub fn open(dir: Path, policy: Policy) -> Store {
   }
 
   var store = Store { dir, policy, sources: [] }
-  for name in source.list_names(dir) { store.sources.push(source.open(dir, name)) }
+  for name in source.list_names(dir) {
+    // Opening a source cuts off whatever a failed write left.
+    invariant every each in store.sources { each.stray_bytes == 0 }
+
+    store.sources.push(source.open(dir, name))
+  }
+
   loop {
     invariant every each in store.sources { each.stray_bytes == 0 }
 
