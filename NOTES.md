@@ -8,10 +8,13 @@ None.
 2. For each source, records received equal records kept plus records reported dropped.
 3. While my source is within its share, it loses nothing, however noisy the others are.
 4. The log's files never hold more bytes than the limit.
-5. When I follow the log or resume from a saved position, each later record is either shown to me or named as gone, even across rotations and restarts. The limits are failed syncs, and damage without a clean stop, under Stops and damage.
+5. When I follow the log or resume from a saved position, each later record is either shown to me or named as gone, unless it doesn't match my search, even across rotations and restarts. The limits are failed syncs, and damage without a clean stop, under Stops and damage.
 6. A reader that has stalled never delays a writer.
 7. A record that was confirmed to its writer survives a crash or a power cut. So does one that was shown to a reader, except after a failed sync, under Stops and damage.
 8. After a clean stop, a source's count of records received never falls, and each number still means the same record. That holds whether its newest records were changed, cut short or emptied, and whether before or after the stop. Readers are told of those records, and are shown every undamaged one.
+9. A search prints every kept record that it selects, whole and once, and no other.
+10. A search never hides a loss. If a gone record could have been in my answer, I'm told, even if it's trimmed while I search. The limit is a clock that was set back, under Searches.
+11. A search, however long, never holds up a writer or a stop.
 
 ## Other rules
 **Records**
@@ -47,6 +50,19 @@ None.
 - Readers may have half of the daemon's connections, whose number depends on its memory and its limit on open files. A follower beyond that waits for a place, and any other reader fails.
 - A reader costs the daemon memory for about 2 MiB of records, one more record from each of its sources, and a page of text. A page ends with a whole record, so a huge trace of short lines can make it tens of megabytes.
 - On a terminal, `read` replaces control characters. A pipe gets the exact bytes.
+
+**Searches**
+- `--since` selects records saved at or after its time, and `--until` those saved before it. Each record is judged by its own time, even if the clock was set back.
+- A time is in RFC 3339's form, with a zone. An age is a whole number and one of `s`, `m`, `h` and `d`, counted back once, when the command starts.
+- `--match` selects records whose text contains exactly those bytes, and any one of several is enough. A text with a newline in it can match across a record's lines. `--ignore-case` only makes A to Z equal a to z.
+- `--last N` keeps each source's newest N records of those that the other options select. If the clock was set back, sources may then interleave differently than in a plain `read`.
+- A `dropped` or `unreadable` notice is printed with its whole range, unless the source's nearest readable record after it was saved before `--since`, its nearest readable record before it was saved at or after `--until`, or `--last N` has N selected records after it. A clock that was set back can mislead the first two. If a trim overtakes a search, the range begins where the search had got to.
+- `--since`, `--until` and `--last` choose among the records that are there when `read` first reaches the daemon. With `--follow` or `--position`, every later match is shown and every later gap is named. Otherwise later records are left out.
+- With a saved position, `--since` and `--last` are ignored, as `--new` is. A first run saves one even if it prints nothing.
+- A position remembers the set of `--match` texts, as they were typed, and whether case was ignored. With any other search, or with none, `read` exits with 1, prints no record and leaves it unchanged. One that was saved without `--match` works only without it.
+- Finding nothing exits with 0. For a named source that the log doesn't have, `read` says so once on standard error, and goes on.
+- These are wrong command lines: a bad time or N, an empty text, `--since` later than `--until`, `--ignore-case` without `--match`, `--until` with `--follow` or `--position`, and `--new` with `--since`, `--until` or `--last`.
+- On a full 1G log of four sources, `--last 10` answers within 0.2 s, and any search takes at most twice as long as a plain `read`. Memory grows with neither N nor the log.
 
 **Stops and damage**
 - A clean stop is one by SIGTERM that exits with 0. It leaves each source an empty newest file, whose name holds the count. With 1,000 sources it finishes within 10 s.
