@@ -38,10 +38,17 @@ fn deliver_until_shutdown(edit connection: Connection, dir: Path, query: Query) 
 }
 
 fn deliver(edit connection: Connection, dir: Path, query: Query) {
-  var feed = Feed(query.only, query.position else position.at_end(keeper.look().sources))
+  first_view = keeper.look()
+  var feed = Feed(query.only, query.position else position.at_end(first_view.sources))
 
   // The reader needs that position even if no record follows it, to resume from.
   if query.position is none { wire.send(edit connection, Delivery.page([], feed.position)) }
+
+  for name in query.only {
+    if not first_view.sources.any(source => source.name == name) {
+      wire.send(edit connection, Delivery.no_source(name))
+    }
+  }
 
   loop {
     view = keeper.look()

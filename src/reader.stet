@@ -7,6 +7,7 @@ import tasks
 import ./client { Disconnected }
 import ./outage { Outage }
 import ./position { Position }
+import ./source { Name }
 import ./wire { Delivery, Query }
 
 // With a `position_file`, it keeps that up to date, and starts from there if the file exists.
@@ -26,9 +27,15 @@ pub fn read(daemon: net.Host, take query: Query, position_file: Path?) {
 // The daemon disconnects a reader that has stalled, as under a pager, so even one that doesn't
 // follow connects again. But only one that follows waits for the daemon.
 fn keep_reading(daemon: net.Host, edit query: Query, position_file: Path?) {
-  var outage = Outage(if query.follow { forever } else { 0s })
+  var outage = Outage(if query.follow { forever } else { 0s }), unknown = Set<Name>()
   loop {
-    read_pages(daemon, edit query, position_file, edit outage) catch Disconnected(cause) {
+    read_pages(
+      daemon,
+      edit query,
+      position_file,
+      edit outage,
+      edit unknown,
+    ) catch Disconnected(cause) {
       outage.wait(cause)
       continue
     }
@@ -37,7 +44,14 @@ fn keep_reading(daemon: net.Host, edit query: Query, position_file: Path?) {
   }
 }
 
-fn read_pages(daemon: net.Host, edit query: Query, position_file: Path?, edit outage: Outage) {
+// `unknown` has the names that have been reported as no source's, on any connection.
+fn read_pages(
+  daemon: net.Host,
+  edit query: Query,
+  position_file: Path?,
+  edit outage: Outage,
+  edit unknown: Set<Name>,
+) {
   // A position is only saved once the page that it came with has been printed.
   claim before Position.save(saved, _) {
     last client.Link.receive<Delivery> returned :page(text, after)
@@ -57,6 +71,13 @@ fn read_pages(daemon: net.Host, edit query: Query, position_file: Path?, edit ou
       }
       :caught_up => if not query.follow { return }
       :failed(why) => fail Disconnected { why: "the daemon can't read the log: {why}" }
+      :no_source(name) => {
+        if not unknown.has(name) { io.print_error("logsink: no source named {name}") }
+        unknown.add(name)
+
+        // It comes with each connection, so it doesn't show that the daemon can read the log.
+        continue
+      }
     }
 
     outage.end()

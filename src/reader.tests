@@ -204,3 +204,35 @@ test "--new skips what's there, but nothing that arrives after its first run" {
     expect resume("--new") == ["api 2 | new", "web 1 | new"]
   })
 }
+
+test "a source that the log doesn't have is named once, and is followed when it appears" {
+  with_machine(() => {
+    daemon = start_daemon()
+    _ = run("send api", "a\n")
+    result = run("read wbe api wbe")
+    expect result.exit_code == 0 and result.stderr == "logsink: no source named wbe\n"
+    expect untimed(result.stdout) == ["api 1 | a"]
+
+    follower = start("read web --follow")
+    wait(1s)
+    stop(daemon)
+    _ = start_daemon()
+    wait(3s)
+    _ = run("send web", "b\n")
+    expect shows(follower, ["web 1 | b"])
+    expect follower.stderr().count("logsink: no source named web\n") == 1
+  })
+}
+
+test "a file that can't be read ends a read, though it also names an unknown source" {
+  with_machine(() => {
+    _ = start_daemon()
+    _ = run("send api", "a\n")
+    scenarios.main_host().run_function(() => {
+      io.remove("logs/api/000000000001.log")
+      io.make_folders("logs/api/000000000001.log")
+    })
+
+    expect start("read api wbe").wait_for_exit(5s) == 1
+  })
+}

@@ -37,7 +37,11 @@ Problem is Shown {
 pub data Query { only: List<Name>, position: Position?, follow: Bool }
 
 // Only a reader that follows is sent anything after `caught_up`.
-pub type Delivery = page(text: List<u8>, after: Position) | caught_up | failed(Text)
+pub type Delivery =
+  | page(text: List<u8>, after: Position)
+  | caught_up
+  | failed(Text)
+  | no_source(Name)  // The query names a source that the log doesn't have.
 
 pub data Report { text: Text }
 
