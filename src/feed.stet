@@ -1,6 +1,7 @@
 // Merges the sources that one reader asked for into pages of text, oldest record first.
 import ./passage { Passage }
 import ./position { Mark, Position }
+import ./sieve { Sieve }
 import ./source { Name, Source }
 import ./tail { Tail, stride_near }
 
@@ -11,7 +12,12 @@ const read_ahead_bytes = 2 << 20
 
 // `position` is just after the last page. `tails` has an item for each source that the feed has
 // met, in the store's order, which is none if the reader didn't ask for it.
-pub type Feed { only: List<Name>, pub readonly position: Position, tails: List<Tail?> = [] }
+pub type Feed {
+  only: List<Name>,
+  sieve: Sieve,
+  pub readonly position: Position,
+  tails: List<Tail?> = [],
+}
   // The position is just where each tail has got to.
   claim if has_distinct_names(@tails) {
     every slot in @tails {
@@ -29,7 +35,13 @@ spec fn has_distinct_names(tails: [Tail?]) -> Bool {
 }
 
 // Reads the sources in `only`, or all of them if that's empty.
-pub fn Feed.new(take only: List<Name>, take position: Position) -> Feed { Feed { only, position } }
+pub fn Feed.new(
+  take only: List<Name>,
+  take position: Position,
+  take sieve: Sieve = Sieve {},
+) -> Feed {
+  Feed { only, sieve, position }
+}
 
 fn Feed.wants(self, source: Source) -> Bool { @only.is_empty() or @only.has(source.name) }
 
@@ -130,7 +142,7 @@ fn Feed.meet(edit self, source: Source) -> List<u8> {
     _ = @position.sources.swap_remove(source.name)
   }
 
-  @tails.push(Tail(source.name, @position.sources.get(source.name)?.seen else 0))
+  @tails.push(Tail(source.name, @position.sources.get(source.name)?.seen else 0, @sieve))
   notice.into_bytes()
 }
 

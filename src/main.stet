@@ -6,6 +6,7 @@ import settings
 import system
 import ./client
 import ./daemon
+import ./pattern { Needle, Pattern }
 import ./position { Position }
 import ./reader
 import ./sender
@@ -41,12 +42,19 @@ data Send {
 }
 
 data Read {
-  follow: Bool,         // go on printing records as they arrive
-  new: Bool,            // start at the end of the log, unless there's a saved position
-  position: cli.File?,  // resume from the position in this file, and save it there
+  follow: Bool,              // go on printing records as they arrive
+  new: Bool,                 // start at the end of the log, unless there's a saved position
+  position: cli.File?,       // resume from the position in this file, and save it there
+  texts: List<cli.AnyText>,  // just records that contain this text, or any of several
+  ignore_case: Bool,         // let A to Z match a to z
+}
+  where texts.all(text => not text.text().is_empty()), "--match can't be empty",
+    not (ignore_case and texts.is_empty()), "--ignore-case needs --match"
+
+Read is cli.Cli {
+  follow as "-f --follow", position as "--position FILE", texts as "--match TEXT"
 }
 
-Read is cli.Cli { follow as "-f --follow", position as "--position FILE" }
 Send is cli.Cli { wait as "--wait DURATION" }
 Logsink is cli.Cli { socket as "-s --socket PATH", command as "COMMAND" }
 
@@ -73,7 +81,17 @@ fn Serve.policy(self) -> Policy {
 }
 
 fn Read.query(self, only: [Name]) -> Query {
-  Query { only, position: if @new { none } else { Position {} }, follow: @follow }
+  Query {
+    only,
+    position: if @new { none } else { Position {} },
+    follow: @follow,
+    pattern: @pattern(),
+  }
+}
+
+fn Read.pattern(self) -> Pattern? {
+  if @texts.is_empty() { return none }
+  Pattern { texts: Set.of(@texts.map(text => Needle(text.text()))), ignore_case: @ignore_case }
 }
 
 fn dispatch(options: Logsink) {

@@ -7,7 +7,9 @@ import tasks
 import server/listener { Connection }
 import ./feed { Feed }
 import ./keeper { Changes }
+import ./pattern { Matcher }
 import ./position
+import ./sieve { Sieve }
 import ./wire { Delivery, Query }
 
 // Has a permit for each reader that may be connected at once.
@@ -39,7 +41,8 @@ fn deliver_until_shutdown(edit connection: Connection, dir: Path, query: Query) 
 
 fn deliver(edit connection: Connection, dir: Path, query: Query) {
   first_view = keeper.look()
-  var feed = Feed(query.only, query.position else position.at_end(first_view.sources))
+  sieve = Sieve { matcher: query.pattern.map(wanted => Frozen.of(Matcher(wanted))) }
+  var feed = Feed(query.only, query.position else position.at_end(first_view.sources), sieve)
 
   // The reader needs that position even if no record follows it, to resume from.
   if query.position is none { wire.send(edit connection, Delivery.page([], feed.position)) }
@@ -73,8 +76,11 @@ fn send_pages(edit connection: Connection, edit feed: Feed, dir: Path, view: kee
   }
 
   loop {
+    seen = feed.position.seen_in_all()
     text = feed.next_page(dir, view.sources, keeper.settled)
-    if text.is_empty() { return }
+
+    // A page with no text still moves the reader past records that weren't selected.
+    if text.is_empty() and feed.position.seen_in_all() == seen { return }
     wire.send(edit connection, Delivery.page(text, copy feed.position))
   }
 }

@@ -7,7 +7,8 @@ pub table Loss | word: Str {
   unreadable   | "unreadable"
 }
 
-type Subject = records(texts: List<List<u8>>) | notice(Loss)
+// A record that the reader's search doesn't select has no text.
+type Subject = records(texts: List<List<u8>?>) | notice(Loss)
 
 // Accounts for the records from number `after + 1` to number `last`. It's either records that
 // arrived at one `time`, or a notice, whose time is empty so that it sorts first.
@@ -24,7 +25,7 @@ pub type Passage {
     :notice(_) => @time.is_empty()
   }
 
-// Shows each of its records once and in order, or else names just those as gone.
+// Shows each of its selected records once and in order, or else names just those as gone.
 pub spec fn Passage.text(self) -> [u8] {
   match @subject {
     :records(texts) => records_shown(@name, @time, @after, texts)
@@ -38,10 +39,11 @@ spec fn notice_of(name: [u8], after: Int, last: Int, loss: Loss) -> [u8] {
   "-- " + name + ": " + count + loss.word + range + "\n"
 }
 
-spec fn records_shown(name: [u8], time: [u8], after: Int, texts: [List<u8>]) -> [u8] {
-  text = texts.last() else return []
+spec fn records_shown(name: [u8], time: [u8], after: Int, texts: [List<u8>?]) -> [u8] {
+  newest = texts.last() else return []
   label = time + " " + name + " " + signed_decimal(after + texts.size) + " "
-  records_shown(name, time, after, texts[..texts.size - 1]) + lines_shown(label, text.parts('\n'))
+  records_shown(name, time, after, texts[..texts.size - 1])
+    + if newest is some(text) { lines_shown(label, text.parts('\n')) } else { [] }
 }
 
 spec fn lines_shown(label: [u8], lines: [[u8]]) -> [u8] {
@@ -50,8 +52,8 @@ spec fn lines_shown(label: [u8], lines: [[u8]]) -> [u8] {
   lines_shown(label, lines[..lines.size - 1]) + label + marker + line + "\n"
 }
 
-// The texts of the records that it shows.
-pub spec fn Passage.records(self) -> [List<u8>] {
+// The texts of its records, with none for each that it doesn't show.
+pub spec fn Passage.records(self) -> [List<u8>?] {
   if @subject is :records(texts) { texts } else { [] }
 }
 
@@ -61,28 +63,32 @@ pub fn Passage.notice(name: Name, after: Size, last: Size, loss: Loss) -> Passag
   Passage { name, time: [], after, last, subject: :notice(loss) }
 }
 
-pub fn Passage.showing(name: Name, entry: Entry) -> Passage {
+pub fn Passage.of(name: Name, entry: Entry, is_selected: Bool) -> Passage {
   require entry.number > 0
   claim result.name == name and result.after == entry.number - 1 and result.last == entry.number
-  claim result.time == entry.time and result.records() == [entry.text]
+  claim result.time == entry.time and result.records() == [text_if(is_selected, entry)]
 
   Passage {
     name,
     time: entry.time,
     after: entry.number - 1,
     last: entry.number,
-    subject: :records([entry.text]),
+    subject: :records([text_if(is_selected, entry)]),
   }
 }
 
+fn text_if(is_selected: Bool, entry: Entry) -> List<u8>? {
+  if is_selected { entry.text } else { none }
+}
+
 // Adds the next record, which arrived at the same time.
-pub fn Passage.add(edit self, entry: Entry) {
+pub fn Passage.add(edit self, entry: Entry, is_selected: Bool) {
   proved require entry.number == @last + 1 and entry.time == @time and not entry.time.is_empty()
   claim @name == old @name and @after == old @after and @last == entry.number
-  claim @records() == (old self).records() + [entry.text]
+  claim @records() == (old self).records() + [text_if(is_selected, entry)]
 
   match edit @subject {
-    :records(texts) => texts.push(entry.text)
+    :records(texts) => texts.push(text_if(is_selected, entry))
     :notice(_) => panic("a notice has no time")
   }
 
@@ -91,11 +97,12 @@ pub fn Passage.add(edit self, entry: Entry) {
 
 // The text can be 100 times the size of the records, so it isn't made until a page needs it.
 pub fn Passage.add_to(self, edit page: List<u8>) {
-  claim page == old page + @text() and page.size > (old page).size
+  claim page == old page + @text()
+  claim if @records().all(text => text is not none) { page.size > (old page).size }
 
   match @subject {
-    :records(texts) => for at, text in texts {
-      add_lines(edit page, @name, @time, @after + at + 1, text)
+    :records(texts) => for at, record in texts {
+      if record is some(text) { add_lines(edit page, @name, @time, @after + at + 1, text) }
     }
     :notice(loss) => {
       count = @last - @after

@@ -12,7 +12,9 @@ import ./wire { Delivery, Query }
 
 // With a `position_file`, it keeps that up to date, and starts from there if the file exists.
 pub fn read(daemon: net.Host, take query: Query, position_file: Path?) {
-  if position_file is some(file) and position.load(file) is some(saved) { query.position = saved }
+  if position_file is some(file) and position.load(file, query.pattern) is some(saved) {
+    query.position = saved
+  }
 
   // A signal waits for the position to be saved, so that the next run repeats nothing.
   (_, received) = sockets.until_signal([:term, :int, :hup], 5s, () => {
@@ -53,8 +55,9 @@ fn read_pages(
   edit unknown: Set<Name>,
 ) {
   // A position is only saved once the page that it came with has been printed.
-  claim before Position.save(saved, _) {
-    last client.Link.receive<Delivery> returned :page(text, after)
+  claim before Position.save(saved, _, pattern) {
+    pattern == old query.pattern
+      and last client.Link.receive<Delivery> returned :page(text, after)
       and identical(saved, after)
       and last print(printed) returned _
       and printed == text
@@ -66,7 +69,7 @@ fn read_pages(
       :page(text, after) => {
         // In this order, a crash can repeat a page but never skip one.
         print(text)
-        if position_file is some(file) { as_cleanup(() => after.save(file)) }
+        if position_file is some(file) { as_cleanup(() => after.save(file, query.pattern)) }
         query.position = after
       }
       :caught_up => if not query.follow { return }

@@ -6,6 +6,7 @@ import tasks
 import ./history { History, LogFile }
 import ./log_format { Entry }
 import ./passage { Loss, Passage }
+import ./sieve { Sieve }
 import ./source { Name, Source }
 
 const min_stride = 1 << 10
@@ -18,6 +19,7 @@ pub fn stride_near(bytes: Int) -> Stride { bytes.clamp(min_stride, max_stride) }
 
 pub type Tail {
   pub readonly name: Name,
+  sieve: Sieve,
   covered: Size,         // the last record that a passage accounts for
   file_after: Size = 0,  // which file `offset` is in
   offset: Size = 0,
@@ -35,10 +37,10 @@ pub spec fn Tail.given(self) -> Int {
 }
 
 // Starts with the record after number `seen`.
-pub fn Tail.new(name: Name, seen: Size) -> Tail {
+pub fn Tail.new(name: Name, seen: Size, take sieve: Sieve = Sieve {}) -> Tail {
   claim result.name == name and result.given() == seen
 
-  Tail { name, covered: seen }
+  Tail { name, sieve, covered: seen }
 }
 
 pub fn Tail.peek(self) -> read Passage? { @passages.first() }
@@ -129,13 +131,16 @@ fn Tail.read_window(self, opened: io.File, file: LogFile, max_bytes: Size) -> Li
 fn Tail.show(edit self, entry: Entry) {
   proved require entry.number > @covered and not entry.time.is_empty()
   claim @name == old @name and @given() == (old self).given() and @covered == entry.number
-  claim @passages.size > 0 and @passages[@passages.size - 1].records().last() == entry.text
+  claim @passages.size > 0
+    and @passages[@passages.size - 1].records().last() is some(shown)
+    and if @sieve.selects(entry) { shown == entry.text } else { shown is none }
 
   if entry.number > @covered + 1 { @report(entry.number - 1, :unreadable) }
+  is_selected = @sieve.selects(entry)
   if @passages.last() is some(latest) and latest.time == entry.time {
-    @passages[@passages.size - 1].add(entry)
+    @passages[@passages.size - 1].add(entry, is_selected)
   } else {
-    @passages.push_back(Passage.showing(@name, entry))
+    @passages.push_back(Passage.of(@name, entry, is_selected))
   }
 
   @covered = entry.number

@@ -2,6 +2,7 @@
 // bytes. A client begins with a Request, which decides what follows.
 import bytes { Bytes }
 import server/listener { Connection, EndReason }
+import ./pattern { Pattern }
 import ./position { Position }
 import ./source { Name }
 
@@ -34,7 +35,7 @@ Problem is Shown {
 
 // Asks for what comes after `position` in the sources in `only`, or in all if that's empty.
 // With no position, it starts at the end of the log.
-pub data Query { only: List<Name>, position: Position?, follow: Bool }
+pub data Query { only: List<Name>, position: Position?, follow: Bool, pattern: Pattern? = none }
 
 // Only a reader that follows is sent anything after `caught_up`.
 pub type Delivery =
