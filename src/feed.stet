@@ -1,7 +1,7 @@
 // Merges the sources that one reader asked for into pages of text, oldest record first.
 import ./passage { Passage }
 import ./position { Mark, Position }
-import ./sieve { Sieve }
+import ./sieve { Search }
 import ./source { Name, Source }
 import ./tail { Tail, stride_near }
 
@@ -14,7 +14,7 @@ const read_ahead_bytes = 2 << 20
 // met, in the store's order, which is none if the reader didn't ask for it.
 pub type Feed {
   only: List<Name>,
-  sieve: Sieve,
+  search: Search,
   pub readonly position: Position,
   tails: List<Tail?> = [],
 }
@@ -38,9 +38,9 @@ spec fn has_distinct_names(tails: [Tail?]) -> Bool {
 pub fn Feed.new(
   take only: List<Name>,
   take position: Position,
-  take sieve: Sieve = Sieve {},
+  take search: Search = Search {},
 ) -> Feed {
-  Feed { only, sieve, position }
+  Feed { only, search, position }
 }
 
 fn Feed.wants(self, source: Source) -> Bool { @only.is_empty() or @only.has(source.name) }
@@ -142,7 +142,9 @@ fn Feed.meet(edit self, source: Source) -> List<u8> {
     _ = @position.sources.swap_remove(source.name)
   }
 
-  @tails.push(Tail(source.name, @position.sources.get(source.name)?.seen else 0, @sieve))
+  @tails.push(
+    Tail(source.name, @position.sources.get(source.name)?.seen else 0, @search.sieve_for(source))
+  )
   notice.into_bytes()
 }
 

@@ -64,7 +64,7 @@ pub spec fn bytes_from(records: [Record], after: Int, from: Int) -> Int {
     + bytes_from(records, after, from + 1)
 }
 
-fn stamp_of(now: Moment) -> Text {
+pub fn stamp_of(now: Moment) -> Text {
   claim result.size == stamp_bytes and not result.has(' ')
 
   time.Timestamp.of(now).format_fixed(6)

@@ -10,8 +10,10 @@ import ./pattern { Needle, Pattern }
 import ./position { Position }
 import ./reader
 import ./sender
+import ./sieve { Window }
 import ./source { Name }
 import ./store { Policy }
+import ./when { When }
 import ./wire { Query }
 
 // Nothing trims a source but the two functions whose claims say when they may.
@@ -42,17 +44,26 @@ data Send {
 }
 
 data Read {
-  follow: Bool,              // go on printing records as they arrive
-  new: Bool,                 // start at the end of the log, unless there's a saved position
-  position: cli.File?,       // resume from the position in this file, and save it there
+  follow: Bool,  // go on printing records as they arrive
+  new: Bool,  // start at the end of the log, unless there's a saved position
+  position: cli.File?,  // resume from the position in this file, and save it there
+  since: When?,  // just records saved at or after this time, or this long ago, such as 15m
+  until: When?,  // just records saved before this time
   texts: List<cli.AnyText>,  // just records that contain this text, or any of several
-  ignore_case: Bool,         // let A to Z match a to z
+  ignore_case: Bool,  // let A to Z match a to z
 }
   where texts.all(text => not text.text().is_empty()), "--match can't be empty",
-    not (ignore_case and texts.is_empty()), "--ignore-case needs --match"
+    not (ignore_case and texts.is_empty()), "--ignore-case needs --match",
+    until is none or not (follow or position is not none),
+    "--until can't go with --follow or --position",
+    not new or (since is none and until is none), "--new can't go with --since or --until"
 
 Read is cli.Cli {
-  follow as "-f --follow", position as "--position FILE", texts as "--match TEXT"
+  follow as "-f --follow",
+  position as "--position FILE",
+  since as "--since TIME",
+  until as "--until TIME",
+  texts as "--match TEXT"
 }
 
 Send is cli.Cli { wait as "--wait DURATION" }
@@ -80,13 +91,20 @@ fn Serve.policy(self) -> Policy {
   Policy { limit: @limit.bytes, fixed_shares: Map.of(@share, ((name, size)) => (name, size.bytes)) }
 }
 
-fn Read.query(self, only: [Name]) -> Query {
-  Query {
-    only,
-    position: if @new { none } else { Position {} },
-    follow: @follow,
-    pattern: @pattern(),
+fn Read.query(self, only: [Name], now: Moment) -> Query {
+  window = @window(now)
+  position: Position? = if @new or window is not none { none } else { Position {} }
+  Query { only, position, follow: @follow, pattern: @pattern(), window }
+}
+
+fn Read.window(self, now: Moment) -> Window? {
+  if @since is none and @until is none { return none }
+  (since, until) = (@since?.moment(now), @until?.moment(now))
+  if since is some(from) and until is some(to) and from > to {
+    fail cli.invalid("logsink", "--since is later than --until")
   }
+
+  Window { since, until, takes_later: @follow or @position is not none }
 }
 
 fn Read.pattern(self) -> Pattern? {
@@ -99,7 +117,7 @@ fn dispatch(options: Logsink) {
   match options.command {
     :serve(serve) => daemon.serve(socket, serve.dir.path(), serve.policy())
     :send(name, send) => sender.send(socket, name, send.wait else forever)
-    :read(only, read) => reader.read(socket, read.query(only), read.position?.path())
+    :read(only, read) => reader.read(socket, read.query(only, Clock.now()), read.position?.path())
     :status => io.write_stdout(client.status(socket))
   }
 }
@@ -107,6 +125,7 @@ fn dispatch(options: Logsink) {
 fn main() -> u8 {
   options = cli.read<Logsink>("logsink") catch e { return cli.report(e) }
   dispatch(options) catch e {
+    if e is cli.Error(wrong) { return cli.report(wrong) }
     if e is io.Error(failure) and failure.reason is :closed { return 141 }  // as after `| head`
     return io.report(1, "logsink: {system.unquoted_line("{e}")}")
   }

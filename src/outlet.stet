@@ -8,8 +8,9 @@ import server/listener { Connection }
 import ./feed { Feed }
 import ./keeper { Changes }
 import ./pattern { Matcher }
-import ./position
-import ./sieve { Sieve }
+import ./position { Mark, Position }
+import ./sieve { Search }
+import ./source { Name }
 import ./wire { Delivery, Query }
 
 // Has a permit for each reader that may be connected at once.
@@ -40,22 +41,19 @@ fn deliver_until_shutdown(edit connection: Connection, dir: Path, query: Query) 
 }
 
 fn deliver(edit connection: Connection, dir: Path, query: Query) {
-  first_view = keeper.look()
-  sieve = Sieve { matcher: query.pattern.map(wanted => Frozen.of(Matcher(wanted))) }
-  var feed = Feed(query.only, query.position else position.at_end(first_view.sources), sieve)
+  var feed = begin(edit connection, query)
 
-  // The reader needs that position even if no record follows it, to resume from.
-  if query.position is none { wire.send(edit connection, Delivery.page([], feed.position)) }
-
-  for name in query.only {
-    if not first_view.sources.any(source => source.name == name) {
-      wire.send(edit connection, Delivery.no_source(name))
-    }
-  }
-
+  // A window's reader needs a position even if it gets no page. But that has to wait, since a run
+  // that resumed from the feed's first one would be shown records from before `since`.
+  var owes_position = query.position is none and query.window is not none
   loop {
     view = keeper.look()
     send_pages(edit connection, edit feed, dir, view)
+    if owes_position {
+      wire.send(edit connection, Delivery.page([], copy feed.position))
+    }
+
+    owes_position = false
     wire.send(edit connection, Delivery.caught_up)
     if not query.follow { return }
 
@@ -64,6 +62,47 @@ fn deliver(edit connection: Connection, dir: Path, query: Query) {
       connection.wait_for_input_or(keeper.changed, forever, () => Changes.count() != view.version)
     if woken_by is not :condition_met { return }
   }
+}
+
+// Returns a feed for the query, once the reader has what it needs to go on after a lost connection.
+fn begin(edit connection: Connection, query: Query) -> Feed {
+  view = keeper.look()
+  var search = Search { matcher: query.pattern.map(wanted => Frozen.of(Matcher(wanted))) }
+  if query.window is some(window) {
+    search.window = window
+    search.ends = query.ends else position.at_end(view.sources)
+    if query.ends is none { wire.send(edit connection, Delivery.ends(search.ends)) }
+  }
+
+  start = query.position
+    else if query.window is none {
+      position.at_end(view.sources)
+    } else {
+      start_of(search, query.only)
+    }
+
+  // The reader needs the end of the log even if no record follows it, to resume from.
+  if query.position is none and query.window is none {
+    wire.send(edit connection, Delivery.page([], start))
+  }
+
+  for name in query.only {
+    if not view.sources.any(source => source.name == name) {
+      wire.send(edit connection, Delivery.no_source(name))
+    }
+  }
+
+  Feed(query.only, start, search)
+}
+
+// Each source that was there at the start gets a mark, so that the feed can tell if it's replaced.
+fn start_of(search: Search, only: [Name]) -> Position {
+  var start = Position {}
+  for name, end in search.ends.sources {
+    if only.is_empty() or only.has(name) { start.sources[name] = Mark { id: end.id, seen: 0 } }
+  }
+
+  start
 }
 
 // Sends all that `view` counts and no more, so that a reader can finish even during a flood.

@@ -7,8 +7,10 @@ pub table Loss | word: Str {
   unreadable   | "unreadable"
 }
 
-// A record that the reader's search doesn't select has no text.
-type Subject = records(texts: List<List<u8>?>) | notice(Loss)
+type Subject =
+  | records(texts: List<List<u8>?>)  // One that the reader's search doesn't select has no text.
+  | notice(Loss)
+  | ruled_out  // They're gone, but the search couldn't have selected them.
 
 // Accounts for the records from number `after + 1` to number `last`. It's either records that
 // arrived at one `time`, or a notice, whose time is empty so that it sorts first.
@@ -22,7 +24,7 @@ pub type Passage {
   claim @after < @last
   claim match @subject {
     :records(texts) => texts.size == @last - @after
-    :notice(_) => @time.is_empty()
+    :notice(_) | :ruled_out => @time.is_empty()
   }
 
 // Shows each of its selected records once and in order, or else names just those as gone.
@@ -30,8 +32,13 @@ pub spec fn Passage.text(self) -> [u8] {
   match @subject {
     :records(texts) => records_shown(@name, @time, @after, texts)
     :notice(loss) => notice_of(@name, @after, @last, loss)
+    :ruled_out => []
   }
 }
+
+pub spec fn Passage.is_ruled_out(self) -> Bool { @subject is :ruled_out }
+
+pub fn Passage.is_notice(self) -> Bool { @time.is_empty() }
 
 spec fn notice_of(name: [u8], after: Int, last: Int, loss: Loss) -> [u8] {
   count = signed_decimal(last - after) + if last - after == 1 { " record " } else { " records " }
@@ -89,16 +96,24 @@ pub fn Passage.add(edit self, entry: Entry, is_selected: Bool) {
 
   match edit @subject {
     :records(texts) => texts.push(text_if(is_selected, entry))
-    :notice(_) => panic("a notice has no time")
+    :notice(_) | :ruled_out => panic("a notice has no time")
   }
 
   @last = entry.number
 }
 
+pub fn Passage.rule_out(edit self) {
+  require @is_notice()
+
+  @subject = :ruled_out
+}
+
 // The text can be 100 times the size of the records, so it isn't made until a page needs it.
 pub fn Passage.add_to(self, edit page: List<u8>) {
   claim page == old page + @text()
-  claim if @records().all(text => text is not none) { page.size > (old page).size }
+  claim if not @is_ruled_out() and @records().all(text => text is not none) {
+    page.size > (old page).size
+  }
 
   match @subject {
     :records(texts) => for at, record in texts {
@@ -109,6 +124,7 @@ pub fn Passage.add_to(self, edit page: List<u8>) {
       noun = if count == 1 { "record" } else { "records" }
       page.extend("-- {@name}: {count} {noun} {loss.word} ({@after + 1} to {@last})\n")
     }
+    :ruled_out => {}
   }
 }
 

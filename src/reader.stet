@@ -10,10 +10,12 @@ import ./position { Position }
 import ./source { Name }
 import ./wire { Delivery, Query }
 
-// With a `position_file`, it keeps that up to date, and starts from there if the file exists.
+// With a `position_file`, it keeps that up to date, and starts from there if the file exists,
+// whatever the query's window.
 pub fn read(daemon: net.Host, take query: Query, position_file: Path?) {
   if position_file is some(file) and position.load(file, query.pattern) is some(saved) {
     query.position = saved
+    query.window = none
   }
 
   // A signal waits for the position to be saved, so that the next run repeats nothing.
@@ -72,6 +74,7 @@ fn read_pages(
         if position_file is some(file) { as_cleanup(() => after.save(file, query.pattern)) }
         query.position = after
       }
+      :ends(ends) => query.ends = ends
       :caught_up => if not query.follow { return }
       :failed(why) => fail Disconnected { why: "the daemon can't read the log: {why}" }
       :no_source(name) => {

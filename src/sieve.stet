@@ -1,8 +1,70 @@
-// Decides which of a source's records a reader is shown.
-import ./log_format { Entry }
+// Decides which of a source's records and notices a reader is shown.
+import ./log_format { Entry, stamp_of }
 import ./pattern { Matcher }
+import ./position { Position }
+import ./source { Source }
 
-// As it's first made, it lets everything through.
-pub data Sieve { matcher: Frozen<Matcher>? = none }
+// Chooses among the records that are there when a search starts. `takes_later` says whether the
+// reader also wants all that come after those.
+pub data Window { since: Moment? = none, until: Moment? = none, takes_later: Bool = true }
 
-pub fn Sieve.selects(self, entry: Entry) -> Bool { @matcher?.matches(entry.text) else true }
+// `ends` is where the log ended when the search started. By default, a search selects everything.
+pub data Search {
+  matcher: Frozen<Matcher>? = none,
+  window: Window = Window {},
+  ends: Position = Position {},
+}
+
+// A search of one source, which had `end` records at the start. The times are written as in a file,
+// so they sort as text.
+pub data Sieve {
+  matcher: Frozen<Matcher>? = none,
+  since: List<u8>? = none,
+  until: List<u8>? = none,
+  end: Size = 0,
+  takes_later: Bool = true,
+}
+
+pub fn Search.sieve_for(self, source: Source) -> Sieve {
+  Sieve {
+    matcher: @matcher,
+    since: @window.since.map(moment => stamp_of(moment).into_bytes()),
+    until: @window.until.map(moment => stamp_of(moment).into_bytes()),
+
+    // If the source has been replaced since the start, all of its records came later.
+    end: if @ends.sources.get(source.name) is some(mark) and mark.id == source.id {
+      mark.seen
+    } else {
+      0
+    },
+    takes_later: @window.takes_later,
+  }
+}
+
+pub fn Sieve.is_early(self, time: [u8]) -> Bool { @since is some(since) and time < since }
+pub fn Sieve.is_late(self, time: [u8]) -> Bool { @until is some(until) and time >= until }
+
+pub fn Sieve.selects(self, entry: Entry) -> Bool {
+  is_in_window = if entry.number > @end {
+    @takes_later
+  } else {
+    not @is_early(entry.time) and not @is_late(entry.time)
+  }
+
+  is_in_window and (@matcher?.matches(entry.text) else true)
+}
+
+// Returns whether the reader can't have wanted any of the gone records from number `after + 1` to
+// number `last`. The times are those of the nearest readable records on either side, if any.
+pub fn Sieve.rules_out(
+  self,
+  after: Size,
+  last: Size,
+  time_before: [u8]?,
+  time_after: [u8]?,
+) -> Bool {
+  if last > @end and @takes_later { return false }
+  after >= @end
+    or (time_before is some(before) and @is_late(before))
+    or (time_after is some(next) and @is_early(next))
+}

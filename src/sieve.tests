@@ -1,4 +1,5 @@
 // Searches, as a user makes them.
+import time
 import server/scenarios { CommandResult, becomes_true, wait }
 import ./scenes { run, start, start_daemon, stop, untimed, with_machine }
 
@@ -76,10 +77,136 @@ test "a position that was saved without --match works only without it" {
   })
 }
 
+// Returns the time of each of a source's readable records, by its number.
+fn times_of(name: Str) -> Map<Int, Text> {
+  var times = Map<Int, Text>()
+  for line in run("read {name}").stdout.lines() {
+    words = line.words().list()
+    if words[1] == name and words[2].to_int() is some(number) { times[number] = words[0] }
+  }
+
+  times
+}
+
+fn send_one_at_a_time(lines: [Str]) {
+  for line in lines {
+    send("a", [line])
+    wait(1s)
+  }
+}
+
+fn send_five_lines() -> Map<Int, Text> {
+  send_one_at_a_time(["line 1", "line 2", "line 3", "line 4", "line 5"])
+  times_of("a")
+}
+
+fn lines(numbers: [Int]) -> List<Text> { numbers.map(n => "a {n} | line {n}") }
+
+test "--since includes its time, and --until doesn't" {
+  with_machine(() => {
+    _ = start_daemon()
+    t = send_five_lines()
+    second = time.parse(t[2]) else panic("`read` prints a time")
+    an_hour_later = time.Timestamp.of(second + 1h).format_fixed(6).replace("Z", "+01:00")
+    for since in [t[2], an_hour_later] {
+      expect found("--since {since} --until {t[4]}") == lines([2, 3])
+    }
+
+    expect found("--since 1h") == lines([1, 2, 3, 4, 5])
+    expect found("--since 9999999d --until 9999-12-31T23:59:59Z") == lines([1, 2, 3, 4, 5])
+    for options in ["--until 1h", "--since {t[2]} --until {t[2]}", "--since 1h --until 1h"] {
+      expect found(options) == []
+    }
+  })
+}
+
+test "each record is judged by its own time, though the clock was set back" {
+  with_machine(() => {
+    _ = start_daemon()
+    send_one_at_a_time(["line 1", "line 2"])
+    scenarios.move_clock(-1h)
+    send_one_at_a_time(["line 3"])
+    scenarios.move_clock(1h)
+    send_one_at_a_time(["line 4"])
+    expect found("--since 30m") == lines([1, 2, 4])
+    expect found("--until 30m") == lines([3])
+  })
+}
+
+test "a dropped record is named if the search could have selected it" {
+  with_machine(() => {
+    _ = start_daemon("--limit 64K")
+    send_one_at_a_time(["x".repeat(3000), "y".repeat(64_000), "end"])
+    t = times_of("a")
+    all: List<Text> = ["-- a: 1 record dropped (1 to 1)", "a 2 | {"y".repeat(64_000)}", "a 3 | end"]
+    expect found("--match xxx") == all[..1] and found("--until {t[2]}") == all[..1]
+    expect found("--since {t[2]}") == all and found("--since {t[3]}") == all[2..]
+  })
+}
+
+test "an unreadable record is named unless the times around it rule it out" {
+  with_machine(() => {
+    daemon = start_daemon()
+    t = send_five_lines()
+    stop(daemon)
+    file = "logs/a/000000000001.log"
+    text = scenarios.read_file(file) else panic("it has been written")
+    scenarios.write_file(file, text.replace("line 3", "lime 3"))
+    _ = start_daemon()
+
+    notice: List<Text> = ["-- a: 1 record unreadable (3 to 3)"]
+    expect found("--until {t[2]}") == lines([1])
+    expect found("--until {t[4]}") == lines([1, 2]) + notice
+    expect found("--since {t[4]}") == notice + lines([4, 5])
+    expect found("--since {t[5]}") == lines([5])
+    expect found("--match lime") == notice
+  })
+}
+
+test "--since only chooses among what's there at the start, even after a restart" {
+  with_machine(() => {
+    daemon = start_daemon("--limit 10K")
+    send("a", ["line 1"])
+    follower = start("read --follow --since 9999-01-01T00:00:00Z --match line")
+    wait(1s)
+    stop(daemon)
+    wait(5s)
+    _ = start_daemon("--limit 10K")
+    send("a", ["x".repeat(20_000)])
+    send("a", ["line 3", "other"])
+    wait(3s)
+    expect untimed(follower.stdout()) == ["-- a: 1 record dropped (2 to 2)"] + lines([3])
+  })
+}
+
+test "a first run saves its position though it prints nothing, and then --since is ignored" {
+  with_machine(() => {
+    _ = start_daemon()
+    if each(true, false) { send("b", ["old"]) }
+    wait(2h)
+    expect found("--since 1h --position p") == []
+    send("a", ["line 1"])
+    wait(2h)
+    expect found("--since 1h --position p") == lines([1])
+  })
+}
+
 test "wrong command lines exit with 2" {
   with_machine(() => {
-    for options in ["--match ''", "--match a --match ''", "--ignore-case"] {
-      expect run("read {options}").exit_code == 2
+    for options in [
+      "--since yesterday",
+      "--since 2027-01-07T09:00:00",
+      "--since 1h --until 2h",
+      "--match ''",
+      "--match a --match ''",
+      "--ignore-case",
+      "--until 1h --follow",
+      "--until 1h --position p",
+      "--new --since 1h",
+      "--new --until 1h",
+    ] {
+      result = run("read {options}")
+      expect result.exit_code == 2 and result.stdout == "" and result.stderr != ""
     }
   })
 }

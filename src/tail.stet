@@ -25,6 +25,7 @@ pub type Tail {
   offset: Size = 0,
   passed: Size = 0,  // the last undamaged record before that
   passages: Deque<Passage> = Deque(),
+  time_before: List<u8>? = none,  // that of the last readable record before the passages
 }
   // The passages that are waiting leave no gap, and don't overlap.
   claim every at in 1..@passages.size { @passages[at].after == @passages[at - 1].last }
@@ -53,7 +54,29 @@ pub fn Tail.next(edit self) -> Passage? {
     @given() == (old self).given()
   }
 
-  @passages.pop_front()
+  var passage = try @passages.pop_front()
+  if not passage.is_notice() {
+    @time_before = passage.time
+  } else if @sieve.rules_out(passage.after, passage.last, @time_before, @time_after()) {
+    passage.rule_out()
+  }
+
+  passage
+}
+
+// Returns the time of the first readable record that's waiting.
+fn Tail.time_after(self) -> [u8]? {
+  for passage in @passages {
+    if not passage.is_notice() { return passage.time }
+  }
+
+  none
+}
+
+// With `since`, a notice can't be judged until the record after it has been read.
+fn Tail.needs_more(self) -> Bool {
+  newest = @passages.last() else return true
+  newest.is_notice() and @sieve.since is not none
 }
 
 // Reads until there's a passage, unless all of `source` is covered. Those books may be out of date
@@ -69,16 +92,18 @@ pub fn Tail.fill<E>(
   claim if succeeds and @peek() is none { @given() >= source.history.received }
 
   var newer: History? = none
-  while @passages.is_empty() and @covered < source.history.received {
+  while @needs_more() and @covered < source.history.received {
     books = newer else source.history
-    if @covered < books.dropped { return @report(books.dropped, :dropped) }
+    if @covered < books.dropped {
+      @report(books.dropped, :dropped)
+      continue
+    }
 
     file = copy books.files[books.files.partition_point(each => each.last() <= @covered)]
     @read_stride(dir, source, file, stride) catch io.Error { reason: :missing, .. } {
       current = source_now().history
       was_trimmed = current.dropped > file.after
-      if not was_trimmed { return @report(file.last(), :unreadable) }
-      newer = current
+      if was_trimmed { newer = current } else { @report(file.last(), :unreadable) }
     }
 
     _ = tasks.yield_now()

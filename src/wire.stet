@@ -4,6 +4,7 @@ import bytes { Bytes }
 import server/listener { Connection, EndReason }
 import ./pattern { Pattern }
 import ./position { Position }
+import ./sieve { Window }
 import ./source { Name }
 
 // The largest message that a client may send.
@@ -34,8 +35,15 @@ Problem is Shown {
 }
 
 // Asks for what comes after `position` in the sources in `only`, or in all if that's empty.
-// With no position, it starts at the end of the log.
-pub data Query { only: List<Name>, position: Position?, follow: Bool, pattern: Pattern? = none }
+// With no position, it starts where `window` does, or else at the end of the log.
+pub data Query {
+  only: List<Name>,
+  position: Position?,
+  follow: Bool,
+  pattern: Pattern? = none,
+  window: Window? = none,
+  ends: Position? = none,  // as an earlier connection gave them
+}
 
 // Only a reader that follows is sent anything after `caught_up`.
 pub type Delivery =
@@ -43,6 +51,7 @@ pub type Delivery =
   | caught_up
   | failed(Text)
   | no_source(Name)  // The query names a source that the log doesn't have.
+  | ends(Position)   // where the log ends, as a query with a window starts
 
 pub data Report { text: Text }
 
