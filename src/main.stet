@@ -51,19 +51,22 @@ data Read {
   until: When?,  // just records saved before this time
   texts: List<cli.AnyText>,  // just records that contain this text, or any of several
   ignore_case: Bool,  // let A to Z match a to z
+  last: Size?,  // of the records that those select, just each source's newest N
 }
   where texts.all(text => not text.text().is_empty()), "--match can't be empty",
     not (ignore_case and texts.is_empty()), "--ignore-case needs --match",
     until is none or not (follow or position is not none),
     "--until can't go with --follow or --position",
-    not new or (since is none and until is none), "--new can't go with --since or --until"
+    not new or (since is none and until is none and last is none),
+    "--new can't go with --since, --until or --last"
 
 Read is cli.Cli {
   follow as "-f --follow",
   position as "--position FILE",
   since as "--since TIME",
   until as "--until TIME",
-  texts as "--match TEXT"
+  texts as "--match TEXT",
+  last as "--last N"
 }
 
 Send is cli.Cli { wait as "--wait DURATION" }
@@ -98,13 +101,13 @@ fn Read.query(self, only: [Name], now: Moment) -> Query {
 }
 
 fn Read.window(self, now: Moment) -> Window? {
-  if @since is none and @until is none { return none }
+  if @since is none and @until is none and @last is none { return none }
   (since, until) = (@since?.moment(now), @until?.moment(now))
   if since is some(from) and until is some(to) and from > to {
     fail cli.invalid("logsink", "--since is later than --until")
   }
 
-  Window { since, until, takes_later: @follow or @position is not none }
+  Window { since, until, last: @last, takes_later: @follow or @position is not none }
 }
 
 fn Read.pattern(self) -> Pattern? {

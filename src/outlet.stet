@@ -8,9 +8,9 @@ import server/listener { Connection }
 import ./feed { Feed }
 import ./keeper { Changes }
 import ./pattern { Matcher }
-import ./position { Mark, Position }
+import ./position
 import ./sieve { Search }
-import ./source { Name }
+import ./start
 import ./wire { Delivery, Query }
 
 // Has a permit for each reader that may be connected at once.
@@ -41,7 +41,7 @@ fn deliver_until_shutdown(edit connection: Connection, dir: Path, query: Query) 
 }
 
 fn deliver(edit connection: Connection, dir: Path, query: Query) {
-  var feed = begin(edit connection, query)
+  var feed = begin(edit connection, dir, query)
 
   // A window's reader needs a position even if it gets no page. But that has to wait, since a run
   // that resumed from the feed's first one would be shown records from before `since`.
@@ -65,7 +65,7 @@ fn deliver(edit connection: Connection, dir: Path, query: Query) {
 }
 
 // Returns a feed for the query, once the reader has what it needs to go on after a lost connection.
-fn begin(edit connection: Connection, query: Query) -> Feed {
+fn begin(edit connection: Connection, dir: Path, query: Query) -> Feed {
   view = keeper.look()
   var search = Search { matcher: query.pattern.map(wanted => Frozen.of(Matcher(wanted))) }
   if query.window is some(window) {
@@ -74,16 +74,16 @@ fn begin(edit connection: Connection, query: Query) -> Feed {
     if query.ends is none { wire.send(edit connection, Delivery.ends(search.ends)) }
   }
 
-  start = query.position
+  first = query.position
     else if query.window is none {
       position.at_end(view.sources)
     } else {
-      start_of(search, query.only)
+      start.find(dir, view.sources, query.only, search, keeper.settled)
     }
 
   // The reader needs the end of the log even if no record follows it, to resume from.
   if query.position is none and query.window is none {
-    wire.send(edit connection, Delivery.page([], start))
+    wire.send(edit connection, Delivery.page([], first))
   }
 
   for name in query.only {
@@ -92,17 +92,7 @@ fn begin(edit connection: Connection, query: Query) -> Feed {
     }
   }
 
-  Feed(query.only, start, search)
-}
-
-// Each source that was there at the start gets a mark, so that the feed can tell if it's replaced.
-fn start_of(search: Search, only: [Name]) -> Position {
-  var start = Position {}
-  for name, end in search.ends.sources {
-    if only.is_empty() or only.has(name) { start.sources[name] = Mark { id: end.id, seen: 0 } }
-  }
-
-  start
+  Feed(query.only, first, search)
 }
 
 // Sends all that `view` counts and no more, so that a reader can finish even during a flood.

@@ -102,6 +102,17 @@ pub fn Passage.add(edit self, entry: Entry, is_selected: Bool) {
   @last = entry.number
 }
 
+// Returns the numbers of the records that it shows.
+pub fn Passage.selected(self) -> List<Size> {
+  var numbers = List<Size>()
+  :records(texts) = @subject else return numbers
+  for at, text in texts {
+    if text is not none { numbers.push(@after + at + 1) }
+  }
+
+  numbers
+}
+
 pub fn Passage.rule_out(edit self) {
   require @is_notice()
 

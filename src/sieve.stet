@@ -6,7 +6,12 @@ import ./source { Source }
 
 // Chooses among the records that are there when a search starts. `takes_later` says whether the
 // reader also wants all that come after those.
-pub data Window { since: Moment? = none, until: Moment? = none, takes_later: Bool = true }
+pub data Window {
+  since: Moment? = none,
+  until: Moment? = none,
+  last: Size? = none,  // Of each source's records that are selected, only this many are shown.
+  takes_later: Bool = true,
+}
 
 // `ends` is where the log ended when the search started. By default, a search selects everything.
 pub data Search {

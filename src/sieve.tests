@@ -33,6 +33,7 @@ test "a match on any line of a record's text selects all of it" {
     expect found("--match error") == ["web 4 | error: disk"]
     expect found("--match error --ignore-case") == trace + ["web 4 | error: disk"]
     expect found("--match /a --match /b") == ["web 1 | GET /a", "web 3 | GET /b"]
+    expect found("--last 3") == trace + ["web 3 | GET /b", "web 4 | error: disk"]
     expect found("--match -4411") == trace
     for text in ["web", "'GET .'", "Z", "3", "--follow"] { expect found("--match {text}") == [] }
   })
@@ -112,6 +113,7 @@ test "--since includes its time, and --until doesn't" {
       expect found("--since {since} --until {t[4]}") == lines([2, 3])
     }
 
+    expect found("--until {t[4]} --last 1") == lines([3]) and found("--last 0") == []
     expect found("--since 1h") == lines([1, 2, 3, 4, 5])
     expect found("--since 9999999d --until 9999-12-31T23:59:59Z") == lines([1, 2, 3, 4, 5])
     for options in ["--until 1h", "--since {t[2]} --until {t[2]}", "--since 1h --until 1h"] {
@@ -141,6 +143,8 @@ test "a dropped record is named if the search could have selected it" {
     all: List<Text> = ["-- a: 1 record dropped (1 to 1)", "a 2 | {"y".repeat(64_000)}", "a 3 | end"]
     expect found("--match xxx") == all[..1] and found("--until {t[2]}") == all[..1]
     expect found("--since {t[2]}") == all and found("--since {t[3]}") == all[2..]
+    expect found("--last 2") == all[1..] and found("--last 3") == all
+    expect found("--last 2 --match end") == all[..1] + all[2..]
   })
 }
 
@@ -159,6 +163,8 @@ test "an unreadable record is named unless the times around it rule it out" {
     expect found("--until {t[4]}") == lines([1, 2]) + notice
     expect found("--since {t[4]}") == notice + lines([4, 5])
     expect found("--since {t[5]}") == lines([5])
+    expect found("--last 2") == lines([4, 5])
+    expect found("--last 3") == lines([2]) + notice + lines([4, 5])
     expect found("--match lime") == notice
   })
 }
@@ -191,6 +197,56 @@ test "a first run saves its position though it prints nothing, and then --since 
   })
 }
 
+test "--last counts each source's selected records" {
+  with_machine(() => {
+    _ = start_daemon()
+    send("a", ["ok 1", "bad 2", "bad 3", "ok 4"])
+    send("b", ["bad 1", "ok 2"])
+    expect found("--last 1") == ["a 4 | ok 4", "b 2 | ok 2"]
+    expect found("--last 1 --match bad") == ["a 3 | bad 3", "b 1 | bad 1"]
+    result = run("read b wbe --last 9")
+    expect untimed(result.stdout) == ["b 1 | bad 1", "b 2 | ok 2"]
+    expect result.exit_code == 0 and result.stderr == "logsink: no source named wbe\n"
+  })
+}
+
+test "--last is ignored once there's a saved position" {
+  with_machine(() => {
+    _ = start_daemon()
+    command = "--match bad --last 1 --position p"
+    send("a", ["bad 1", "bad 2", "ok 3"])
+    expect found(command) == ["a 2 | bad 2"]
+
+    send("a", ["bad 4", "ok 5", "bad 6"])
+    saved = scenarios.read_file("p")
+    for other in ["", "--match ok"] {
+      result = run("read {other} --position p")
+      expect result.exit_code == 1 and result.stdout == "" and scenarios.read_file("p") == saved
+    }
+
+    expect found(command) == ["a 4 | bad 4", "a 6 | bad 6"]
+    expect found(command) == []
+  })
+}
+
+test "after its last records, a follower is shown every match once, even across a restart" {
+  with_machine(() => {
+    daemon = start_daemon()
+    send("a", ["bad 1", "bad 2", "ok 3"])
+    follower = start("read --follow --match bad --last 1")
+    expect becomes_true(3s, () => untimed(follower.stdout()) == ["a 2 | bad 2"])
+
+    stop(daemon)
+    wait(each(0s, 5s))
+    _ = start_daemon()
+    send("a", ["bad 4", "ok 5", "bad 6"])
+    send("b", ["bad 1", "bad 2"])
+    wait(3m)
+    expect untimed(follower.stdout())
+      == ["a 2 | bad 2", "a 4 | bad 4", "a 6 | bad 6", "b 1 | bad 1", "b 2 | bad 2"]
+  })
+}
+
 test "wrong command lines exit with 2" {
   with_machine(() => {
     for options in [
@@ -204,6 +260,9 @@ test "wrong command lines exit with 2" {
       "--until 1h --position p",
       "--new --since 1h",
       "--new --until 1h",
+      "--new --last 5",
+      "--last -1",
+      "--last many",
     ] {
       result = run("read {options}")
       expect result.exit_code == 2 and result.stdout == "" and result.stderr != ""

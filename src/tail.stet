@@ -10,7 +10,7 @@ import ./sieve { Sieve }
 import ./source { Name, Source }
 
 const min_stride = 1 << 10
-const max_stride = 64 << 10
+pub const max_stride = 64 << 10
 
 // How many bytes of a file to read ahead.
 pub type Stride = Int where min_stride <= it <= max_stride
