@@ -78,7 +78,7 @@ fn begin(edit connection: Connection, dir: Path, query: Query) -> Feed {
     else if query.window is none {
       position.at_end(view.sources)
     } else {
-      start.find(dir, view.sources, query.only, search, keeper.settled)
+      start.find(dir, view.sources, query.only, edit search, keeper.settled)
     }
 
   // The reader needs the end of the log even if no record follows it, to resume from.

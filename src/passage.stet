@@ -1,6 +1,7 @@
 // The lines that a reader is given about some of one source's records.
 import ./log_format { Entry }
 import ./source { Name }
+import ./verdicts { Run }
 
 pub table Loss | word: Str {
   dropped      | "dropped"
@@ -102,15 +103,18 @@ pub fn Passage.add(edit self, entry: Entry, is_selected: Bool) {
   @last = entry.number
 }
 
-// Returns the numbers of the records that it shows.
-pub fn Passage.selected(self) -> List<Size> {
-  var numbers = List<Size>()
-  :records(texts) = @subject else return numbers
+// Says which of its records are selected, up to number `last`.
+pub fn Passage.add_runs_to(self, edit runs: List<Run>, last: Size) {
+  :records(texts) = @subject else return
   for at, text in texts {
-    if text is not none { numbers.push(@after + at + 1) }
+    (after, is_selected) = (@after + at, text is not none)
+    if after >= last { return }
+    if runs.last() is some(run) and run.last == after and run.is_selected == is_selected {
+      runs[runs.size - 1].last += 1
+    } else {
+      runs.push(Run { after, last: after + 1, is_selected })
+    }
   }
-
-  numbers
 }
 
 pub fn Passage.rule_out(edit self) {

@@ -2,7 +2,8 @@
 import ./log_format { Entry, stamp_of }
 import ./pattern { Matcher }
 import ./position { Position }
-import ./source { Source }
+import ./source { Name, Source }
+import ./verdicts { Verdicts }
 
 // Chooses among the records that are there when a search starts. `takes_later` says whether the
 // reader also wants all that come after those.
@@ -18,6 +19,7 @@ pub data Search {
   matcher: Frozen<Matcher>? = none,
   window: Window = Window {},
   ends: Position = Position {},
+  verdicts: Map<Name, Frozen<Verdicts>> = Map(),
 }
 
 // A search of one source, which had `end` records at the start. The times are written as in a file,
@@ -28,6 +30,7 @@ pub data Sieve {
   until: List<u8>? = none,
   end: Size = 0,
   takes_later: Bool = true,
+  verdicts: Frozen<Verdicts>? = none,
 }
 
 pub fn Search.sieve_for(self, source: Source) -> Sieve {
@@ -43,6 +46,7 @@ pub fn Search.sieve_for(self, source: Source) -> Sieve {
       0
     },
     takes_later: @window.takes_later,
+    verdicts: @verdicts.get(source.name),
   }
 }
 
@@ -56,7 +60,12 @@ pub fn Sieve.selects(self, entry: Entry) -> Bool {
     not @is_early(entry.time) and not @is_late(entry.time)
   }
 
-  is_in_window and (@matcher?.matches(entry.text) else true)
+  is_in_window and @matches(entry)
+}
+
+fn Sieve.matches(self, entry: Entry) -> Bool {
+  matcher = @matcher else return true
+  @verdicts?.get(entry.number) else matcher.matches(entry.text)
 }
 
 // Returns whether the reader can't have wanted any of the gone records from number `after + 1` to

@@ -4,6 +4,10 @@ import ./position { Mark, Position }
 import ./sieve { Search, Sieve }
 import ./source { Name, Source }
 import ./tail { Tail, max_stride }
+import ./verdicts { Run, Verdicts }
+
+// How many runs a search remembers, in all of its sources together.
+const max_runs = 64 << 10
 
 // Returns a position in the sources in `only`, or in all if that's empty. Each that was there when
 // the search started gets a mark, so that a feed can tell if it has been replaced.
@@ -11,20 +15,22 @@ pub fn find<E>(
   dir: Path,
   sources: [Source],
   only: [Name],
-  search: Search,
+  edit search: Search,
   source_now: fn(Name) -> Source fails E,
 ) -> Position {
   var start = Position {}
   for source in sources {
     if not only.is_empty() and not only.has(source.name) { continue }
-    end = search.ends.sources.get(source.name) else continue
-    seen = if search.window.last is some(count) {
-      before_last(dir, source, search.sieve_for(source), count, () => source_now(source.name))
-    } else {
-      0
+    id = copy search.ends.sources.get(source.name)?.id else continue
+    var seen = 0
+    if search.window.last is some(count) {
+      var verdicts = Verdicts(max_runs / sources.size)
+      sieve = search.sieve_for(source)
+      seen = before_last(dir, source, sieve, count, edit verdicts, () => source_now(source.name))
+      search.verdicts[source.name] = Frozen.of(verdicts)
     }
 
-    start.sources[source.name] = Mark { id: end.id, seen }
+    start.sources[source.name] = Mark { id, seen }
   }
 
   start
@@ -38,36 +44,41 @@ fn before_last<E>(
   source: Source,
   sieve: Sieve,
   count: Size,
+  edit verdicts: Verdicts,
   source_now: fn() -> Source fails E,
 ) -> Size {
   if count == 0 { return sieve.end }
 
   var needed = count
   for file in reverse source.history.files {
-    numbers = selected_in(dir, source, file, sieve, source_now)
-    if numbers.size >= needed { return numbers[numbers.size - needed] - 1 }
-    needed -= numbers.size
+    if needed > file.last() - source.history.dropped { break }
+    for run in reverse runs_in(dir, source, file, sieve, source_now) {
+      verdicts.add(run)
+      if not run.is_selected { continue }
+      if run.last - run.after >= needed { return run.last - needed }
+      needed -= run.last - run.after
+    }
   }
 
   0
 }
 
-// Returns the numbers of a file's selected records, of those that were there at the start.
-fn selected_in<E>(
+// Judges a file's readable records, of those that were there at the start.
+fn runs_in<E>(
   dir: Path,
   source: Source,
   file: LogFile,
   sieve: Sieve,
   source_now: fn() -> Source fails E,
-) -> List<Size> {
+) -> List<Run> {
   last = min(file.last(), sieve.end)
-  var tail = Tail(source.name, file.after, sieve), numbers = List<Size>(), seen = file.after
+  var tail = Tail(source.name, file.after, sieve), runs = List<Run>(), seen = file.after
   while seen < last {
     tail.fill(dir, source, max_stride, source_now)
     passage = tail.next() else panic("a tail accounts for every record")
-    numbers.append(passage.selected().filter(number => number <= last))
+    passage.add_runs_to(edit runs, last)
     seen = passage.last
   }
 
-  numbers
+  runs
 }
