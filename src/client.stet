@@ -24,6 +24,11 @@ pub type Link { daemon: net.Host, patience: Duration, socket: net.Conn, connecti
 
 // The link gives up on a daemon that does nothing for as long as `patience`.
 pub fn connect(daemon: net.Host, request: Request, patience: Duration = forever) -> Link {
+  // The daemon would just hang up, and a follower would try again forever.
+  if bytes.encode(request).size > wire.max_request_bytes {
+    fail error.other("the request is too large for the daemon")
+  }
+
   socket = net.connect(daemon, 0) catch e {
     fail Disconnected { why: "can't reach the daemon: {e}" }
   }

@@ -1,17 +1,20 @@
 // The daemon's side of a reader's connection. It reads the files in its own task, and holds nothing
 // that a writer needs while it waits for its reader.
+import cores
 import io
 import net
 import semaphore
 import tasks
-import server/listener { Connection }
+import server/listener { Connection, EndReason }
 import ./feed { Feed }
 import ./keeper { Changes }
-import ./pattern { Matcher }
+import ./pattern { Matcher, Pattern }
 import ./position
 import ./sieve { Search }
 import ./start
 import ./wire { Delivery, Query }
+
+const no_event = tasks.Notify.new()
 
 // Has a permit for each reader that may be connected at once.
 pub shared port Readers = semaphore.Semaphore
@@ -67,23 +70,19 @@ fn deliver(edit connection: Connection, dir: Path, query: Query) {
 // Returns a feed for the query, once the reader has what it needs to go on after a lost connection.
 fn begin(edit connection: Connection, dir: Path, query: Query) -> Feed {
   view = keeper.look()
-  var search = Search { matcher: query.pattern.map(wanted => Frozen.of(Matcher(wanted))) }
+  var search = Search {}
   if query.window is some(window) {
     search.window = window
     search.ends = query.ends else position.at_end(view.sources)
     if query.ends is none { wire.send(edit connection, Delivery.ends(search.ends)) }
   }
 
-  first = query.position
-    else if query.window is none {
-      position.at_end(view.sources)
-    } else {
-      start.find(dir, view.sources, query.only, edit search, keeper.settled)
-    }
-
-  // The reader needs the end of the log even if no record follows it, to resume from.
-  if query.position is none and query.window is none {
-    wire.send(edit connection, Delivery.page([], first))
+  // The reader needs this position even if no record follows it, to resume from.
+  var first = query.position
+  if first is none and query.window is none {
+    end = position.at_end(view.sources)
+    wire.send(edit connection, Delivery.page([], end))
+    first = end
   }
 
   for name in query.only {
@@ -92,7 +91,25 @@ fn begin(edit connection: Connection, dir: Path, query: Query) -> Feed {
     }
   }
 
-  Feed(query.only, first, search)
+  if query.pattern is some(wanted) { search.matcher = compile(wanted) }
+  from = first else while_connected(edit connection, () => {
+    start.find(dir, view.sources, query.only, edit search, keeper.settled)
+  })
+
+  Feed(query.only, from, search)
+}
+
+// Thousands of texts can take a second, which writers mustn't wait for.
+fn compile(pattern: Pattern) -> Frozen<Matcher> {
+  cores.compute(() => Frozen.of(Matcher(pattern))) else fail EndReason.aborted
+}
+
+// A search can read the whole log with nothing to send, so no write would show that its reader has
+// left. If it does, `work` is canceled.
+fn while_connected<R, E>(edit connection: Connection, work: fn() -> R fails E) -> R {
+  tasks.cancel_when_with(edit connection, work, lent => {
+    _ = lent.wait_for(no_event, forever, () => false) catch _ {}
+  })
 }
 
 // Sends all that `view` counts and no more, so that a reader can finish even during a flood.
@@ -106,7 +123,7 @@ fn send_pages(edit connection: Connection, edit feed: Feed, dir: Path, view: kee
 
   loop {
     seen = feed.position.seen_in_all()
-    text = feed.next_page(dir, view.sources, keeper.settled)
+    text = while_connected(edit connection, () => feed.next_page(dir, view.sources, keeper.settled))
 
     // A page with no text still moves the reader past records that weren't selected.
     if text.is_empty() and feed.position.seen_in_all() == seen { return }

@@ -247,6 +247,17 @@ test "after its last records, a follower is shown every match once, even across 
   })
 }
 
+test "a follower gives up if its texts are more than a request can hold" {
+  with_machine(() => {
+    _ = start_daemon()
+    texts = List.filled_by(17, n => "--match {n}{"x".repeat(128_000)}").join(" ")
+    expect run("read --follow {texts}") == CommandResult {
+      exit_code: 1,
+      stderr: "logsink: the request is too large for the daemon\n",
+    }
+  })
+}
+
 test "wrong command lines exit with 2" {
   with_machine(() => {
     for options in [

@@ -228,11 +228,44 @@ def largest_inputs():
     stop(daemon)
 
 
+def cpu_seconds(process):
+    return sum(map(int, open(f"/proc/{process.pid}/stat").read().split()[13:15])) / os.sysconf("SC_CLK_TCK")
+
+
+def long_searches_hold_up_nothing():
+    daemon = start_daemon("searches", 1 << 30)
+    run("send", "api", input=b"x\n" * 2_000_000)
+
+    # Together they have several seconds' work, and one has about as many texts as a command can.
+    texts = [f"--match={os.urandom(16).hex()}" for _ in range(30_000)]
+    searches = [["--match", "y"], ["--last", "1", "--match", "y"], ["--since", "0s"]] * 20 + [texts]
+    searchers = [start("read", *options) for options in searches]
+    run("send", "web", "--wait", "10s", input=b"hello\n")
+    assert sum(searcher.poll() is None for searcher in searchers) > len(searches) / 2
+
+    # The daemon does no more for readers that have left.
+    for searcher in searchers:
+        searcher.kill()
+        searcher.wait()
+    time.sleep(1)
+    spent = cpu_seconds(daemon)
+    time.sleep(0.5)
+    assert cpu_seconds(daemon) - spent < 0.1
+
+    searchers = [start("read", *options) for options in searches]
+    time.sleep(0.5)
+    began = time.monotonic()
+    stop(daemon)
+    assert time.monotonic() - began < 2
+    assert sum(searcher.wait() == 1 for searcher in searchers) > len(searches) / 2
+
+
 try:
     for case in (
         floods_with_restarts_and_a_stalled_reader,
         stalled_readers_leave_room_for_writers,
         readers_take_little_memory,
+        long_searches_hold_up_nothing,
         crashes_lose_nothing,
         a_crash_keeps_all_of_a_large_file,
         largest_inputs,
