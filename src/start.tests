@@ -1,0 +1,209 @@
+// Compares searches with a slow model, which applies the rules to the lines of a plain read.
+import io
+import system { FakeDisk, FakeLog }
+import time
+import ./feed { Feed }
+import ./pattern { Matcher, Needle, Pattern }
+import ./position
+import ./sieve { Window }
+import ./store { Policy, Store }
+
+with Fs, Disk, FileInfo, FileControl = FakeDisk.new(), Log = FakeLog.new()
+
+const dir: Path = "logs"
+const noon = Moment.from_seconds(1_799_236_800)
+
+type Writer = api | web
+type Word = good | bad
+type Second = Int where 0 <= it <= 5
+type Count = Int where 0 <= it <= 12
+type Words = List<Word> where 1 <= it.size <= 4
+
+// The clock may go either way between writes.
+data Write { writer: Writer, second: Second, words: Words }
+type Writes = List<Write> where it.size <= 16
+
+// Each harm is to one of the files that there are.
+type Harm = change(file: u8, byte: u16) | remove(file: u8)
+type Harms = List<Harm> where it.size <= 4
+
+data Options { since: Second?, until: Second?, last: Count?, word: Word? }
+
+fn moment(second: Second) -> Moment { noon + 1s * second }
+
+// A file has room for five records, and the log for about 20.
+fn open_log() -> Store {
+  io.make_folders(dir)
+  store.open(dir, Policy { limit: 20_000 })
+}
+
+fn write_all(edit log: Store, writes: [Write]) {
+  for write in writes {
+    for word in write.words {
+      record = "{word.name}{"x".repeat(900)}".into_bytes()
+      _ = log.receive(write.writer.name, [record], moment(write.second))
+    }
+  }
+}
+
+fn do_harm(harm: Harm) {
+  paths = Fs.files.keys().filter(path => path.ends_with(".log") and Fs.files[path].size > 0)
+  if paths.is_empty() { return }
+  match harm {
+    :change(file, byte) => {
+      edit bytes = Fs.files[paths[Int(file) % paths.size]]
+      bytes[Int(byte) % bytes.size] = 0
+    }
+    :remove(file) => io.remove(system.any_path(paths[Int(file) % paths.size]))
+  }
+}
+
+// A record, or a notice of those from `first` to `last`, which has no time.
+data Line { text: Text, name: Text, first: Int, last: Int, time: Moment? }
+
+fn parse_line(text: Str) -> Line? {
+  words = text.words().list()
+  name = words[1].trim_suffix(":")
+  (first, last) = if words[0] == "--" {
+    (words[5][1..], words[7].trim_suffix(")"))
+  } else {
+    (words[2], words[2])
+  }
+
+  Line {
+    text,
+    name,
+    first: try first.to_int(),
+    last: try last.to_int(),
+    time: time.parse(words[0]),
+  }
+}
+
+fn Feed.lines(edit self, view: [Source], edit log: Store) -> List<Line> {
+  page = @next_page(dir, view, name => log.settled(name))
+  page.utf8_lossy().lines().map(line => parse_line(line) else panic("it's a record or a notice"))
+}
+
+fn read_plainly(edit log: Store) -> List<Line> {
+  var feed = Feed([], Position {})
+  feed.lines(copy log.sources, edit log)
+}
+
+// Starts a search that began when the books were `view`.
+fn Options.feed(self, takes_later: Bool, view: [Source], edit log: Store) -> Feed {
+  var search = Search {
+    matcher: @word.map(word => Frozen.of(Matcher(Pattern {
+      texts: Set.of([Needle(word.name)]),
+      ignore_case: false,
+    }))),
+    window: Window {
+      since: @since.map(moment),
+      until: @until.map(moment),
+      last: @last,
+      takes_later,
+    },
+    ends: position.at_end(view),
+  }
+
+  first = find(dir, view, [], edit search, name => log.settled(name))
+  Feed([], first, search)
+}
+
+fn Options.matches(self, line: Line) -> Bool {
+  @word is none or line.text.contains(" | {@word?.name else ""}")
+}
+
+fn Options.selects(self, line: Line) -> Bool {
+  saved = line.time else return false
+  @matches(line)
+    and not (@since is some(since) and saved < moment(since))
+    and not (@until is some(until) and saved >= moment(until))
+}
+
+// Returns the lines of `all` that the search should print.
+fn Options.model(self, all: [Line]) -> List<Line> {
+  all.filter(line => {
+    readable = all.filter(other => other.name == line.name and other.time is not none)
+    later = readable.filter(other => other.first > line.last)
+    if @last is some(count) and later.count(other => @selects(other)) >= count { return false }
+    if line.time is not none { return @selects(line) }
+
+    earlier = readable.filter(other => other.last < line.first)
+    not (@since is some(since) and later.first()?.time is some(next) and next < moment(since))
+      and not (@until is some(until)
+        and earlier.last()?.time is some(before)
+        and before >= moment(until))
+  })
+}
+
+test "a search prints just what the rules keep of a plain read" (
+  writes: Writes,
+  harms: Harms,
+  options: Options,
+) {
+  is_clock_steady = each(true, false)
+  var log = open_log()
+  write_all(
+    edit log,
+    if is_clock_steady { writes.sorted_by(write => write.second) } else { writes },
+  )
+  for harm in harms { do_harm(harm) }
+
+  expected = options.model(read_plainly(edit log))
+  view = copy log.sources
+  var feed = options.feed(each(true, false), view, edit log)
+  printed = feed.lines(view, edit log)
+  expect feed.position == position.at_end(view)
+  if is_clock_steady or options.last is none {
+    expect printed == expected
+  } else {
+    expect printed.sorted_by(line => line.name[..]) == expected.sorted_by(line => line.name[..])
+  }
+}
+
+fn times_told(printed: [Line], name: Str, number: Int) -> Int {
+  printed.count(line => line.name == name and line.first <= number <= line.last)
+}
+
+// The first writes come before the search. The others come before it has found its start, before
+// its first page, and before it goes on from there.
+test "writes and trims during a search hide nothing" (
+  writes: [Writes; 4],
+  options: Options,
+  takes_later: Bool,
+) {
+  var log = open_log()
+  write_all(edit log, writes[0].sorted_by(write => write.second))
+  (view, answer) = (copy log.sources, options.model(read_plainly(edit log)))
+  ends = position.at_end(view)
+
+  write_all(edit log, writes[1].map(write => Write { ..write, second: 5 }))
+  var feed = options.feed(takes_later, view, edit log)
+  write_all(edit log, writes[2].map(write => Write { ..write, second: 5 }))
+  var printed = feed.lines(view, edit log)
+  write_all(edit log, writes[3])
+  printed += feed.lines(copy log.sources, edit log)
+
+  for line in printed {
+    if line.time is none { continue }
+    is_later = line.last > (ends.sources.get(line.name)?.seen else 0)
+    expect if is_later { takes_later and options.matches(line) } else { answer.has(line) }
+  }
+
+  // All of the answer is accounted for once, and so is each later match if they're wanted.
+  for line in answer {
+    for number in line.first..=line.last { expect times_told(printed, line.name, number) == 1 }
+  }
+
+  if not takes_later { return }
+  var counts = Map.of(view, source => (copy source.name, source.history.received))
+  for write in writes[1] + writes[2] + writes[3] {
+    for word in write.words {
+      edit number = counts.get_or_insert(Name(write.writer.name), 0)
+      number += 1
+      if options.word is none or options.word == word {
+        expect times_told(printed, write.writer.name, number) == 1
+      }
+    }
+  }
+}
