@@ -89,8 +89,8 @@ fn read_plainly(edit log: Store) -> List<Line> {
   feed.lines(copy log.sources, edit log)
 }
 
-// Starts a search that began when the books were `view`.
-fn Options.feed(self, takes_later: Bool, view: [Source], edit log: Store) -> Feed {
+// Starts a search that began when the log ended at `ends`.
+fn Options.feed(self, takes_later: Bool, ends: Position, view: [Source], edit log: Store) -> Feed {
   var search = Search {
     matcher: @word.map(word => Frozen.of(Matcher(Pattern {
       texts: Set.of([Needle(word.name)]),
@@ -102,7 +102,7 @@ fn Options.feed(self, takes_later: Bool, view: [Source], edit log: Store) -> Fee
       last: @last,
       takes_later,
     },
-    ends: position.at_end(view),
+    ends,
   }
 
   first = find(dir, view, [], edit search, name => log.settled(name))
@@ -151,7 +151,7 @@ test "a search prints just what the rules keep of a plain read" (
 
   expected = options.model(read_plainly(edit log))
   view = copy log.sources
-  var feed = options.feed(each(true, false), view, edit log)
+  var feed = options.feed(each(true, false), position.at_end(view), view, edit log)
   printed = feed.lines(view, edit log)
   expect feed.position == position.at_end(view)
   if is_clock_steady or options.last is none {
@@ -174,12 +174,15 @@ test "writes and trims during a search hide nothing" (
 ) {
   var log = open_log()
   write_all(edit log, writes[0].sorted_by(write => write.second))
-  (view, answer) = (copy log.sources, options.model(read_plainly(edit log)))
-  ends = position.at_end(view)
+  (ends, answer) = (position.at_end(log.sources), options.model(read_plainly(edit log)))
+  now = writes[0].map(write => write.second).max() else 0
 
-  write_all(edit log, writes[1].map(write => Write { ..write, second: 5 }))
-  var feed = options.feed(takes_later, view, edit log)
-  write_all(edit log, writes[2].map(write => Write { ..write, second: 5 }))
+  // If the connection is lost before the first page, the next one has newer books.
+  var view = copy log.sources
+  write_all(edit log, writes[1].map(write => Write { ..write, second: now }))
+  if each(true, false) { view = copy log.sources }
+  var feed = options.feed(takes_later, ends, view, edit log)
+  write_all(edit log, writes[2].map(write => Write { ..write, second: now }))
   var printed = feed.lines(view, edit log)
   write_all(edit log, writes[3])
   printed += feed.lines(copy log.sources, edit log)
@@ -196,7 +199,7 @@ test "writes and trims during a search hide nothing" (
   }
 
   if not takes_later { return }
-  var counts = Map.of(view, source => (copy source.name, source.history.received))
+  var counts = Map.of_pairs(ends.sources.map((name, mark) => (copy name, mark.seen)))
   for write in writes[1] + writes[2] + writes[3] {
     for word in write.words {
       edit number = counts.get_or_insert(Name(write.writer.name), 0)
