@@ -50,10 +50,19 @@ pub fn Search.sieve_for(self, source: Source) -> Sieve {
   }
 }
 
-pub fn Sieve.is_early(self, time: [u8]) -> Bool { @since is some(since) and time < since }
-pub fn Sieve.is_late(self, time: [u8]) -> Bool { @until is some(until) and time >= until }
+// Whether the window has room for the record with this number and time.
+pub spec fn Sieve.admits(self, number: Int, time: [u8]) -> Bool {
+  if number > @end { return @takes_later }
+  (if @since is some(since) { since <= time }) and if @until is some(until) { time < until }
+}
+
+fn Sieve.is_early(self, time: [u8]) -> Bool { @since is some(since) and time < since }
+fn Sieve.is_late(self, time: [u8]) -> Bool { @until is some(until) and time >= until }
 
 pub fn Sieve.selects(self, entry: Entry) -> Bool {
+  claim result == (@admits(entry.number, entry.time) and @matches(entry))
+  claim if @matcher is none { result == @admits(entry.number, entry.time) }
+
   is_in_window = if entry.number > @end {
     @takes_later
   } else {
@@ -77,8 +86,29 @@ pub fn Sieve.rules_out(
   time_before: [u8]?,
   time_after: [u8]?,
 ) -> Bool {
+  // Gone records that came after the start are named if later records are wanted. With no times to
+  // go by, so are those from before it.
+  claim if last > @end and @takes_later { not result }
+  claim if after < @end and @since is none and @until is none { not result }
+
   if last > @end and @takes_later { return false }
   after >= @end
     or (time_before is some(before) and @is_late(before))
     or (time_after is some(next) and @is_early(next))
+}
+
+// Unless the clock was set back, no record that a ruled-out notice stands for was in the window.
+pub proof fn hides_no_loss(
+  sieve: Sieve,
+  after: Size,
+  last: Size,
+  time_before: [u8]?,
+  time_after: [u8]?,
+  number: Int,
+  time: [u8],
+) {
+  require after < number <= last
+  require if time_before is some(before) { before <= time }
+  require if time_after is some(next) { time <= next }
+  claim if sieve.rules_out(after, last, time_before, time_after) { not sieve.admits(number, time) }
 }

@@ -31,6 +31,7 @@ pub type Tail {
   claim every at in 1..@passages.size { @passages[at].after == @passages[at - 1].last }
   claim if @passages.size > 0 { @passages[@passages.size - 1].last == @covered }
   claim every passage in @passages { passage.name == @name }
+  claim every passage in @passages { not passage.is_ruled_out() }
 
 // The last record that `next` has accounted for.
 pub spec fn Tail.given(self) -> Int {
@@ -52,6 +53,16 @@ pub fn Tail.next(edit self) -> Passage? {
     passage.name == @name and passage.after == (old self).given() and passage.last == @given()
   } else {
     @given() == (old self).given()
+  }
+
+  // It's the first that was waiting, unless that's a notice that the sieve rules out.
+  claim if result is some(passage) {
+    if passage.is_ruled_out() {
+      (old @passages)[0].is_notice()
+        and @sieve.rules_out(passage.after, passage.last, old @time_before, @time_after())
+    } else {
+      passage == (old @passages)[0]
+    }
   }
 
   var passage = try @passages.pop_front()
