@@ -13,7 +13,13 @@ import ./outlet { Readers }
 import ./store { Policy }
 import ./wire { Report, Request }
 
-const options = listener.Options { shutdown_timeout: 10s, memory_per_connection: 2 << 20 }
+const options = listener.Options {
+  shutdown_timeout: 10s,
+  memory_per_connection: 2 << 20,
+
+  // Or else a writer that connects would wait in line behind a crowd of long searches.
+  queues_new_callers: false,
+}
 
 // Runs until SIGTERM.
 pub fn serve(socket: net.Host, dir: Path, policy: Policy) {

@@ -1,6 +1,6 @@
 #!/usr/bin/env python3
 """Floods the built program while it's restarted, and tries the largest inputs that it allows."""
-import collections, contextlib, glob, os, re, resource, shutil, signal, socket, subprocess, threading, time
+import collections, contextlib, fcntl, glob, os, re, resource, shutil, signal, socket, subprocess, sys, termios, threading, time
 
 LOGSINK = [os.environ["PROGRAM"], "--socket", "sock"]
 MAX_RECORD = 256 << 10
@@ -240,7 +240,10 @@ def long_searches_hold_up_nothing():
     texts = [f"--match={os.urandom(16).hex()}" for _ in range(30_000)]
     searches = [["--match", "y"], ["--last", "1", "--match", "y"], ["--since", "0s"]] * 20 + [texts]
     searchers = [start("read", *options) for options in searches]
-    run("send", "web", "--wait", "10s", input=b"hello\n")
+    time.sleep(0.5)
+    began = time.monotonic()
+    run("send", "web", input=b"hello\n")
+    assert time.monotonic() - began < 2
     assert sum(searcher.poll() is None for searcher in searchers) > len(searches) / 2
 
     # The daemon does no more for readers that have left.
@@ -260,12 +263,54 @@ def long_searches_hold_up_nothing():
     assert sum(searcher.wait() == 1 for searcher in searchers) > len(searches) / 2
 
 
+def wait_until_full(pipe):
+    deadline = time.monotonic() + 30
+    while True:
+        assert time.monotonic() < deadline
+        held = int.from_bytes(fcntl.ioctl(pipe, termios.FIONREAD, bytes(4)), sys.byteorder)
+        if held > fcntl.fcntl(pipe, fcntl.F_GETPIPE_SZ) * 0.9:
+            return
+        time.sleep(0.01)
+
+
+def a_restart_partway_through_a_search_changes_nothing():
+    daemon = start_daemon("partway", 1 << 30)
+    lines = lambda count: b"bad\nok\n" * count
+    run("send", "a", input=lines(100_000))
+    run("send", "b", input=lines(3))
+    since = run("read", "b")[:27].decode()
+    run("send", "a", input=lines(60_000))
+
+    searches = [["--last", "50000"], ["--since", since]]
+    readers = [start("read", "--match", "bad", *options, *more, stdout=subprocess.PIPE) for options in searches for more in ([], ["--follow"])]
+
+    # Each has more to come than a socket holds. It has to be stuck for all of the restart, since one
+    # that doesn't follow doesn't wait for the daemon.
+    for reader in readers:
+        wait_until_full(reader.stdout)
+    stop(daemon)
+    daemon = start_daemon("partway", 1 << 30)
+    run("send", "a", input=lines(55_000))
+
+    for reader, (start_at, end) in zip(readers, [(220_001, 320_000), (220_001, 430_000), (200_001, 320_000), (200_001, 430_000)]):
+        expected = [(b"b", n) for n in (1, 3, 5)] + [(b"a", n) for n in range(start_at, end, 2)]
+        printed = [reader.stdout.readline() for _ in expected]
+        assert [(line.split()[1], int(line.split()[2])) for line in printed] == expected
+        if "--follow" in reader.args:
+            reader.terminate()
+        else:
+            assert reader.wait() == 0
+        assert reader.stdout.read() == b""
+    stop(daemon)
+
+
 try:
     for case in (
         floods_with_restarts_and_a_stalled_reader,
         stalled_readers_leave_room_for_writers,
         readers_take_little_memory,
         long_searches_hold_up_nothing,
+        a_restart_partway_through_a_search_changes_nothing,
         crashes_lose_nothing,
         a_crash_keeps_all_of_a_large_file,
         largest_inputs,
