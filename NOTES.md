@@ -48,7 +48,7 @@ None.
 - A source that was deleted, or that ends before the reader's position, is read from its start, with a notice.
 - Records whose file was damaged or removed by someone else are reported as `unreadable`, and `status` may still count them as kept.
 - Readers may have half of the daemon's connections, whose number depends on its memory and its limit on open files. A follower beyond that waits for a place, and any other reader fails.
-- A reader costs the daemon memory for about 2 MiB of records, one more record from each of its sources, and a page of text. A page ends with a whole record, so a huge trace of short lines can make it tens of megabytes.
+- A reader costs the daemon memory for about 2 MiB of records, one more record from each of its sources, and a page of text. A page ends with a whole record, so a huge trace of short lines can make it tens of megabytes. `--last` adds a few megabytes at most.
 - On a terminal, `read` replaces control characters. A pipe gets the exact bytes.
 
 **Searches**
@@ -61,8 +61,9 @@ None.
 - With a saved position, `--since` and `--last` are ignored, as `--new` is. A first run saves one even if it prints nothing.
 - A position remembers the set of `--match` texts, as they were typed, and whether case was ignored. With any other search, or with none, `read` exits with 1, prints no record and leaves it unchanged. One that was saved without `--match` works only without it.
 - Finding nothing exits with 0. For a named source that the log doesn't have, `read` says so once on standard error, and goes on.
+- A search whose texts don't fit in a request of 2 MiB exits with 1.
 - These are wrong command lines: a bad time or N, an empty text, `--since` later than `--until`, `--ignore-case` without `--match`, `--until` with `--follow` or `--position`, and `--new` with `--since`, `--until` or `--last`.
-- On a full 1G log of four sources, `--last 10` answers within 0.2 s, and any search takes at most twice as long as a plain `read`. Memory grows with neither N nor the log.
+- On a full 1G log of four sources, `--last 10` answers within 0.2 s, and any search takes at most twice as long as a plain `read`. README.md gives the limit for very many texts. Memory grows with neither N nor the log.
 
 **Stops and damage**
 - A clean stop is one by SIGTERM that exits with 0. It leaves each source an empty newest file, whose name holds the count. With 1,000 sources it finishes within 10 s.
