@@ -1,7 +1,8 @@
 # Notes
 
 ## Open questions
-None.
+- Where should `--raw` put notices? They aren't text that a service wrote (rule 12), but a reader has to be told of a loss (rules 5 and 10). For now they go to standard error.
+- Should `--raw` rejoin a line of over 256 KiB? It's stored as several records, and each record's last line gets a newline, so a JSON object that long comes out in pieces. The files don't say which records were cut.
 
 ## Rules that must always hold
 1. My lines come back as I wrote them and in order, never mixed with another writer's, and my stack traces stay in one piece. The limits are under Records.
@@ -15,6 +16,8 @@ None.
 9. A search prints every kept record that it selects, whole and once, and no other.
 10. A search never hides a loss. If a gone record could have been in my answer, I'm told, even if it's trimmed while I search. The limit is a clock that was set back, under Searches.
 11. A search, however long, never holds up a writer or a stop.
+12. With `--raw`, every line on standard output is text that a service wrote.
+13. `--raw` never changes which records are printed, or their order.
 
 ## Other rules
 **Records**
@@ -50,6 +53,9 @@ None.
 - Readers may have half of the daemon's connections, whose number depends on its memory and its limit on open files. A follower beyond that waits for a place, and any other reader fails.
 - A reader costs the daemon memory for about 2 MiB of records, one more record from each of its sources, and a page of text. A page ends with a whole record, so a huge trace of short lines can make it tens of megabytes. `--last` adds a few megabytes at most.
 - On a terminal, `read` replaces control characters. A pipe gets the exact bytes.
+- `--raw` leaves out each line's label, up to the one space after its `|` or `+`. Every line ends with a newline, and nothing is put between records or sources.
+- With `--raw`, the notices of dropped or unreadable records and of a replaced log go to standard error, in the same words and at the same point. If one can't be written, `read` ends as it does when standard output fails, and its position doesn't move past that notice.
+- `--raw` isn't part of a search, so a position works with it or without it.
 
 **Searches**
 - `--since` selects records saved at or after its time, and `--until` those saved before it. Each record is judged by its own time, even if the clock was set back.
