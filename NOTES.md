@@ -54,7 +54,7 @@
 - A reader costs the daemon memory for about 2 MiB of records, one more record from each of its sources, and a page of text. A page ends with a whole record, so a huge trace of short lines can make it tens of megabytes. `--last` adds a few megabytes at most.
 - On a terminal, `read` replaces control characters. A pipe gets the exact bytes.
 - `--raw` leaves out each line's label, up to the one space after its `|` or `+`. Every line ends with a newline, and nothing is put between records or sources.
-- With `--raw`, the notices of dropped or unreadable records and of a replaced log go to standard error, in the same words and at the same point. If one can't be written, `read` ends as it does when standard output fails, and its position doesn't move past that notice.
+- With `--raw`, the notices of dropped or unreadable records and of a replaced log go to standard error, in the same words. Each comes ahead of its page of text, so it may come before some earlier records. If one can't be written, `read` ends as it does when standard output fails, and its position doesn't move past that notice.
 - `--raw` isn't part of a search, so a position works with it or without it.
 
 **Searches**

@@ -52,6 +52,7 @@ data Read {
   texts: List<cli.AnyText>,  // just records that contain this text, or any of several
   ignore_case: Bool,  // let A to Z match a to z
   last: Size?,  // of the records that those select, just each source's newest N
+  raw: Bool,  // print just the records' text, with any notices on standard error
 }
   where texts.all(text => not text.text().is_empty()), "--match can't be empty",
     not (ignore_case and texts.is_empty()), "--ignore-case needs --match",
@@ -120,7 +121,9 @@ fn dispatch(options: Logsink) {
   match options.command {
     :serve(serve) => daemon.serve(socket, serve.dir.path(), serve.policy())
     :send(name, send) => sender.send(socket, name, send.wait else forever)
-    :read(only, read) => reader.read(socket, read.query(only, Clock.now()), read.position?.path())
+    :read(only, read) => {
+      reader.read(socket, read.query(only, Clock.now()), read.position?.path(), read.raw)
+    }
     :status => io.write_stdout(client.status(socket))
   }
 }

@@ -7,12 +7,13 @@ import tasks
 import ./client { Disconnected }
 import ./outage { Outage }
 import ./position { Position }
+import ./raw
 import ./source { Name }
 import ./wire { Delivery, Query }
 
 // With a `position_file`, it keeps that up to date, and starts from there if the file exists,
 // whatever the query's window.
-pub fn read(daemon: net.Host, take query: Query, position_file: Path?) {
+pub fn read(daemon: net.Host, take query: Query, position_file: Path?, is_raw: Bool) {
   if position_file is some(file) and position.load(file, query.pattern) is some(saved) {
     query.position = saved
     query.window = none
@@ -20,7 +21,7 @@ pub fn read(daemon: net.Host, take query: Query, position_file: Path?) {
 
   // A signal waits for the position to be saved, so that the next run repeats nothing.
   (_, received) = sockets.until_signal([:term, :int, :hup], 5s, () => {
-    keep_reading(daemon, edit query, position_file) catch e {
+    keep_reading(daemon, edit query, position_file, is_raw) catch e {
       if not tasks.is_canceled() { fail e }
     }
   })
@@ -30,13 +31,14 @@ pub fn read(daemon: net.Host, take query: Query, position_file: Path?) {
 
 // The daemon disconnects a reader that has stalled, as under a pager, so even one that doesn't
 // follow connects again. But only one that follows waits for the daemon.
-fn keep_reading(daemon: net.Host, edit query: Query, position_file: Path?) {
+fn keep_reading(daemon: net.Host, edit query: Query, position_file: Path?, is_raw: Bool) {
   var outage = Outage(if query.follow { forever } else { 0s }), unknown = Set<Name>()
   loop {
     read_pages(
       daemon,
       edit query,
       position_file,
+      is_raw,
       edit outage,
       edit unknown,
     ) catch Disconnected(cause) {
@@ -53,6 +55,7 @@ fn read_pages(
   daemon: net.Host,
   edit query: Query,
   position_file: Path?,
+  is_raw: Bool,
   edit outage: Outage,
   edit unknown: Set<Name>,
 ) {
@@ -61,7 +64,7 @@ fn read_pages(
     pattern == old query.pattern
       and last client.Link.receive<Delivery> returned :page(text, after)
       and identical(saved, after)
-      and last print(printed) returned _
+      and last print(printed, _) returned _
       and printed == text
   }
 
@@ -70,7 +73,7 @@ fn read_pages(
     match link.receive<Delivery>() {
       :page(text, after) => {
         // In this order, a crash can repeat a page but never skip one.
-        print(text)
+        print(text, is_raw)
         if position_file is some(file) { as_cleanup(() => after.save(file, query.pattern)) }
         query.position = after
       }
@@ -91,14 +94,20 @@ fn read_pages(
 }
 
 // A pipe gets the exact bytes. On a terminal, control characters could rewrite other lines.
-fn print(text: [u8]) {
-  if not Terminal.is_terminal(:output) { return io.write_stdout(text) }
+fn print(text: [u8], is_raw: Bool) {
+  if Terminal.is_terminal(:output) { write(made_safe(text), is_raw) } else { write(text, is_raw) }
+}
 
+fn write(text: [u8], is_raw: Bool) {
+  if is_raw { raw.print(text) } else { io.write_stdout(text) }
+}
+
+fn made_safe(text: [u8]) -> Text {
   var safe = ""
   for line in text.utf8_lossy().lines() {
     safe.add(line.split('\t').map(part => printf.replace_control_chars(part)).join("\t"))
     safe.push('\n')
   }
 
-  io.write_stdout(safe)
+  safe
 }

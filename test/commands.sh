@@ -37,6 +37,15 @@ expect_text "$(grep -c ' | ' out)" "$3"
 expect_text "$(logsink read audit | wc -l)" 3
 test "$(cat logs/*/*.log | wc -c)" -le 65536
 
+# With --raw, a notice goes to standard error, and no position moves past one that's lost.
+status=0
+logsink read noisy --raw --position raw > /dev/null 2> /dev/full || status=$?
+expect_text $status 1
+logsink read noisy --raw --position raw > out 2> err
+expect_text "$(cat out)" "$(seq $(($4 + 1)) 10000)"
+expect_text "$(cat err)" "-- noisy: $4 records dropped (1 to $4)"
+logsink read python --raw | cmp - trace
+
 # Input that can't be read is an error, and a reader that leaves early isn't.
 if logsink send broken < logs 2> err; then echo "a folder was taken for input"; exit 1; fi
 grep -q 'standard input' err
