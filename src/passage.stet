@@ -1,5 +1,8 @@
 // The lines that a reader is given about some of one source's records.
+part proofs/passage
+
 import ./log_format { Entry }
+import ./raw { notices_in, texts_in }
 import ./source { Name }
 import ./verdicts { Run }
 
