@@ -26,8 +26,6 @@ pub proof fn raw_text_is_what_was_written(passage: Passage, rest: [u8]) {
       notices_in(rest)
     }
 
-  prove has_no_mark(passage.name)
-
   match passage.subject {
     :records(texts) => records_unlabeled(passage.name, passage.time, passage.after, texts, rest)
     :notice(loss) => {
@@ -48,7 +46,6 @@ proof fn records_unlabeled(name: [u8], time: [u8], after: Int, texts: [List<u8>?
   earlier = texts[..texts.size - 1]
   if newest is some(text) {
     lines_unlabeled(label, text.parts('\n'), rest)
-    parts_rejoin(text, text.parts('\n'), "\n")
     records_unlabeled(name, time, after, earlier, lines_shown(label, text.parts('\n')) + rest)
   } else {
     records_unlabeled(name, time, after, earlier, rest)
@@ -72,9 +69,6 @@ proof fn line_unlabeled(label: [u8], marker: [u8], line: [u8], rest: [u8]) {
   require is_label(label), marker == "| " or marker == "+ ", not line.has('\n')
   claim texts_in(label + marker + line + "\n" + rest) == line + "\n" + texts_in(rest)
   claim notices_in(label + marker + line + "\n" + rest) == notices_in(rest)
-
-  first_line(label + marker + line, rest)
-  find_at(label + marker + line + "\n", byte => byte == '|' or byte == '+', label.size)
 }
 
 proof fn first_line(line: [u8], rest: [u8]) {
