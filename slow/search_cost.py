@@ -1,5 +1,5 @@
 #!/usr/bin/env python3
-"""Times searches of a full 1G log of four sources. Run it in an empty folder, with $PROGRAM set."""
+"""Times searches and --raw on a full 1G log of four sources. Run it in an empty folder, with $PROGRAM set."""
 import os, re, shutil, subprocess, time
 
 LOGSINK = [os.environ["PROGRAM"], "--socket", "sock"]
@@ -35,6 +35,7 @@ def check(line):
         plain, most = seconds(), f"--last={count * 8 // 10}"
         print(f"lines of {len(line)} bytes: a plain read takes {plain:.2f}s", flush=True)
         for options, limit in [
+            (["--raw"], 1.2 * plain),  # as quick, but for noise
             (["--last=10"], 0.2),
             (["--since=0s"], 2 * plain),
             (["--last=10", "--ignore-case", *WORDS], 2 * plain),

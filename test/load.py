@@ -102,7 +102,15 @@ def floods_with_restarts_and_a_stalled_reader():
     follower.terminate()
     follower.wait()
     followed = accounts(open("followed", "rb").read() + run("read", "--position", "place"))
-    kept, counts = accounts(run("read")), status()
+    labeled = run("read")
+    kept, counts = accounts(labeled), status()
+
+    # --raw parts the same lines, in the same order, into texts and notices.
+    raw = subprocess.run(LOGSINK + ["read", "--raw"], capture_output=True, check=True)
+    lines = labeled.splitlines(keepends=True)
+    assert raw.stdout == b"".join(line.split(b" ", 4)[4] for line in lines if not line.startswith(b"-- "))
+    assert raw.stderr == b"".join(line for line in lines if line.startswith(b"-- "))
+
     assert followed["quiet"] == kept["quiet"] == [b"hush"] * 1000
     for writer, count in enumerate(sent):
         name = f"noisy{writer}"
@@ -195,11 +203,14 @@ def largest_inputs():
     run("send", "line", input=line)
     records = accounts(run("read", "line"))["line"]
     assert b"".join(records) == line and len(records[0]) == MAX_RECORD
+    assert run("read", "line", "--raw") == b"".join(text + b"\n" for text in records)
 
     run("send", "n" * 64, input=b" \n" * MAX_RECORD)
     assert run("read", "n" * 64).count(b"\n") == MAX_RECORD
+    assert run("read", "n" * 64, "--raw") == b" \n" * MAX_RECORD
     run("send", "blank", input=b"\n" * 1_000_000)
     assert status()["blank"] == (1_000_000, 1_000_000, 0)
+    assert run("read", "blank", "--raw") == b"\n" * 1_000_000
 
     for garbage in b"GET / HTTP/1.1\r\n\r\n", b"999999999999\n", b"3\nabc", os.urandom(1000):
         with socket.socket(socket.AF_UNIX) as peer, contextlib.suppress(ConnectionError):
