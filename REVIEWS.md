@@ -49,3 +49,56 @@ README.md or NOTES.md allows each of these. I tried them, and each could hurt a 
 - **Should a line of over 256 KiB be rejoined?** A JSON object of 300 KB comes out of `--raw` as two lines, and `--match` doesn't find a text that spans the cut. A line of exactly 262,144 bytes is followed by an empty line that its service never wrote.
 - **Should a clock that was set back be able to hide a loss?** With record 1 dropped and record 2 dated 09:00, `--since` 09:30 gives no notice, though record 1 could have been saved at 09:45.
 - **Are the guesses about a message's end good enough?** After Python's `raise ValueError(text)`, `--match` for the second line of `text` prints that line without its trace. And `ValueError: x`, `GET /a`, `GET /b` and `    at noon` become one record.
+
+## 2027-01-07, second review, of b29a21b
+The code is as the first review found it, so its bugs stand. I read all of the code, and ran the built program where that review hadn't. These behaved as the notes say:
+- 120 runs with two writers, a quiet source and a follower, while strace made the daemon's calls fail: syncs, writes with a full disk, opens, reads, truncations and removals. Nothing was lost or repeated, and the books were the same after a restart.
+- 32 writers on pipes, non-blocking pipes, sockets and terminals, with lines and traces cut around `send`'s timers, through 60 restarts by SIGTERM. Every byte came back once, also to a follower and to a `--position` reader that was signaled again and again.
+- 300 logs with records of up to 256 KiB, whose bytes were overwritten, inserted or deleted, before or after a clean stop. No wrong text was shown, and `--last` agreed with a plain `read`. The only whole records that were named as unreadable had junk inserted just before them on their line.
+- 20,000 mangled requests on the socket, readers that stalled for 70 s, 990 sources with 64 open files, odd sizes and waits, a closed input, a locked or hard-linked log file, and a `--dir` that's a link.
+
+I didn't try a power cut, or a disk that's really full.
+
+### Bugs, worst first
+**1. Startup empties another program's log, if its name is a date and time.**
+- Input: run `mkdir -m 700 logs; mkdir logs/backup`. Put `seq 1000` in `logs/backup/20270106030000.log` and in `logs/backup/20270107030000.log`, as a nightly job would name them. Run `serve --dir logs --limit 64K`.
+- Right: both files are left alone, or the daemon refuses the folder. It never wrote them: the folder has no `id`, and neither file has a record. It leaves other files and folders alone, and nothing says that `--dir` must be empty.
+- Seen: before any client connects, the newer file is cut to 0 bytes, with `cutting off 3893 bytes of an interrupted write`. `status` has a source `backup` with 20270107029999 records received, which takes a share. With three files of 489 KB named like `202701070300.log` and `--limit 1M`, the newest was emptied, and the oldest was deleted when another source wrote.
+
+**2. A source with a small share that borrows space takes minutes where seconds would do, and twice the disk.**
+- Input: with `--limit 1G --share noisy=64K`, send 5,300,000 lines of 150 bytes as `noisy`, and then 1,500,000 as `web`. Stop, and start with `--limit 100M`.
+- Right: about the times that `--share noisy=512M` gives, below. README.md says that any source may borrow, and a small share is the natural way to rein in a noisy one.
+- Seen, on a disk whose sync takes 0.13 ms:
+
+  | | `noisy=512M` | `noisy=64K` |
+  |-|-|-|
+  | `send noisy` | 8 s | 211 s |
+  | `send web`, which is within its own share | 2.6 s | 62 s |
+  | The start with a lower limit, while no writer can connect | 0.5 s | 81 s |
+  | Files after `send noisy` | 253 | 252,381 |
+  | `du` after `send noisy` | 1,011M | 1,980M |
+
+  NOTES.md leaves the file system's overhead out of the limit, but here it's nearly as much as the limit.
+
+**3. If the log's folder is removed or moved while the daemon runs, it comes back open to all, and a second daemon can use it.**
+- Input: with umask 022 and `--limit 64K`, send `one` as `a`. Run `mv logs logs.old`, and send `two`. Start a second daemon on `logs`, with the same limit and another socket, and send `seq 5000` to each under a name of its own.
+- Right: NOTES.md says that the daemon "creates its folder private to its user. Only one may use a folder." Before the `mv`, `logs` has mode 700 and the second daemon is refused.
+- Seen: the daemon makes `logs` again with mode 755 and its files with 644, so any user who can reach the folder can read the log. Its only message is that one file was missing. The second daemon prints `ready`, and the files then hold 123,128 bytes, against a limit of 65,536. After `rm -rf logs` the modes are the same, and a second daemon starts too.
+
+**4. A panic in a Go HTTP handler is parted from its trace.**
+- Input: pipe to `send web` a `net/http` server whose handler writes to a nil map, and make one request (Go 1.26). Run `read --match 'nil map'`.
+- Right: the message and its frames. Rule 1 keeps a trace in one piece, and NOTES.md sets apart only Go's `runtime:` lines. This is how a Go web service reports every panic in a handler.
+- Seen: just `… http: panic serving …: assignment to entry in nil map`. `goroutine 18 [running]:` and the frames are another record, which doesn't say what went wrong.
+
+**5. A Go trace falls to pieces at a frame whose name has a space.**
+- Input: declare `type Key struct{ Args [2]any }`, and have a function `lookup` use `Key{[2]any{1, []int{2}}}` as a map's key. Pipe that program to `send`, and run `read --match unhashable`.
+- Right: one record with all four frames, by rule 1.
+- Seen: five records. The search prints `panic: runtime error: hash of unhashable type []int` and `goroutine 1 [running]:`, with no frame. `type:.hash.[...]interface {}(0x547060)` begins another record, and so does each frame after it, even `main.main()`.
+
+### For the owner to decide
+README.md or NOTES.md allows each of these, or could be read to. I tried them, and each could hurt a user.
+- **Should one service be able to shrink everyone's share?** With `--limit 1M`, `quiet` held 96 KB. A job that logged as `job@1` to `job@1000` left it 20 of its 2,000 records. It also used up the 1,000 sources, so `send` fails for a new service until someone stops the daemon and deletes folders.
+- **Should a busy writer's lines wait without a limit?** I sent `ERROR disk failing`, and then a progress bar that's redrawn with `\r` ten times a second. After 15 s of the bar's 20, the error still wasn't saved. Nor was any line of a service that begins each with a space, as in ` INFO sold 1`. Its 200 lines became one record, dated 21 s after the first.
+- **Is 5 s enough after a signal?** I sent SIGHUP to the `send` of a service that next wrote 7 s later. `send` exited with 1, the line was lost, and the closed pipe ended the service. SIGHUP often means "reload", and a service may take over 5 s to shut down.
+- **Should a reader be told that a retired source had records it never saw?** I read record 1 with `--position`, sent four more, stopped, and deleted the source's folder. The next `read --position` printed nothing, and exited with 0. The notice for a deleted source only comes if that name writes again.
+- **Should Python's notes and fatal errors stay with their traces?** A line from `add_note` is a record of its own. With `faulthandler`, `Fatal Python error: Segmentation fault` is parted from its frames.
