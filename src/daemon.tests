@@ -1,3 +1,4 @@
+import io
 import server/scenarios { CommandResult, HostProcess }
 import ./log_format
 import ./scenes { counts, numbered, run, start_daemon, stop, untimed, with_machine }
@@ -240,5 +241,29 @@ test "a stop that can't save the counts says so, and loses no record" {
     scenarios.set_disk_fault(:ok)
     _ = start_daemon()
     expect read_all() == shown("line", 100)
+  })
+}
+
+test "another program's dated logs are left alone, and their folder isn't a source" {
+  with_machine(() => {
+    nightly = List.filled_by(1000, n => "{n + 1}\n").join("")
+    theirs: List<Text> = ["20270106030000.log", "20270107030000.log"]
+    scenarios.main_host().run_function(() => io.make_private_folders("logs"))
+    for name in theirs { scenarios.write_file("logs/backup/{name}", nightly) }
+
+    daemon = start_daemon("--limit 64K")
+    expect run("send a", List.filled_by(5000, n => "{n + 1}\n").join("")).exit_code == 0
+    rows = run("status").stdout.lines()[1..].map(row => row.words().map(word => "{word}"))
+    expect rows.size == 1 and rows[0][..2] == ["a", "5000"] and rows[0][5] == "65536"
+
+    for flags in ["--wait 2s", ""] {
+      refused = run("send backup {flags}", "x\n")
+      expect refused.exit_code == 1 and refused.stderr.contains("logs/backup")
+    }
+
+    stop(daemon)
+    stop(start_daemon("--limit 64K"))
+    expect scenarios.main_host().run_function(() => io.list_names("logs/backup")) == theirs
+    for name in theirs { expect scenarios.read_file("logs/backup/{name}") == nightly }
   })
 }
