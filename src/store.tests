@@ -426,3 +426,65 @@ test "records that arrive together lose no more than a trim may take" (batches: 
     expect store.sources.sorted_by(each => each.name[..]) == sources_on_disk()
   }
 }
+
+type Tenant = backup | nginx
+
+table TheirName | text: Str {
+  dated         | "20270107030000.log"
+  by_minute     | "202701070300.log"
+  numbered      | "000000000001.log"
+  plain         | "access.log"
+  id            | "id"
+  nested        | "old/000000000001.log"
+}
+
+type TheirText = empty | word | lines | copied_records
+
+fn TheirText.bytes(self) -> List<u8> {
+  match self {
+    :empty => []
+    :word => copy "sixteen letters\n".bytes
+    :lines => "nightly\n".repeat(2000).into_bytes()
+    :copied_records => log_format.pack([copy "tea".bytes], 0, Clock.now(), 1).bytes
+  }
+}
+
+// A program that saves a file where there's a source first removes that source's folder.
+type Event = save(Tenant, TheirName, TheirText) | send(Tenant, Burst) | flood | restart(Bool)
+type Events = List<Event> where it.size <= 12
+
+// Sends as a writer does, which tries again after a failure. Returns false if it's no use.
+fn Store.keep_sending(edit self, name: Name, count: Size) -> Bool {
+  for _ in 0..3 {
+    @send(name, count) catch _ { continue }
+    return true
+  }
+
+  false
+}
+
+test "whenever another program fills a folder, it stays just as it was" (events: Events) {
+  var store = new_store(12_000), theirs = Map<Text, List<u8>>(), taken = Set<Text>()
+  for event in events + [Event.flood, Event.restart(true)] {
+    match event {
+      :save(tenant, name, text) => {
+        if not taken.has(tenant.name) { io.remove_tree("logs/{tenant.name}") }
+        taken.add(tenant.name)
+        theirs["logs/{tenant.name}/{name.text}"] = text.bytes()
+        for path, bytes in theirs { Disk.write_file(path, bytes) }
+      }
+      :send(tenant, count) =>
+        expect store.keep_sending(tenant.name, count) != taken.has(tenant.name)
+      :flood => expect store.keep_sending("api", 14)
+      :restart(is_clean) => {
+        if is_clean { _ = store.close() }
+        store = new_store(12_000)
+        expect not store.sources.any(each => taken.has(each.name))
+      }
+    }
+
+    var found = copy Fs.files
+    found.retain((path, _) => taken.any(name => path.starts_with("logs/{name}/")))
+    expect found == theirs
+  }
+}
