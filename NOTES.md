@@ -1,8 +1,7 @@
 # Notes
 
 ## Open questions
-- Where should `--raw` put notices? They aren't text that a service wrote (rule 12), but a reader has to be told of a loss (rules 5 and 10). For now they go to standard error.
-- Should `--raw` rejoin a line of over 256 KiB? It's stored as several records, and each record's last line gets a newline, so a JSON object that long comes out in pieces. The files don't say which records were cut.
+None.
 
 ## Rules that must always hold
 1. My lines come back as I wrote them and in order, never mixed with another writer's, and my stack traces stay in one piece. The limits are under Records.
@@ -18,6 +17,7 @@
 11. A search, however long, never holds up a writer or a stop.
 12. With `--raw`, every line on standard output is text that a service wrote.
 13. `--raw` never changes which records are printed, or their order.
+14. The daemon never changes or removes another program's file. README.md gives the limit, under Known limits.
 
 ## Other rules
 **Records**
@@ -80,6 +80,9 @@
 - If someone lengthens a file while the daemon runs, records that this pushes past its old end are `unreadable` until the folder is read again, at the next start at the latest.
 
 **The daemon**
+- A folder under `--dir` is a source's just if it has a file `id` of 16 digits in lower-case hex. Any other is left alone and has no share. Startup logs that if the folder has files that are named like the log's.
+- A new source takes a folder that's missing or empty. If anything else is in it, `send` exits with 1 at its first record and names the folder, with or without `--wait`.
+- If a source's `id` is deleted while the daemon runs, it's put back at that source's next change, provided that the folder holds just files with the names and sizes that the daemon left. Otherwise the folder is another program's: the source's records count as dropped, its `send` fails, and a stop exits with 1.
 - If it rereads a source's folder after a failure, and finds a log file that someone else numbered beyond the last record, it treats that as a failing disk until the file is removed or the daemon restarts.
 - Whoever may open the socket may read the whole log, and write under any name.
 - It prints `ready` once it's listening, and creates its folder private to its user. Only one may use a folder.

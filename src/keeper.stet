@@ -5,7 +5,7 @@ import tasks
 import server/listener { EndReason }
 import server/mailbox
 import ./grouping { Record }
-import ./source { Name, Source }
+import ./source { Name, NotOurs, Source }
 import ./store { Store }
 import ./wire { Problem }
 
@@ -48,7 +48,12 @@ pub fn run(edit log: Store) {
       if view.version != Changes.count() { view = view_of(log) }
       :view(view)
     }
-    :settle(name) => :settled(log.settled(name)) catch e { :unsettled(e) }
+    :settle(name) => :settled(log.settled(name)) catch e {
+      match e {
+        NotOurs(taken) => :unsettled(io.Error { path: taken.path, reason: :changed })
+        io.Error(failure) => :unsettled(failure)
+      }
+    }
     :receive(name, batch, from) => {
       saving = store_records(edit log, name, batch[from..])
       Changes.add()  // Even a failure may have trimmed something.
@@ -74,6 +79,8 @@ fn store_records(edit log: Store, name: Name, records: [Record]) -> Saving {
   :received(log.receive(name, records, Clock.now())) catch e {
     match e {
       store.TooManySources(_) => :failed(:too_many_sources)
+      NotOurs(taken) if taken.name == name => :failed(:folder_taken("{taken}"))
+      NotOurs(taken) => :failed(:disk("{taken}"))  // That's a neighbor's, so a retry will do.
       io.Error(failure) => :failed(:disk(failure.unquoted()))
     }
   }

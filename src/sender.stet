@@ -115,7 +115,7 @@ fn Sender.exchange(edit self, edit link: Link) -> Bool {
   }
 
   match problem {
-    :too_many_sources => fail error.other("{problem}")
+    :too_many_sources | :folder_taken(_) => fail error.other("{problem}")
     :disk(_) | :stopping => fail Disconnected { why: "{problem}" }
   }
 }

@@ -3,8 +3,11 @@
 // Each file is named for the number of its first record. So the names alone say how many records
 // were dropped, and there's no separate count that a crash could leave out of step with them.
 // Every change is durable before the books show it.
+//
+// The id is saved before any log file, and is what tells a source's folder from another program's.
 import codec
 import file_changes
+import file_trees
 import io
 import ./history { History, LogFile }
 import ./log_format { Packed }
@@ -16,6 +19,15 @@ pub fn is_name(text: Str) -> Bool {
   1 <= text.size <= 64
     and not text.starts_with(".")
     and text.bytes.all(byte => byte.is_letter() or byte.is_digit() or "._-@".has(byte))
+}
+
+const id_digits = 16
+
+// The folder that has this source's name holds another program's files.
+pub data NotOurs { name: Name, path: Text }
+
+NotOurs is Shown {
+  fn text(self) -> Text { "{@path} holds files that aren't this log's" }
 }
 
 // The id is random. It tells this source from an earlier one of the same name that was deleted.
@@ -40,12 +52,42 @@ fn list_files(folder: Path) -> List<LogFile> {
   files.sorted_by(file => file.after)
 }
 
+fn has_id(folder: Path) -> Bool {
+  stat = io.stat("{folder}/id") else return false
+  if stat.kind is not :file or stat.size != id_digits { return false }
+  io.read("{folder}/id").all(byte => byte is '0'..='9' | 'a'..='f')
+}
+
+// Makes a source's folder if it's missing. One that has no id may hold nothing but `own` files.
+fn make_folder(dir: Path, name: Name, own: [LogFile]) {
+  folder: Path = "{dir}/{name}"
+  io.make_folders(folder)
+  if has_id(folder) { return }
+  for entry in io.list(folder) {
+    is_own = own.any(file => entry.name == file_name(file.after) and entry.stat.size == file.bytes)
+    if not is_own and not file_trees.is_unfinished(entry.name) {
+      fail NotOurs { name, path: "{folder.display()}" }
+    }
+  }
+}
+
+// Fails if someone has taken the folder away, so that nothing is changed in one that's in its
+// place.
+pub fn Source.check_folder(self, dir: Path) {
+  if not has_id("{dir}/{@name}") { fail io.error("{dir}/{@name}/id", :missing) }
+}
+
 // Returns the names of the sources in `dir`. Anything else there is left alone.
 pub fn list_names(dir: Path) -> List<Name> {
   var names = List<Name>()
   for entry in io.list(dir) {
     name = Name.of(entry.name) else continue
-    if entry.stat.kind is :folder and not list_files("{dir}/{name}").is_empty() { names.push(name) }
+    if entry.stat.kind is not :folder or list_files("{dir}/{name}").is_empty() { continue }
+    if has_id("{dir}/{name}") {
+      names.push(name)
+    } else {
+      Log.line("{name}: leaving this folder alone, since it has no source's id")
+    }
   }
 
   names
@@ -59,11 +101,11 @@ pub fn open(dir: Path, name: Name) -> Source {
   claim never uses io.Appender.cut_to except [Source.recover_newest]
 
   folder: Path = "{dir}/{name}"
-  io.make_folders(folder)
+  make_folder(dir, name, own: [])
   _ = file_changes.remove_temps(folder)
   files = list_files(folder)
-  if files.is_empty() or not io.exists("{folder}/id") {
-    io.save("{folder}/id", codec.hex(Random.bytes(8)))
+  if files.is_empty() {
+    io.save("{folder}/id", codec.hex(Random.bytes(id_digits / 2)))
   }
 
   id = io.read_text("{folder}/id")
@@ -88,6 +130,7 @@ pub fn Source.reload(edit self, dir: Path) {
   claim @history.received == old @history.received and @name == old @name
   claim @stray_bytes == if succeeds { 0 } else { old @stray_bytes }
 
+  @restore_folder(dir)
   @cut_to_confirmed(dir)
   var found = open(dir, @name)
 
@@ -110,6 +153,18 @@ pub fn Source.reload(edit self, dir: Path) {
   }
 
   self = found
+}
+
+// Puts back the folder and its id, if someone has removed them.
+fn Source.restore_folder(edit self, dir: Path) {
+  if has_id("{dir}/{@name}") { return }
+  make_folder(dir, @name, own: @history.files) catch NotOurs(taken) {
+    // The records went with the folder. A trim could never take them, and others need the room.
+    @history = History(@history.received)
+    fail taken
+  }
+
+  io.save("{dir}/{@name}/id", @id)
 }
 
 // What a failed write leaves may read back without being on the disk, so it can't be kept.
@@ -194,6 +249,7 @@ fn Source.create_next_file(self, dir: Path) {
 // Creates the next record's file if it's missing, and returns the paths in `dir` that then need a
 // sync. The books don't show that file, so this is only for a log that's closing.
 pub fn Source.mark_end(self, dir: Path) -> List<Text> {
+  @check_folder(dir)
   next = @path(dir, @history.received)
   if io.exists(next) { return [] }
   _ = io.open_to_write(next, durable: false)

@@ -126,6 +126,14 @@ test "a source that was deleted comes back with another id" {
   expect open(dir, "api").id != api.id
 }
 
+test "a source can be opened after a power cut while its folder was made" {
+  io.make_folders(dir)
+  Disk.power_loss_after = each(0..12)
+  _ = open(dir, "api") catch _ {}
+  Disk.restart(each(0..6))
+  expect open(dir, "api").history.received == 0 and list_names(dir) == ["api"]
+}
+
 test "other files and folders aren't taken for the log's" {
   api = with_two_files()
   for path in ["notes", "nginx/1.log", "api/000000000000.log", "api/000000000002.log.gz"] {

@@ -349,11 +349,14 @@ fn Store.change(edit self, at: Size, change: Change) {
   claim @sources[at].history.received
     == (old @sources)[at].history.received + if succeeds { change.records() } else { 0 }
 
-  match change {
-    :rotate => @sources[at].rotate(@dir)
-    :append(packed) => @sources[at].append(@dir, packed)
-    :drop_on_arrival(records) => @sources[at].drop_on_arrival(@dir, records)
-    :trim(max_bytes) => @sources[at].trim(@dir, max_bytes)
+  {
+    @sources[at].check_folder(@dir)
+    match change {
+      :rotate => @sources[at].rotate(@dir)
+      :append(packed) => @sources[at].append(@dir, packed)
+      :drop_on_arrival(records) => @sources[at].drop_on_arrival(@dir, records)
+      :trim(max_bytes) => @sources[at].trim(@dir, max_bytes)
+    }
   } catch e {
     @in_doubt.add(at)
     fail e

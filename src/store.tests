@@ -298,6 +298,15 @@ test "records that someone deletes from a running log count as dropped" {
   expect store.sources[0].id == id
 }
 
+test "a source whose id someone deletes from a running log keeps its records and its id" {
+  var store = new_store(50_000)
+  store.send("api", 7)
+  id = copy store.sources[0].id
+  io.remove("logs/api/id")
+  expect store.keep_sending("api", 1)
+  expect on_disk("api").records == 8 and sources_on_disk().map(each => copy each.id) == [id]
+}
+
 // Empties every log file, and returns the counts of records received that the next run finds.
 fn received_once_emptied() -> List<Int> {
   for each in sources_on_disk() {

@@ -22,7 +22,7 @@ pub type Input = bytes(List<u8>) | pause | end
 // problem, the daemon forgets the rest and closes the connection.
 pub data Receipt { saved_bytes: Size, problem: Problem? }
 
-pub type Problem = too_many_sources | disk(Text) | stopping
+pub type Problem = too_many_sources | disk(Text) | stopping | folder_taken(Text)
 
 Problem is Shown {
   fn text(self) -> Text {
@@ -30,6 +30,7 @@ Problem is Shown {
       :too_many_sources => "the log has as many sources as it can take"
       :disk(why) => "the daemon can't save: {why}"
       :stopping => "the daemon is stopping"
+      :folder_taken(why) => "the log can't take this source: {why}"
     }
   }
 }
