@@ -16,8 +16,8 @@ def run(*arguments, input=b""):
     return subprocess.run(LOGSINK + list(arguments), input=input, stdout=subprocess.PIPE, check=True).stdout
 
 
-def start_daemon(folder, limit, **options):
-    daemon = start("serve", "--dir", folder, "--limit", str(limit), stdout=subprocess.PIPE, **options)
+def start_daemon(folder, limit, *flags, **options):
+    daemon = start("serve", "--dir", folder, "--limit", str(limit), *flags, stdout=subprocess.PIPE, **options)
     assert daemon.stdout.readline() == b"ready\n"
     return daemon
 
@@ -239,6 +239,42 @@ def largest_inputs():
     stop(daemon)
 
 
+def seconds(work):
+    began = time.monotonic()
+    work()
+    return time.monotonic() - began
+
+
+def borrow_and_give_back(share, later_share):
+    """Returns how long a source takes to fill the log, and then a neighbor to take some back."""
+    line = b"x" * 149 + b"\n"
+    daemon = start_daemon("borrowed", "256M", f"--share=noisy={share}")
+    noisy = seconds(lambda: run("send", "noisy", input=line * 1_325_000))
+    used = int(subprocess.check_output(["du", "-sm", "borrowed"]).split()[0])
+    assert used <= 282, f"{used}M with a share of {share}"
+    web = seconds(lambda: run("send", "web", input=line * 375_000))
+    assert status()["web"] == (375_000, 375_000, 0)
+    stop(daemon)
+
+    began = time.monotonic()
+    daemon = start_daemon("borrowed", "25M", f"--share=noisy={later_share}")
+    assert time.monotonic() - began < 2
+    assert sum(map(os.path.getsize, glob.glob("borrowed/*/*.log"))) <= 25 << 20
+    counts = status()
+    assert counts["noisy"][0] == 1_325_000
+    assert all(received == kept + dropped for received, kept, dropped in counts.values())
+    stop(daemon)
+    shutil.rmtree("borrowed")
+    return noisy, web
+
+
+def a_small_share_borrows_as_cheaply_as_a_large_one():
+    # Each time is the better of two, since the machine may be busy.
+    rounds = [borrow_and_give_back("128M", "12M") + borrow_and_give_back("64K", "64K") for _ in range(2)]
+    usual_noisy, usual_web, noisy, web = map(min, zip(*rounds))
+    assert noisy <= 3 * usual_noisy and web <= 3 * usual_web, rounds
+
+
 def cpu_seconds(process):
     return sum(map(int, open(f"/proc/{process.pid}/stat").read().split()[13:15])) / os.sysconf("SC_CLK_TCK")
 
@@ -325,6 +361,7 @@ try:
         crashes_lose_nothing,
         a_crash_keeps_all_of_a_large_file,
         largest_inputs,
+        a_small_share_borrows_as_cheaply_as_a_large_one,
     ):
         began = time.monotonic()
         case()
