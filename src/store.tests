@@ -497,3 +497,29 @@ test "whenever another program fills a folder, it stays just as it was" (events:
     expect found == theirs
   }
 }
+
+// Returns how many changes to the disk it takes for a source to fill the log, for a neighbor to
+// take a quarter of it, and for a start with a tenth of the limit.
+fn costs_of_borrowing(limit: Size, share: Size, record_bytes: Size) -> List<Int> {
+  io.remove_tree(dir)
+  var store = new_store(limit, [("noisy", share)]), tried = [Disk.changes_tried] + List<Int>()
+  for (name, bytes) in [("noisy", limit), ("web", limit / 4)] {
+    store.send(name, bytes / record_bytes, record_bytes)
+    tried.push(Disk.changes_tried)
+
+    // A file takes whole blocks, and so each wastes some of the disk.
+    expect Fs.files.map((_, contents) => contents.size.round_up(4096)).sum() <= limit * 11 / 10
+  }
+
+  _ = new_store(limit / 10, [("noisy", min(share, limit / 20))])
+  tried.push(Disk.changes_tried)
+  List.filled_by(3, at => tried[at + 1] - tried[at])
+}
+
+test "at any size of share, borrowing takes about as much work and disk as having the space" {
+  set_time_limit(120s)
+  (limit, record_bytes) = (8 << 20, each(950, 5000))
+  usual = costs_of_borrowing(limit, limit / 2, record_bytes)
+  costs = costs_of_borrowing(limit, each(0, 1000, 16 << 10, 100 << 10, 1 << 20), record_bytes)
+  for at, cost in costs { expect cost <= 3 * usual[at] }
+}
