@@ -34,6 +34,7 @@ None.
 - The limit counts the bytes in the log files, including some 50 for each record's header. It doesn't count the file system's own overhead. K, M and G are powers of 1,024.
 - A trim may take a source down to seven eighths of its share, and one record more. If the daemon crashes or the disk fails while it shortens a file, that whole file is dropped.
 - Records that don't fit even when their source has lost all its older ones are dropped as they arrive, and counted. Of records that arrive together, just the oldest go, and no more than a trim may take, at any size of share.
+- Borrowing costs about the same at any size of share. With `--limit 256M`, a share of 64K makes a send take at most three times as long as half of the limit does, `du` is at most a tenth over the limit, and a start with `--limit 25M` takes at most 2 s.
 - A lower limit applies as soon as the daemon starts.
 - A source counts toward the equal shares from its first record on. To retire one, stop the daemon and delete its folder.
 - There may be 1,000 sources, and more only if they have fixed shares. `send` fails for another.

@@ -226,14 +226,14 @@ pub fn Store.receive(edit self, name: Name, records: [Record], now: Moment) -> S
   writer = @find_or_create(name)
   if @in_doubt.has(writer) { @reload(writer) }
 
-  share = @shares()[writer]
-  file_bytes = rotation_size(share, @policy.limit)
+  space = max(@shares()[writer], @sources[writer].history.bytes)
+  file_bytes = rotation_size(space, @policy.limit)
   if @needs_new_file(writer, file_bytes) { @change(writer, :rotate) }
   @begun.add(writer)
 
   // A tiny share's one file is trimmed for every write, so topping it up would make a flood crawl.
   newest = @sources[writer].history.newest()
-  write_bytes = if share < 2 * file_bytes { file_bytes } else { file_bytes - newest.bytes }
+  write_bytes = if space < 2 * file_bytes { file_bytes } else { file_bytes - newest.bytes }
   packed = log_format.pack(records, newest.last(), now, write_bytes)
   if @make_room(writer, packed.bytes.size) {
     @change(writer, :append(packed))
@@ -276,10 +276,11 @@ fn Store.needs_new_file(self, at: Size, file_bytes: Size) -> Bool {
   newest.bytes >= file_bytes or (newest.records > 0 and not @begun.has(at))
 }
 
-// It's quickest to trim a whole file, so a file is small beside its source's share. It's small
-// beside the limit too, because that share shrinks when other sources appear.
-fn rotation_size(share: Size, limit: Size) -> Size {
-  min(share / 16, limit / 128).clamp(min_file_bytes, max_file_bytes)
+// It's quickest to trim a whole file, so a file is small beside its source's space, which is its
+// share or else all that it holds by borrowing. It's small beside the limit too, because that space
+// shrinks when other sources appear.
+fn rotation_size(space: Size, limit: Size) -> Size {
+  min(space / 16, limit / 128).clamp(min_file_bytes, max_file_bytes)
 }
 
 // Trims until `incoming` more bytes fit. They count against their writer from the start, so it
