@@ -1,3 +1,4 @@
+import file_details
 import io
 import server/scenarios { CommandResult, HostProcess }
 import ./log_format
@@ -266,5 +267,57 @@ test "another program's dated logs are left alone, and their folder isn't a sour
     stop(start_daemon("--limit 64K"))
     expect scenarios.main_host().run_function(() => io.list_names("logs/backup")) == theirs
     for name in theirs { expect scenarios.read_file("logs/backup/{name}") == nightly }
+  })
+}
+
+fn on_machine(act: fn() fails io.Error) {
+  scenarios.main_host().run_function(() => act() catch e { panic("{e}") })
+}
+
+fn mode_of(path: Path) -> Int? {
+  scenarios.main_host().run_function(() => file_details.metadata(path, follow: false))?.mode
+}
+
+// Returns the contents of each file in the log's folder.
+fn folder_contents() -> Map<Text, List<u8>> {
+  var files = scenarios.main_host().edit_disk(disk => copy disk.files)
+  files.retain((path, _) => path.starts_with("logs/"))
+  files
+}
+
+const second_daemon = "--socket other serve --dir logs --limit 1M"
+
+test "a folder that's moved or removed comes back private, and for the same daemon" {
+  is_moved = each(true, false)
+  with_machine(() => {
+    _ = start_daemon()
+    expect run("send a", "one\n").exit_code == 0
+    on_machine(() => if is_moved { io.rename("logs", "logs.old") } else { io.remove_tree("logs") })
+    expect run("send a", "two\n").exit_code == 0
+    expect mode_of("logs") == 0o700
+    expect read_all() == ["-- a: 1 record dropped (1 to 1)", "a 2 | two"]
+    expect scenarios.run_command(second_daemon)
+      == CommandResult { exit_code: 1, stderr: "logsink: another daemon is using logs\n" }
+  })
+}
+
+test "a daemon whose folder another has taken changes nothing there, and its writers wait" {
+  with_machine(() => {
+    first = start_daemon()
+    expect run("send a", "one\n").exit_code == 0
+    on_machine(() => io.rename("logs", "logs.old"))
+    second = scenarios.start_command(second_daemon)
+    expect scenarios.becomes_true(10s, () => second.stdout() == "ready\n")
+    expect scenarios.run_command("--socket other send {each("a", "b")}", "theirs\n").exit_code == 0
+
+    theirs = folder_contents()
+    writer = scenes.start("send a --wait 2s")
+    writer.type_text("two\n")
+    writer.close_input()
+    expect writer.wait_for_exit(1s) is none and writer.wait_for_exit(5s) == 1
+    expect writer.stderr().contains("another daemon is using logs")
+    expect not run("read").stdout.contains("theirs")
+    first.signal(:term)
+    expect first.wait_for_exit(10s) == 1 and folder_contents() == theirs
   })
 }
