@@ -321,3 +321,58 @@ test "a daemon whose folder another has taken changes nothing there, and its wri
     expect first.wait_for_exit(10s) == 1 and folder_contents() == theirs
   })
 }
+
+type Rival = left | right
+type Upset = start(Rival) | send(Rival) | stop(Rival) | move_folder | remove_folder
+type Upsets = List<Upset> where it.size <= 10
+
+test "whenever the folder goes, it's private and one daemon changes it" (upsets: Upsets) {
+  set_time_limit(120s)
+  with_machine(() => {
+    var running = Map<Rival, HostProcess>(), holder: Rival? = none
+    for at, upset in [Upset.start(:left), Upset.send(:left)] + upsets {
+      before = folder_contents()
+
+      // A daemon that has lost its folder may only have one in which no other has a log.
+      is_free = holder is none and before.is_empty()
+      match upset {
+        :start(rival) if not running.has(rival) => {
+          daemon = scenarios.start_command("--socket {rival.name} serve --dir logs --limit 12K")
+          expect daemon.wait_for_exit(1s) == if holder is none { none } else { 1 }
+          if holder is none { (running[rival], holder) = (daemon, rival) }
+        }
+        :send(rival) if running.has(rival) => {
+          if is_free { holder = rival }
+          input = numbered("x".repeat(1000), 8)
+          sent = scenarios.run_command("--socket {rival.name} send a --wait 2s", input)
+          expect sent.exit_code == if holder == rival { 0 } else { 1 }
+          expect holder == rival or folder_contents() == before
+        }
+        :stop(rival) => {
+          daemon = running.swap_remove(rival) else continue
+          daemon.signal(:term)
+          exit_code = daemon.wait_for_exit(10s)
+          expect exit_code == if holder == rival or is_free { 0 } else { 1 }
+          expect exit_code == 0 or folder_contents() == before
+          if holder == rival { holder = none }
+        }
+        :move_folder | :remove_folder if mode_of("logs") is not none => {
+          on_machine(() => if upset is :move_folder {
+            io.rename("logs", "./old{at}")
+          } else {
+            io.remove_tree("logs")
+          })
+
+          holder = none
+        }
+        else => {}
+      }
+
+      expect mode_of("logs") is none | some(0o700)
+      expect folder_contents()
+          .filter_map((path, bytes) => if path.ends_with(".log") { bytes.size } else { none })
+          .sum()
+        <= 12 << 10
+    }
+  })
+}
