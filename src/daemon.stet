@@ -26,11 +26,12 @@ pub fn serve(socket: net.Host, dir: Path, policy: Policy) {
   claim if succeeds { last store.Store.close returned true }
 
   io.make_private_folders(dir)
-  _lock = io.lock("{dir}/", 0s) catch io.Error { reason: :busy, .. } {
+  folder = io.Folder.open_to_edit(dir)
+  _lock = folder.lock(0s) catch io.Error { reason: :busy, .. } {
     fail error.other("another daemon is using {dir.display()}")
   }
 
-  var log = store.open(dir, policy)
+  var log = store.open(folder, policy)
 
   // A reader that stalls keeps its connection, so half of them are kept for writers.
   max_readers = options.effective_max_connections() / 2

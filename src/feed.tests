@@ -1,5 +1,5 @@
-import io
 import system { FakeDisk, FakeLog }
+import ./disks { logs }
 import ./store { Policy }
 
 with Fs, Disk, FileInfo, FileControl = FakeDisk.new(), Log = FakeLog.new()
@@ -34,9 +34,8 @@ fn check_page(page: [u8], edit told: [Int], log: store.Store) {
 }
 
 test "each record is shown once, or named once as dropped if it really was" (steps: Steps) {
-  io.make_folders(dir)
   policy = Policy { limit: 7_000 }
-  var log = store.open(dir, policy), view = List<Source>(), feed = Feed([], Position {})
+  var log = store.open(logs(), policy), view = List<Source>(), feed = Feed([], Position {})
   var sent = [0, 0], told = [0, 0]
   for step in steps + [:look, :page] {
     match step {
@@ -50,7 +49,7 @@ test "each record is shown once, or named once as dropped if it really was" (ste
       :look => view = log.sources
       :page => check_page(feed.next_page(dir, view, name => log.settled(name)), edit told, log)
       :resume | :restart => {
-        if step is :restart { log = store.open(dir, policy) }
+        if step is :restart { log = store.open(logs(), policy) }
         view = log.sources
         feed = Feed([], feed.position)
       }
@@ -83,16 +82,15 @@ fn kill_after_failure(edit log: store.Store, good_changes: Int) {
 }
 
 test "a reader skips nothing after a failed sync, a kill and a power cut" {
-  io.make_folders(dir)
   policy = Policy { limit: 1 << 20 }
-  var log = store.open(dir, policy), position = Position {}
+  var log = store.open(logs(), policy), position = Position {}
   send_word(edit log, "api", "before")
   kill_after_failure(edit log, 1)
-  log = store.open(dir, policy)
+  log = store.open(logs(), policy)
   expect resume(edit position, edit log).ends_with("unconfirmed\n")
 
   Disk.restart(each(0..4))
-  log = store.open(dir, policy)
+  log = store.open(logs(), policy)
   send_word(edit log, "api", "after")
   expect resume(edit position, edit log).ends_with("after\n")
 }
@@ -100,9 +98,8 @@ test "a reader skips nothing after a failed sync, a kill and a power cut" {
 type Mishap = restart | failed_sync | power_cut
 
 test "after any mishaps, a reader is shown the next confirmed record" {
-  io.make_folders(dir)
   policy = Policy { limit: 1 << 20 }
-  var log = store.open(dir, policy), position = Position {}
+  var log = store.open(logs(), policy), position = Position {}
   send_word(edit log, "api", "before")
   for _ in 0..3 {
     match each(Mishap.all) {
@@ -111,7 +108,7 @@ test "after any mishaps, a reader is shown the next confirmed record" {
       :power_cut => Disk.restart(each(0..3))
     }
 
-    log = store.open(dir, policy)
+    log = store.open(logs(), policy)
     if each(true, false) { _ = resume(edit position, edit log) }  // The reader may be away.
   }
 

@@ -6,7 +6,6 @@
 //
 // The id is saved before any log file, and is what tells a source's folder from another program's.
 import codec
-import file_changes
 import file_trees
 import io
 import ./history { History, LogFile }
@@ -39,11 +38,14 @@ pub fn Source.bytes(self) -> Int { @history.bytes + @stray_bytes }
 
 fn file_name(after: Size) -> Text { "{(after + 1).zero_pad(12)}.log" }
 
-pub fn Source.path(self, dir: Path, after: Size) -> Path { "{dir}/{@name}/{file_name(after)}" }
+// Returns where a file is, below the log's folder.
+fn Source.path(self, after: Size) -> Text { "{@name}/{file_name(after)}" }
+
+pub fn Source.full_path(self, dir: Path, after: Size) -> Path { "{dir}/{@name}/{file_name(after)}" }
 
 // Lists a source's log files, oldest first, without their counts of records.
-fn list_files(folder: Path) -> List<LogFile> {
-  files = io.list(folder).filter_map(entry => {
+fn list_files(dir: io.Folder, name: Name) -> List<LogFile> {
+  files = dir.list(name).filter_map(entry => {
     after = try Size.of((try entry.name.trim_suffix(".log").parse_digits(10)) - 1)
     if entry.name != file_name(after) { return none }
     LogFile { after, bytes: entry.stat.size }
@@ -52,38 +54,37 @@ fn list_files(folder: Path) -> List<LogFile> {
   files.sorted_by(file => file.after)
 }
 
-fn has_id(folder: Path) -> Bool {
-  stat = io.stat("{folder}/id") else return false
+fn has_id(dir: io.Folder, name: Name) -> Bool {
+  stat = dir.stat("{name}/id") else return false
   if stat.kind is not :file or stat.size != id_digits { return false }
-  io.read("{folder}/id").all(byte => byte is '0'..='9' | 'a'..='f')
+  dir.read("{name}/id").all(byte => byte is '0'..='9' | 'a'..='f')
 }
 
 // Makes a source's folder if it's missing. One that has no id may hold nothing but `own` files.
-fn make_folder(dir: Path, name: Name, own: [LogFile]) {
-  folder: Path = "{dir}/{name}"
-  io.make_folders(folder)
-  if has_id(folder) { return }
-  for entry in io.list(folder) {
+fn make_folder(dir: io.Folder, name: Name, own: [LogFile]) {
+  dir.make_folders(name)
+  if has_id(dir, name) { return }
+  for entry in dir.list(name) {
     is_own = own.any(file => entry.name == file_name(file.after) and entry.stat.size == file.bytes)
     if not is_own and not file_trees.is_unfinished(entry.name) {
-      fail NotOurs { name, path: "{folder.display()}" }
+      fail NotOurs { name, path: dir.name_of(name) }
     }
   }
 }
 
 // Fails if someone has taken the folder away, so that nothing is changed in one that's in its
 // place.
-pub fn Source.check_folder(self, dir: Path) {
-  if not has_id("{dir}/{@name}") { fail io.error("{dir}/{@name}/id", :missing) }
+pub fn Source.check_folder(self, dir: io.Folder) {
+  if not has_id(dir, @name) { fail dir.error("{@name}/id", :missing) }
 }
 
 // Returns the names of the sources in `dir`. Anything else there is left alone.
-pub fn list_names(dir: Path) -> List<Name> {
+pub fn list_names(dir: io.Folder) -> List<Name> {
   var names = List<Name>()
-  for entry in io.list(dir) {
+  for entry in dir.list() {
     name = Name.of(entry.name) else continue
-    if entry.stat.kind is not :folder or list_files("{dir}/{name}").is_empty() { continue }
-    if has_id("{dir}/{name}") {
+    if entry.stat.kind is not :folder or list_files(dir, name).is_empty() { continue }
+    if has_id(dir, name) {
       names.push(name)
     } else {
       Log.line("{name}: leaving this folder alone, since it has no source's id")
@@ -95,20 +96,22 @@ pub fn list_names(dir: Path) -> List<Name> {
 
 // Reads a source's books from its folder, and cuts off any write that was interrupted. Creates the
 // source if it's new.
-pub fn open(dir: Path, name: Name) -> Source {
+pub fn open(dir: io.Folder, name: Name) -> Source {
   claim if succeeds { result.name == name and result.stray_bytes == 0 }
   claim if succeeds { Source.recover_newest returned _ }
   claim never uses io.Appender.cut_to except [Source.recover_newest]
 
-  folder: Path = "{dir}/{name}"
   make_folder(dir, name, own: [])
-  _ = file_changes.remove_temps(folder)
-  files = list_files(folder)
-  if files.is_empty() {
-    io.save("{folder}/id", codec.hex(Random.bytes(id_digits / 2)))
+  for file in dir.list_names(name) {
+    if file_trees.is_unfinished(file) { dir.remove("{name}/{file}") }
   }
 
-  id = io.read_text("{folder}/id")
+  files = list_files(dir, name)
+  if files.is_empty() {
+    dir.save("{name}/id", codec.hex(Random.bytes(id_digits / 2)))
+  }
+
+  id = dir.read_text("{name}/id")
   var source = Source { name, id, history: History(files.first()?.after else 0) }
   for at in 1..files.size {
     source.history.add(files[at].after - files[at - 1].after, files[at - 1].bytes)
@@ -126,7 +129,7 @@ pub fn open(dir: Path, name: Name) -> Source {
 }
 
 // Reads the books again after a failure, which may or may not have changed the folder.
-pub fn Source.reload(edit self, dir: Path) {
+pub fn Source.reload(edit self, dir: io.Folder) {
   claim @history.received == old @history.received and @name == old @name
   claim @stray_bytes == if succeeds { 0 } else { old @stray_bytes }
 
@@ -136,41 +139,41 @@ pub fn Source.reload(edit self, dir: Path) {
 
   // A drop that was reported as failed did happen. Its records will be sent and counted again.
   if found.history.received > @history.received and found.history.is_empty() {
-    io.rename(@path(dir, found.history.received), @path(dir, @history.received))
+    dir.rename(@path(found.history.received), @path(@history.received))
     found = open(dir, @name)
   }
 
   // Someone has removed files. Readers have seen those records' numbers, so they can't be reused.
   if found.history.received < @history.received {
-    io.save("{dir}/{@name}/id", @id)
+    dir.save("{@name}/id", @id)
     @create_next_file(dir)
     found = open(dir, @name)
   }
 
   // Only a file that someone else added can still make a difference, and no writer sent that.
   if found.history.received != @history.received {
-    fail io.error(@path(dir, found.history.newest().after), :changed)
+    fail dir.error(@path(found.history.newest().after), :changed)
   }
 
   self = found
 }
 
 // Puts back the folder and its id, if someone has removed them.
-fn Source.restore_folder(edit self, dir: Path) {
-  if has_id("{dir}/{@name}") { return }
+fn Source.restore_folder(edit self, dir: io.Folder) {
+  if has_id(dir, @name) { return }
   make_folder(dir, @name, own: @history.files) catch NotOurs(taken) {
     // The records went with the folder. A trim could never take them, and others need the room.
     @history = History(@history.received)
     fail taken
   }
 
-  io.save("{dir}/{@name}/id", @id)
+  dir.save("{@name}/id", @id)
 }
 
 // What a failed write leaves may read back without being on the disk, so it can't be kept.
-fn Source.cut_to_confirmed(self, dir: Path) {
+fn Source.cut_to_confirmed(self, dir: io.Folder) {
   newest = @history.newest()
-  contents = io.read(@path(dir, newest.after)) catch io.Error { reason: :missing, .. } { return }
+  contents = dir.read(@path(newest.after)) catch io.Error { reason: :missing, .. } { return }
   end = log_format.end_of_records(contents, newest)
   if end < contents.size {
     var log = @open_newest(dir)
@@ -181,7 +184,7 @@ fn Source.cut_to_confirmed(self, dir: Path) {
   if log_format.sound_part(contents[..end], newest.after).bytes < end { @create_next_file(dir) }
 }
 
-fn Source.recover_newest(edit self, dir: Path) {
+fn Source.recover_newest(edit self, dir: io.Folder) {
   // The whole, undamaged records that the file begins with are never cut off, and are all counted.
   claim before io.Appender.cut_to(_, size) {
     last io.File.read_all returned contents
@@ -208,11 +211,11 @@ fn Source.recover_newest(edit self, dir: Path) {
 }
 
 // It doesn't wait for the file's lock, so that no other program can hold up every writer.
-fn Source.open_newest(self, dir: Path) -> io.Appender {
-  io.open_appender(@path(dir, @history.newest().after), wait: 0s)
+fn Source.open_newest(self, dir: io.Folder) -> io.Appender {
+  dir.open_appender(@path(@history.newest().after), wait: 0s)
 }
 
-pub fn Source.append(edit self, dir: Path, packed: Packed) {
+pub fn Source.append(edit self, dir: io.Folder, packed: Packed) {
   claim if fails { identical(@history, old @history) }
   claim @stray_bytes == old @stray_bytes + if fails { packed.bytes.size } else { 0 }
   claim if succeeds {
@@ -235,31 +238,32 @@ pub fn Source.append(edit self, dir: Path, packed: Packed) {
 }
 
 // Starts a new file.
-pub fn Source.rotate(edit self, dir: Path) {
+pub fn Source.rotate(edit self, dir: io.Folder) {
   require @history.newest().records > 0
 
   @create_next_file(dir)
   @history.start_file()
 }
 
-fn Source.create_next_file(self, dir: Path) {
-  io.open_to_write(@path(dir, @history.received)).sync()
+fn Source.create_next_file(self, dir: io.Folder) {
+  dir.open_to_write(@path(@history.received), durable: false).sync()
+  dir.sync(@name)
 }
 
 // Creates the next record's file if it's missing, and returns the paths in `dir` that then need a
 // sync. The books don't show that file, so this is only for a log that's closing.
-pub fn Source.mark_end(self, dir: Path) -> List<Text> {
+pub fn Source.mark_end(self, dir: io.Folder) -> List<Text> {
   @check_folder(dir)
-  next = @path(dir, @history.received)
-  if io.exists(next) { return [] }
-  _ = io.open_to_write(next, durable: false)
-  ["{@name}/{file_name(@history.received)}", "{@name}"]
+  next = @path(@history.received)
+  if dir.exists(next) { return [] }
+  _ = dir.open_to_write(next, durable: false)
+  [next, "{@name}"]
 }
 
 spec fn Source.bytes_lost_since(self, was: Source) -> Int { was.history.bytes - @history.bytes }
 
 // Drops the oldest file's records, or as many of them as fit in `max_bytes`, and at least one.
-pub fn Source.trim(edit self, dir: Path, max_bytes: Size) {
+pub fn Source.trim(edit self, dir: io.Folder, max_bytes: Size) {
   require not @history.is_empty()
   claim @history.received == old @history.received and @name == old @name
 
@@ -267,8 +271,8 @@ pub fn Source.trim(edit self, dir: Path, max_bytes: Size) {
   spec target = (old @history).files[0]
   claim 0 <= @bytes_lost_since(old self) <= target.bytes
   claim @bytes_lost_since(old self) <= max_bytes
-    or io.read failed io.Error { reason: :missing, .. }
-    or any io.read(_, _) returned contents {
+    or io.Folder.read failed io.Error { reason: :missing, .. }
+    or any io.Folder.read(_, _, _) returned contents {
       contents.size != target.bytes
         or @bytes_lost_since(old self) <= log_format.least_trim(contents, target)
     }
@@ -278,27 +282,27 @@ pub fn Source.trim(edit self, dir: Path, max_bytes: Size) {
   if oldest.bytes <= max_bytes { return @remove_oldest_file(dir) }
 
   // If someone has removed or rewritten the file, there's no telling what to keep.
-  contents = io.read(@path(dir, oldest.after)) catch io.Error { reason: :missing, .. } { [] }
+  contents = dir.read(@path(oldest.after)) catch io.Error { reason: :missing, .. } { [] }
   if contents.size != oldest.bytes { return @remove_oldest_file(dir) }
   rest =
     log_format.rest_after_trim(contents, oldest, max_bytes) else return @remove_oldest_file(dir)
 
   // Removing comes first, since there's no room for both. If a crash comes between the two, the
   // whole file counts as dropped.
-  io.remove(@path(dir, oldest.after))
-  io.save(@path(dir, rest.after), contents.last_items(rest.bytes))
+  dir.remove(@path(oldest.after))
+  dir.save(@path(rest.after), contents.last_items(rest.bytes))
   @history.shorten_oldest_file(rest)
 }
 
-fn Source.remove_oldest_file(edit self, dir: Path) {
-  io.remove(@path(dir, @history.dropped))
+fn Source.remove_oldest_file(edit self, dir: io.Folder) {
+  dir.remove(@path(@history.dropped))
   @history.drop_oldest_file()
 }
 
 // Counts records as received and dropped, by renaming the source's one empty file.
-pub fn Source.drop_on_arrival(edit self, dir: Path, records: Size) {
+pub fn Source.drop_on_arrival(edit self, dir: io.Folder, records: Size) {
   require @history.is_empty()
 
-  io.rename(@path(dir, @history.received), @path(dir, @history.received + records))
+  dir.rename(@path(@history.received), @path(@history.received + records))
   @history.drop_on_arrival(records)
 }

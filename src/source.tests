@@ -1,19 +1,18 @@
 import system { FakeDisk, FakeLog }
+import ./disks { logs }
 
 with Fs, Disk, FileInfo, FileControl = FakeDisk.new(), Log = FakeLog.new()
 
-const dir: Path = "logs"
-
 fn Source.add_lines(edit self, count: Size) {
   lines = List.filled(count, copy "tea\n".bytes)
-  @append(dir, log_format.pack(lines, @history.received, Clock.now(), 1 << 20))
+  @append(logs(), log_format.pack(lines, @history.received, Clock.now(), 1 << 20))
 }
 
 // Has records 1 to 3 in one file, and 4 and 5 in another.
 fn with_two_files() -> Source {
-  var api = open(dir, "api")
+  var api = open(logs(), "api")
   api.add_lines(3)
-  api.rotate(dir)
+  api.rotate(logs())
   api.add_lines(2)
   api
 }
@@ -30,24 +29,24 @@ test is_name {
 
 test "the next run finds the same books after each kind of change" {
   var api = with_two_files()
-  expect open(dir, "api") == api
+  expect open(logs(), "api") == api
   expect io.list_names("logs/api") == ["000000000001.log", "000000000004.log", "id"]
 
-  api.trim(dir, 1000)
-  expect open(dir, "api") == api and api.history.dropped == 3
-  api.trim(dir, 1000)
-  expect open(dir, "api") == api and api.history.dropped == 5
-  api.drop_on_arrival(dir, 2)
-  expect open(dir, "api") == api and api.history.dropped == 7
+  api.trim(logs(), 1000)
+  expect open(logs(), "api") == api and api.history.dropped == 3
+  api.trim(logs(), 1000)
+  expect open(logs(), "api") == api and api.history.dropped == 5
+  api.drop_on_arrival(logs(), 2)
+  expect open(logs(), "api") == api and api.history.dropped == 7
   expect io.list_names("logs/api") == ["000000000008.log", "id"]
 }
 
 test "a trim takes just the whole records that it may, and at least one" {
   var api = with_two_files()
   (max_bytes, dropped) = each((1, 1), (89, 1), (90, 2), (134, 2), (135, 3))  // A record takes 45.
-  api.trim(dir, max_bytes)
+  api.trim(logs(), max_bytes)
   expect api.history.dropped == dropped and api.history.bytes == (5 - dropped) * 45
-  expect open(dir, "api") == api
+  expect open(logs(), "api") == api
 }
 
 test "a trim drops all of a file that someone has removed or cut short, and no other" {
@@ -58,23 +57,23 @@ test "a trim drops all of a file that someone has removed or cut short, and no o
     Fs.files["logs/api/000000000001.log"].truncate(100)
   }
 
-  api.trim(dir, 1)
-  expect api.history.dropped == 3 and open(dir, "api") == api
+  api.trim(logs(), 1)
+  expect api.history.dropped == 3 and open(logs(), "api") == api
 }
 
 test "a trim goes past a damaged record, and keeps the next whole one" {
   var api = with_two_files()
   Fs.files["logs/api/000000000001.log"][50] ^= 1
-  api.trim(dir, 1)
-  expect api.history.dropped == 2 and api.history.bytes == 3 * 45 and open(dir, "api") == api
+  api.trim(logs(), 1)
+  expect api.history.dropped == 2 and api.history.bytes == 3 * 45 and open(logs(), "api") == api
 }
 
 test "a power cut while a file is shortened leaves sound books, and no other file" {
   var api = with_two_files()
   Disk.power_loss_after = each(0..10)
-  api.trim(dir, 1) catch _ {}
+  api.trim(logs(), 1) catch _ {}
   Disk.restart(each(0..6))
-  books = open(dir, "api").history
+  books = open(logs(), "api").history
   expect books.received == 5 and books.dropped is 0 | 1 | 3 and books.bytes == books.kept() * 45
   expect io.list_names("logs/api").size == books.files.size + 1
 }
@@ -82,31 +81,31 @@ test "a power cut while a file is shortened leaves sound books, and no other fil
 test "an interrupted write is cut off" {
   api = with_two_files()
   Fs.files["logs/api/000000000004.log"].extend("2027-03-01T09:00:00.000000Z 6 3 ")
-  expect open(dir, "api") == api
+  expect open(logs(), "api") == api
   expect io.read("logs/api/000000000004.log").size == api.history.newest().bytes
 }
 
 test "the next run keeps all of a file that's larger than any that the store writes" {
-  var api = open(dir, "api")
+  var api = open(logs(), "api")
   records = List.filled(20, List.filled(256 << 10, u8('x')))
-  api.append(dir, log_format.pack(records, 0, Clock.now(), 1 << 30))
-  expect open(dir, "api") == api and api.history.received == 20
+  api.append(logs(), log_format.pack(records, 0, Clock.now(), 1 << 30))
+  expect open(logs(), "api") == api and api.history.received == 20
 }
 
 test "a power cut while the last records are trimmed doesn't lose count of them" {
   var api = with_two_files()
-  api.trim(dir, 1000)
+  api.trim(logs(), 1000)
   Disk.power_loss_after = each(0..8)
-  api.trim(dir, 1000) catch _ {}
+  api.trim(logs(), 1000) catch _ {}
   Disk.restart(each(0..6))
-  expect open(dir, "api").history.received == 5
+  expect open(logs(), "api").history.received == 5
 }
 
 test "a reload doesn't keep records whose write was reported as failed" {
   var api = with_two_files(), unconfirmed = copy api
   unconfirmed.add_lines(1)
-  api.reload(dir)
-  expect api.history.received == 5 and open(dir, "api") == api
+  api.reload(logs())
+  expect api.history.received == 5 and open(logs(), "api") == api
 }
 
 test "a reload keeps the confirmed records that follow damage, but no failed write after them" {
@@ -115,23 +114,22 @@ test "a reload keeps the confirmed records that follow damage, but no failed wri
   path = "logs/api/000000000004.log"
   damage = each("", "#", "##")
   Fs.files[path] = concat([Fs.files[path][..44], damage, Fs.files[path][45..]])
-  api.reload(dir)
+  api.reload(logs())
   expect log_format.parse(Fs.files[path].last_items(45))?.number == 5
-  expect api.history.received == 5 and open(dir, "api") == api
+  expect api.history.received == 5 and open(logs(), "api") == api
 }
 
 test "a source that was deleted comes back with another id" {
   api = with_two_files()
   io.remove_tree("logs/api")
-  expect open(dir, "api").id != api.id
+  expect open(logs(), "api").id != api.id
 }
 
 test "a source can be opened after a power cut while its folder was made" {
-  io.make_folders(dir)
   Disk.power_loss_after = each(0..12)
-  _ = open(dir, "api") catch _ {}
+  _ = open(logs(), "api") catch _ {}
   Disk.restart(each(0..6))
-  expect open(dir, "api").history.received == 0 and list_names(dir) == ["api"]
+  expect open(logs(), "api").history.received == 0 and list_names(logs()) == ["api"]
 }
 
 test "other files and folders aren't taken for the log's" {
@@ -140,6 +138,6 @@ test "other files and folders aren't taken for the log's" {
     Fs.files["logs/{path}"] = [1]
   }
 
-  expect list_names(dir) == ["api"]
-  expect open(dir, "api") == api
+  expect list_names(logs()) == ["api"]
+  expect open(logs(), "api") == api
 }

@@ -2,6 +2,7 @@
 import io
 import system { FakeDisk, FakeLog }
 import time
+import ./disks { logs }
 import ./feed { Feed }
 import ./pattern { Matcher, Needle, Pattern }
 import ./position
@@ -32,10 +33,7 @@ data Options { since: Second?, until: Second?, last: Count?, word: Word? }
 fn moment(second: Second) -> Moment { noon + 1s * second }
 
 // A file has room for five records, and the log for about 20.
-fn open_log() -> Store {
-  io.make_folders(dir)
-  store.open(dir, Policy { limit: 20_000 })
-}
+fn open_log() -> Store { store.open(logs(), Policy { limit: 20_000 }) }
 
 fn write_all(edit log: Store, writes: [Write]) {
   for write in writes {

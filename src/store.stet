@@ -1,4 +1,6 @@
 // The whole log: every source's folder, kept within one limit on their total size.
+//
+// Files are reached through the open folder, and never by its path, which may come to name another.
 import io
 import ./grouping { Record }
 import ./log_format { Packed }
@@ -17,7 +19,7 @@ pub data Policy { limit: Size, fixed_shares: Map<Name, Size> = Map() }
 pub data TooManySources {}
 
 pub type Store {
-  dir: Path,
+  dir: io.Folder,
   policy: Policy,
   pub readonly sources: List<Source>,
   in_doubt: Set<Size> = Set(),  // the positions of the sources whose last change failed
@@ -27,18 +29,18 @@ pub type Store {
   claim every at, each in @sources { each.stray_bytes == 0 or @in_doubt.has(at) }
 
 // Opens the log in `dir`, and trims it if the limit is lower than it was.
-pub fn open(dir: Path, policy: Policy) -> Store {
+pub fn open(take dir: io.Folder, policy: Policy) -> Store {
   claim if succeeds { result.bytes() <= policy.limit }
   claim before Store.change(store, at, change) {
     change is :rotate or store.is_fair(at, change, writer: 0, incoming: 0)
   }
 
   var store = Store { dir, policy, sources: [] }
-  for name in source.list_names(dir) {
+  for name in source.list_names(store.dir) {
     // Opening a source cuts off whatever a failed write left.
     invariant every each in store.sources { each.stray_bytes == 0 }
 
-    store.sources.push(source.open(dir, name))
+    store.sources.push(source.open(store.dir, name))
   }
 
   loop {
@@ -73,7 +75,7 @@ pub fn Store.close(edit self) -> Bool {
     unsynced.append(@sources[at].mark_end(@dir)) catch _ { @in_doubt.add(at) }
   }
 
-  io.Folder.open_to_edit(@dir).sync_all(unsynced) catch e {
+  @dir.sync_all(unsynced) catch e {
     Log.line("can't sync the new files: {e}")
     is_closed = false
   }

@@ -1,12 +1,10 @@
 import system { FakeDisk, FakeLog }
+import ./disks { logs }
 
 with Fs, Disk, FileInfo, FileControl = FakeDisk.new(), Log = FakeLog.new()
 
-const dir: Path = "logs"
-
 fn new_store(limit: Size, fixed: [(Name, Size)] = []) -> Store {
-  io.make_folders(dir)
-  open(dir, Policy { limit, fixed_shares: Map.of_pairs(fixed) })
+  open(logs(), Policy { limit, fixed_shares: Map.of_pairs(fixed) })
 }
 
 // Sends `count` records of `size` bytes each.
@@ -20,7 +18,9 @@ fn Store.send_together(edit self, name: Name, records: [Record]) {
 }
 
 // Returns the books that the next run would find, before it changes anything.
-fn sources_on_disk() -> List<Source> { source.list_names(dir).map(name => source.open(dir, name)) }
+fn sources_on_disk() -> List<Source> {
+  source.list_names(logs()).map(name => source.open(logs(), name))
+}
 
 data OnDisk { first: Int, records: Int, bytes: Int }
 
@@ -310,7 +310,7 @@ test "a source whose id someone deletes from a running log keeps its records and
 // Empties every log file, and returns the counts of records received that the next run finds.
 fn received_once_emptied() -> List<Int> {
   for each in sources_on_disk() {
-    for file in each.history.files { io.save(each.path(dir, file.after), "") }
+    for file in each.history.files { io.save(each.full_path("logs", file.after), "") }
   }
 
   sources_on_disk().map(each => each.history.received)
@@ -501,7 +501,7 @@ test "whenever another program fills a folder, it stays just as it was" (events:
 // Returns how many changes to the disk it takes for a source to fill the log, for a neighbor to
 // take a quarter of it, and for a start with a tenth of the limit.
 fn costs_of_borrowing(limit: Size, share: Size, record_bytes: Size) -> List<Int> {
-  io.remove_tree(dir)
+  io.remove_tree("logs")
   var store = new_store(limit, [("noisy", share)]), tried = [Disk.changes_tried] + List<Int>()
   for (name, bytes) in [("noisy", limit), ("web", limit / 4)] {
     store.send(name, bytes / record_bytes, record_bytes)

@@ -128,7 +128,7 @@ fn Tail.read_stride(edit self, dir: Path, source: Source, file: LogFile, stride:
     last log_format.parse returned some(parsed) and entry == parsed
   }
 
-  opened = io.open(source.path(dir, file.after))
+  opened = io.open(source.full_path(dir, file.after))
   if @file_after != file.after {
     (@file_after, @offset, @passed) = (file.after, 0, file.after)
   }

@@ -1,4 +1,5 @@
 import system { FakeDisk, FakeLog }
+import ./disks { logs }
 import ./grouping { max_record_bytes }
 
 with Fs, Disk, FileInfo, FileControl = FakeDisk.new(), Log = FakeLog.new()
@@ -9,14 +10,14 @@ const first_file = "logs/api/000000000001.log"
 
 fn add(edit api: Source, texts: [Str]) {
   records = texts.map(text => copy text.bytes)
-  api.append(dir, log_format.pack(records, api.history.received, noon, 1 << 30))
+  api.append(logs(), log_format.pack(records, api.history.received, noon, 1 << 30))
 }
 
 // Has records 1 to 3 in one file, and 4 in another.
 fn with_two_files() -> Source {
-  var api = source.open(dir, "api")
+  var api = source.open(logs(), "api")
   add(edit api, ["a", "b", "c"])
-  api.rotate(dir)
+  api.rotate(logs())
   add(edit api, ["d"])
   api
 }
@@ -61,7 +62,7 @@ test "a tail goes on with what's added later, and prefixes each line of a record
 test "just the dropped records that the reader hadn't seen are reported" {
   var api = with_two_files()
   stale = copy api
-  api.trim(dir, 1000)
+  api.trim(logs(), 1000)
   books = if each(true, false) { api } else { stale }
   expect after(0, books, api) == ["-- api: 3 records dropped (1 to 3)", "api 4 | d"]
   expect after(2, books, api) == ["-- api: 1 record dropped (3 to 3)", "api 4 | d"]
@@ -71,7 +72,7 @@ test "just the dropped records that the reader hadn't seen are reported" {
 test "a reader whose file was shortened under it gets the rest of that file" {
   var api = with_two_files()
   stale = copy api
-  api.trim(dir, 1)
+  api.trim(logs(), 1)
   expect after(0, stale, api)
     == ["-- api: 1 record dropped (1 to 1)", "api 2 | b", "api 3 | c", "api 4 | d"]
   expect after(2, stale, api) == ["api 3 | c", "api 4 | d"]
@@ -100,7 +101,7 @@ test "a file that someone cut short or removed is reported" {
 }
 
 test "the largest record is read whole, even if it begins at the end of a stride" {
-  var api = source.open(dir, "api")
+  var api = source.open(logs(), "api")
   largest = "y".repeat(max_record_bytes)
   add(edit api, ["x".repeat(max_stride - each(47, 46, 45)), largest, "z"])
   expect after(1, api) == ["api 2 | {largest}", "api 3 | z"]
@@ -109,7 +110,7 @@ test "the largest record is read whole, even if it begins at the end of a stride
 type Length = Int where 0 <= it <= 3000
 
 test "any stride shows every record but a damaged one" (lengths: List<Length>, damaged: u8) {
-  var api = source.open(dir, "api"), expected = List<Text>()
+  var api = source.open(logs(), "api"), expected = List<Text>()
   for at, length in lengths {
     (number, text) = (at + 1, "x".repeat(length))
     add(edit api, [text])
@@ -141,7 +142,7 @@ fn shown_after(seen: Size, api: Source, texts: [Text], stride: Stride) -> List<B
 }
 
 test "whichever bytes are overwritten, just the records that they were in are unreadable" {
-  var api = source.open(dir, "api"), ends = [0] + List<Int>()
+  var api = source.open(logs(), "api"), ends = [0] + List<Int>()
   texts: List<Text> = ["tea", "x".repeat(each(0, min_stride - 44, 2 * min_stride)), "", "milk"]
   for text in texts {
     add(edit api, [text])
@@ -165,7 +166,7 @@ test "a line of a log file that a damaged record quotes isn't taken for a record
   line = quoted.trim().utf8_lossy()
   quoting = each("{line}", "error\n {line}\n at f", "{"x".repeat(min_stride - 45)}{line}")
   texts: List<Text> = ["a", quoting, "c", "d"]
-  var api = source.open(dir, "api")
+  var api = source.open(logs(), "api")
   for text in texts { add(edit api, [text]) }
   at = 43 + each(0, 28, 30, 35, 41)  // Each is in the second record's header.
   Fs.files[first_file][at] = '#'
