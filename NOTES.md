@@ -1,7 +1,7 @@
 # Notes
 
 ## Open questions
-None.
+- Should a daemon take over the log that a second daemon left in its folder's place? The two may have given one number to different records, so for now its writers go on waiting after the second has stopped, until it's restarted or that log is moved away.
 
 ## Rules that must always hold
 1. My lines come back as I wrote them and in order, never mixed with another writer's, and my stack traces stay in one piece. The limits are under Records.
@@ -18,6 +18,7 @@ None.
 12. With `--raw`, every line on standard output is text that a service wrote.
 13. `--raw` never changes which records are printed, or their order.
 14. The daemon never changes or removes another program's file. README.md gives the limit, under Known limits.
+15. My log stays private to me, and only one daemon ever writes to its folder.
 
 ## Other rules
 **Records**
@@ -87,4 +88,6 @@ None.
 - If it rereads a source's folder after a failure, and finds a log file that someone else numbered beyond the last record, it treats that as a failing disk until the file is removed or the daemon restarts.
 - Whoever may open the socket may read the whole log, and write under any name.
 - It prints `ready` once it's listening, and creates its folder private to its user. Only one may use a folder.
+- If its folder is moved or removed, it goes on in a new one at its next write or its stop. That has mode 700, even if someone else made it. Every source keeps its count, and the records that aren't in the new folder count as dropped. Until then, a second daemon can start there.
+- If a second daemon has that folder, or has left records in it, the first changes nothing there. Its writers wait as for a failing disk, and a stop exits with 1. A `read` fails, and a follower waits, while the path leads to a folder that the daemon hasn't taken.
 - Every command exits with 2 for a wrong command line, and with 1 for any other failure.

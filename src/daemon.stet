@@ -3,12 +3,14 @@ import error
 import io
 import net
 import semaphore
+import system
 import tasks
 import unicode
 import server/listener { Connection, EndReason }
 import server/mailbox
 import ./intake
 import ./keeper { ChangeCounter, Changes, Jobs, View }
+import ./lease
 import ./outlet { Readers }
 import ./store { Policy }
 import ./wire { Report, Request }
@@ -25,13 +27,7 @@ const options = listener.Options {
 pub fn serve(socket: net.Host, dir: Path, policy: Policy) {
   claim if succeeds { last store.Store.close returned true }
 
-  io.make_private_folders(dir)
-  folder = io.Folder.open_to_edit(dir)
-  _lock = folder.lock(0s) catch io.Error { reason: :busy, .. } {
-    fail error.other("another daemon is using {dir.display()}")
-  }
-
-  var log = store.open(folder, policy)
+  var (held, log) = lease.open_log(dir, policy)
 
   // A reader that stalls keeps its connection, so half of them are kept for writers.
   max_readers = options.effective_max_connections() / 2
@@ -39,7 +35,7 @@ pub fn serve(socket: net.Host, dir: Path, policy: Policy) {
       Changes = ChangeCounter(),
       Readers = semaphore.Semaphore.new(max_readers) {
     (_, has_listened) = tasks.race(
-      () => keeper.run(edit log),
+      () => keeper.run(edit log, edit held),
       () => listener.serve(
         socket,
         0,
@@ -50,6 +46,10 @@ pub fn serve(socket: net.Host, dir: Path, policy: Policy) {
       ),
     )
     if not has_listened { fail error.other("can't listen on the socket") }
+  }
+
+  held.renew(edit log) catch e {
+    fail error.other("stopped before any source's count was saved: {system.unquoted_line("{e}")}")
   }
 
   if not log.close() {

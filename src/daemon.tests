@@ -322,6 +322,46 @@ test "a daemon whose folder another has taken changes nothing there, and its wri
   })
 }
 
+test "a folder that someone puts in the log's place is made private, and keeps every count" {
+  with_machine(() => {
+    daemon = start_daemon()
+    for name in ["a", "b"] { expect run("send {name}", "one\n").exit_code == 0 }
+    follower = scenes.start("read a --follow")
+    scenarios.wait(1s)
+    on_machine(() => {
+      io.rename("logs", "logs.old")
+      io.make_folders("logs")
+    })
+
+    expect run("send a", "two\n").exit_code == 0 and mode_of("logs") == 0o700
+    scenarios.wait(1s)
+    expect untimed(follower.stdout()) == ["a 1 | one", "a 2 | two"]
+    daemon.signal(:kill)
+    _ = start_daemon()
+    expect counts("b") == scenes.Counts { received: 1, kept: 0, dropped: 1 }
+  })
+}
+
+test "a daemon goes on in a copy of its folder, unless another has added records to that" {
+  is_added_to = each(true, false)
+  with_machine(() => {
+    _ = start_daemon()
+    expect run("send a", "one\n").exit_code == 0
+    files = folder_contents()
+    on_machine(() => io.rename("logs", "logs.old"))
+    for path, bytes in files { scenarios.write_file(path, bytes) }
+    if is_added_to {
+      second = scenarios.start_command(second_daemon)
+      expect scenarios.run_command("--socket other send a", "theirs\n").exit_code == 0
+      stop(second)
+      theirs = folder_contents()
+      expect run("send a --wait 2s", "two\n").exit_code == 1 and folder_contents() == theirs
+    } else {
+      expect run("send a", "two\n").exit_code == 0 and read_all() == ["a 1 | one", "a 2 | two"]
+    }
+  })
+}
+
 type Rival = left | right
 type Upset = start(Rival) | send(Rival) | stop(Rival) | move_folder | remove_folder
 type Upsets = List<Upset> where it.size <= 10

@@ -5,6 +5,7 @@ import tasks
 import server/listener { EndReason }
 import server/mailbox
 import ./grouping { Record }
+import ./lease { Lease }
 import ./source { Name, NotOurs, Source }
 import ./store { Store }
 import ./wire { Problem }
@@ -12,8 +13,8 @@ import ./wire { Problem }
 // Writers keep trying while the disk fails, and a line for each try could fill another disk.
 const complaint_interval = 1m
 
-// The books at one moment. All that they count is durable.
-pub data View { version: Int, sources: List<Source>, shares: List<Size> }
+// The books at one moment, and which folder they're of. All that they count is durable.
+pub data View { version: Int, folder: io.Stat, sources: List<Source>, shares: List<Size> }
 
 pub type Saving = received(Size) | failed(Problem)
 
@@ -38,14 +39,16 @@ fn ChangeCounter.add(edit self) {
 }
 
 // Does jobs until it's canceled.
-pub fn run(edit log: Store) {
+pub fn run(edit log: Store, edit lease: Lease) {
   claim never uses network
 
   var next_complaint = Clock.monotonic()
-  var view = view_of(log)  // All readers share it, so that many cost the writers no more than one.
+
+  // All readers share it, so many cost the writers no more than one.
+  var view = view_of(log, lease)
   mailbox.serve(Jobs, job => match job {
     :look => {
-      if view.version != Changes.count() { view = view_of(log) }
+      if view.version != Changes.count() { view = view_of(log, lease) }
       :view(view)
     }
     :settle(name) => :settled(log.settled(name)) catch e {
@@ -55,7 +58,7 @@ pub fn run(edit log: Store) {
       }
     }
     :receive(name, batch, from) => {
-      saving = store_records(edit log, name, batch[from..])
+      saving = store_records(edit log, edit lease, name, batch[from..])
       Changes.add()  // Even a failure may have trimmed something.
       if saving is :failed(problem) and Clock.monotonic() >= next_complaint {
         Log.line("{name}: {problem}")
@@ -67,15 +70,21 @@ pub fn run(edit log: Store) {
   })
 }
 
-fn view_of(log: Store) -> Frozen<View> {
-  Frozen.of(View { version: Changes.count(), sources: log.sources, shares: log.shares() })
+fn view_of(log: Store, lease: Lease) -> Frozen<View> {
+  Frozen.of(View {
+    version: Changes.count(),
+    folder: lease.folder,
+    sources: log.sources,
+    shares: log.shares(),
+  })
 }
 
-fn store_records(edit log: Store, name: Name, records: [Record]) -> Saving {
-  claim Store.receive.calls.size == 1
+fn store_records(edit log: Store, edit lease: Lease, name: Name, records: [Record]) -> Saving {
+  claim Store.receive.calls.size == if Lease.renew returned _ { 1 } else { 0 }
   claim before Store.receive(_, source, given, _) { source == name and given == records }
   claim if result is :received(count) { last Store.receive returned taken and count == taken }
 
+  lease.renew(edit log) catch e { return :failed(:disk("{e}")) }
   :received(log.receive(name, records, Clock.now())) catch e {
     match e {
       store.TooManySources(_) => :failed(:too_many_sources)

@@ -21,7 +21,7 @@ pub shared port Readers = semaphore.Semaphore
 
 pub fn serve_reader(edit connection: Connection, dir: Path, query: Query) {
   // A reader changes no file, and takes no lock that a writer could have to wait for.
-  claim never uses files except [io.open, io.File.read_at]
+  claim never uses files except [io.open, io.File.read_at, io.stat]
 
   semaphore.with_permit(
     Readers,
@@ -124,6 +124,11 @@ fn send_pages(edit connection: Connection, edit feed: Feed, dir: Path, view: kee
   loop {
     seen = feed.position.seen_in_all()
     text = while_connected(edit connection, () => feed.next_page(dir, view.sources, keeper.settled))
+
+    // Another daemon's files have the same names, and its records the same numbers.
+    if io.stat(dir) is some(found) and not found.is_same_file(view.folder) {
+      fail io.error(dir, :changed)
+    }
 
     // A page with no text still moves the reader past records that weren't selected.
     if text.is_empty() and feed.position.seen_in_all() == seen { return }

@@ -128,6 +128,14 @@ pub fn open(dir: io.Folder, name: Name) -> Source {
   source
 }
 
+// Returns whether the source of this name in `dir` is this one, with no records that are newer.
+pub fn Source.accounts_for(self, dir: io.Folder) -> Bool {
+  newest = @history.newest()
+  dir.read_text("{@name}/id") == @id and list_files(dir, @name).all(file => {
+    (file.after, file.bytes) <= (newest.after, newest.bytes + @stray_bytes)
+  })
+}
+
 // Reads the books again after a failure, which may or may not have changed the folder.
 pub fn Source.reload(edit self, dir: io.Folder) {
   claim @history.received == old @history.received and @name == old @name

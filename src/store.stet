@@ -64,6 +64,31 @@ pub fn open(take dir: io.Folder, policy: Policy) -> Store {
   store
 }
 
+// Returns whether `dir` holds no records but this log's, as a new folder or a copy does.
+pub fn Store.accounts_for(self, dir: io.Folder) -> Bool {
+  for name in source.list_names(dir) {
+    own = @sources.first_where(each => each.name == name) else return false
+    if not own.accounts_for(dir) { return false }
+  }
+
+  true
+}
+
+// Goes on in another folder. Each source keeps its count, and loses the records that aren't there.
+pub fn Store.move_to(edit self, take dir: io.Folder) {
+  claim @has_counts_of(old self)
+
+  @dir = dir
+  for at in 0..@sources.size {
+    invariant @has_counts_of(old self)
+
+    @in_doubt.add(at)
+    @reload(at) catch e {
+      Log.line("can't move {@sources[at].name} to the new folder: {e}")
+    }
+  }
+}
+
 // Ends each source with an empty file, whose name tells the next run how many records came before
 // it, whatever becomes of them. Returns false if that may have failed for some, and logs why.
 pub fn Store.close(edit self) -> Bool {
