@@ -151,3 +151,36 @@ test "any bytes come back as they were sent" (lines: List<List<u8>>) {
     expect printed() == input
   })
 }
+
+// Checks that a trace between two requests is one record, which a search for `error` prints.
+fn expect_found_whole(trace: Str, error: Str) {
+  with_machine(() => {
+    _ = start_daemon()
+    send("web", "GET /a\n{trace}GET /b\n")
+    expect counts("web").received == 3 and printed("--match '{error}'") == trace.bytes
+  })
+}
+
+const http_panic =
+  "2027/01/07 09:00:00 http: panic serving 127.0.0.1:39564: assignment to entry in nil map\n"
+
+test "a search for a panic in a Go handler prints its frames" {
+  frames = "goroutine 18 [running]:\nmain.sell(0x1)\n\t/shop/main.go:12 +0x2c\n"
+  expect_found_whole("{http_panic}{frames}", "nil map")
+}
+
+test "a panic in a Go handler that has no frames is a record of its own" {
+  expect_found_whole(http_panic, "nil map")
+}
+
+test "a search for Node's unhandled error event prints all of its frames and properties" {
+  trace = """
+    Error: connect ECONNREFUSED 127.0.0.1:1
+        at TCPConnectWrap.afterConnect [as oncomplete] (node:net:1638:16)
+    Emitted 'error' event {each("on Socket instance at:", "at:")}
+        at emitErrorNT (node:internal/streams/destroy:170:8) \{
+      code: 'ECONNREFUSED'
+    }
+    """
+  expect_found_whole("{trace}\n", "connect ECONNREFUSED")
+}
