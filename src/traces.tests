@@ -93,6 +93,9 @@ table GoHeading | text: Str {
   overflowed    | "fatal error: "
   quit          | "SIGQUIT: quit\nPC="
   crashed       | "SIGSEGV: segmentation violation\nPC="
+  http          | "2027/01/07 09:00:00 http: panic serving 127.0.0.1:39564: "
+  http2         | "web: 09:00:00.123456 server.go:3411: http2: panic serving [::1]:39564: "
+  undated       | "http: panic serving @: "
 }
 
 table GoPart | text: Str {
@@ -131,11 +134,26 @@ test "any Java trace stays whole" (first: Message, links: List<(JavaLink, Messag
   expect_whole(trace)
 }
 
-test "any Node trace stays whole" {
+table NodePart  | text: Str {
+  frame         | "\n    at sell (/shop/till.js:1:7)"
+  shared_frames | "\n    ... 5 lines matching cause stack trace ...\n    at node:internal/main:36:49"
+  emitted       | "\nEmitted 'error' event at:\n    at Timeout._onTimeout (/shop/a.js:1:100)"
+  emitted_on    | "\nEmitted 'error' event on Socket instance at:\n    at emitErrorNT (node:net:1:8)"
+}
+
+test "any Node trace stays whole" (message: Message, first: NodePart, parts: List<NodePart>) {
   class = each("Error", "TypeError", "TypeError [ERR_INVALID_ARG_TYPE]")
+  stack = ([first] + parts).map(each => each.text).join("")
   properties =
     each("", " \{\n  errno: -2\n}", " \{\n  [cause]: Error: b\n      at g \{\n    code: 1\n  }\n}")
-  expect_whole("{class}: {each(Message.all).text}    at sell (/shop/till.js:1:7){properties}\n")
+  expect_whole("{class}: {message.text}{stack[1..]}{properties}\n")
+}
+
+test "Node's line about an error event begins a record, unless it follows a trace" {
+  var grouper = Grouper()
+  before = each("GET /a\n", "GET /a\n  from a proxy\n", "Error: a\n    at f \{\n  code: 1\n}\n")
+  records = grouper.push("{before}Emitted 'error' event at:\n") + grouper.finish()
+  expect records.size == 2
 }
 
 table PythonError | text: Str {
