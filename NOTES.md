@@ -23,6 +23,7 @@
 ## Other rules
 **Records**
 - A line continues the record before it if it's indented, begins with `Caused by:`, or belongs to a Python, Go, Node or Rust trace. Python's syntax errors and exception groups begin a record, though they're indented.
+- A line that has `http: panic serving` or `http2: panic serving` anywhere in it begins a Go trace. Node's `Emitted 'error' event` continues a record that has Node's frames.
 - What a runtime prints around a trace is in records of its own: Node's quoted source and its version, Go's `runtime:` lines, and Python's `Exception in thread`.
 - A trace's message may have 20 more unindented lines, if the trace resumes after them: with a Java or Node frame, a goroutine, Rust's backtrace or its note about one, or a chained Python exception. So up to 20 records after a message are held back until that's known, and ordinary lines are joined to a trace if it seems to resume after them. A line that looks like the start of another trace ends the message.
 - Python's last exception has no end mark, and nor does a second Rust panic without a backtrace. As many later lines are joined as Python's quoted `raise` has `\n`s. Any other unindented line begins a record, with no further guessing.

@@ -4,11 +4,12 @@
 pub type Trace =
   | plain
   | java_message  // after a line that names an exception, until its first frame
+  | node_frames  // after one of Node's frames
   | node_properties  // after a frame that ends with a brace, until the one that closes it
   | python_frames(newlines: Size)  // after "Traceback", until the line that names the exception
   | python_exception(lines_left: Size)  // after that line
   | python_chain  // after a line that says that another traceback follows
-  | go_message  // after "panic:", until the first goroutine
+  | go_message  // after "panic:" or a handler's panic, until the first goroutine
   | go
   | rust_heading  // after "panicked at", whose message is on the next line
   | rust_message  // after that line, until the backtrace or the note about it
@@ -22,7 +23,7 @@ const go_headings: [Str] = [
 // Returns the state of a record whose first line is this one.
 pub fn begun_by(line: [u8]) -> Trace {
   if python_begun_by(line) is some(trace) { return trace }
-  if starts_with_any(line, go_headings) { return :go_message }
+  if starts_with_any(line, go_headings) or is_go_handler_panic(line) { return :go_message }
   if line.starts_with("goroutine ") { return :go }
   if line.starts_with("thread '") and line.contains(" panicked at ") {
     return if line.trim_end().ends_with(":") { :rust_heading } else { :rust_message }
@@ -38,12 +39,13 @@ pub fn Trace.continued_by(self, line: [u8]) -> Trace? {
   is_cause = line.starts_with("Caused by:")
   match self {
     :rust_heading => :rust_message
-    :plain
+    :plain | :node_frames
       if starts_with_any(line.trim_start(), ["Caused by:", "Suppressed: "])
         and (is_indented or is_cause) => :java_message
-    :plain | :java_message if line.starts_with("    at ") and line.trim_end().ends_with(" \{") => {
-      :node_properties
+    :plain | :java_message | :node_frames if line.starts_with("    at ") => {
+      if line.trim_end().ends_with(" \{") { :node_properties } else { :node_frames }
     }
+    :node_frames if line.starts_with("Emitted 'error' event ") => self
     :java_message if is_python_link(line) => :python_chain
     :java_message if @is_resumed_by(line) => :plain
     :go_message if @is_resumed_by(line) => :go
@@ -57,7 +59,7 @@ pub fn Trace.continued_by(self, line: [u8]) -> Trace? {
     _ if is_indented and python_begun_by(line) is not none => none
     _ if is_indented or is_cause => self
     :node_properties => if line.trim_end() == "}" { :plain } else { none }
-    :plain | :java_message => none
+    :plain | :java_message | :node_frames => none
     :python_frames(newlines) => :python_exception(newlines)
     :python_exception(_) if is_blank => self
     :python_exception(_) => if is_python_link(line) { :python_chain } else { none }
@@ -82,7 +84,7 @@ pub fn Trace.is_resumed_by(self, line: [u8]) -> Bool {
     :python_exception(_) => is_python_link(line)
     :go_message => starts_with_any(line, ["goroutine ", "[signal ", "runtime stack:"])
     :rust_message => starts_with_any(line, ["stack backtrace:", "note: run with `RUST_BACKTRACE"])
-    :plain | :node_properties | :python_frames(_) | :python_chain => false
+    :plain | :node_frames | :node_properties | :python_frames(_) | :python_chain => false
     :go | :rust_heading | :rust => false
   }
 }
@@ -119,6 +121,12 @@ fn newlines_raised(frame_line: [u8]) -> Size? {
 
 fn is_python_link(line: [u8]) -> Bool {
   starts_with_any(line, ["During handling of the above exception", "The above exception was"])
+}
+
+// Go's web server logs a handler's panic, so that follows whatever its logger begins a line with.
+fn is_go_handler_panic(line: [u8]) -> Bool {
+  (logged, some(_)) = line.cut_bytes(": panic serving ") else return false
+  logged.ends_with("http") or logged.ends_with("http2")
 }
 
 // Go doesn't indent the calls in a trace, which look like `main.(*Shop).sell(0x1, 0x2)`.
