@@ -184,3 +184,36 @@ test "a search for Node's unhandled error event prints all of its frames and pro
     """
   expect_found_whole("{trace}\n", "connect ECONNREFUSED")
 }
+
+test "a line of exactly 256 KiB comes back alone" {
+  (between, received) = each(("", 2), ("\n", 3))
+  with_machine(() => {
+    _ = start_daemon()
+    input = "{"x".repeat(262_144)}\n{between}next\n"
+    send("a", input)
+    expect counts("a").received == received and printed() == input.bytes
+  })
+}
+
+test "a longer line comes in pieces, and none is empty" {
+  with_machine(() => {
+    _ = start_daemon()
+    piece = "x".repeat(262_144)
+    send("a", "{piece}{piece}\nnext\n")
+    expect printed() == "{piece}\n{piece}\nnext\n".bytes
+  })
+}
+
+test "a line of 256 KiB comes back alone, though the daemon restarts before its newline" {
+  with_machine(() => {
+    daemon = start_daemon()
+    (writer, line) = (start("send a"), "x".repeat(262_144))
+    writer.type_text(line)
+    wait(1s)
+    stop(daemon)
+    _ = start_daemon()
+    writer.type_text("\nnext\n")
+    writer.close_input()
+    expect writer.wait_for_exit(5s) == 0 and printed() == "{line}\nnext\n".bytes
+  })
+}
