@@ -149,3 +149,36 @@ test "the records are the stream, however it arrives" (pieces: List<Piece>, limi
   expect texts(records) == group(stream, max_bytes)
   expect records.all(record => 1 <= record.size <= max_bytes)
 }
+
+// What happens to a writer between one byte and the next. After a lost connection, it sends a new
+// Grouper all that wasn't returned in a record.
+type Hitch = pause | reconnect
+type Length = Int where 0 <= it <= 25
+type Width = Int where 1 <= it <= 12
+
+test "a reader is shown each line in full pieces, and no other line" (
+  lines: List<(Piece, Length)>,
+  hitches: List<(u8, Hitch)>,
+  max_bytes: Width,
+) {
+  var stream = "", expected = ""
+  for (start, length) in lines {
+    text = "{start.text.trim_suffix("\n")}{"x".repeat(length)}"
+    stream.add("{text}\n")
+    expected.add("{text.bytes.chunks(max_bytes).map(piece => piece.utf8_lossy()).join("\n")}\n")
+  }
+
+  var grouper = Grouper(max_bytes), records = List<Record>(), sent = 0
+  for (bytes, hitch) in hitches {
+    input = stream.bytes[sent..].first_items(bytes)
+    records += grouper.push(input)
+    sent += input.size
+    match hitch {
+      :pause => records += grouper.pause()
+      :reconnect => (grouper, sent) = (Grouper(max_bytes), records.sum(record => record.size))
+    }
+  }
+
+  records += grouper.push(stream.bytes[sent..]) + grouper.finish()
+  expect texts(records).map(text => "{text.trim_suffix("\n")}\n").join("") == expected
+}
