@@ -19,6 +19,7 @@
 13. `--raw` never changes which records are printed, or their order.
 14. The daemon never changes or removes another program's file. README.md gives the limit, under Known limits.
 15. My log stays private to me, and only one daemon ever writes to its folder.
+16. However long my lines are, no empty line is added to them, and none is taken away.
 
 ## Other rules
 **Records**
@@ -28,7 +29,7 @@
 - A trace's message may have 20 more unindented lines, if the trace resumes after them: with a Java or Node frame, a goroutine, Rust's backtrace or its note about one, or a chained Python exception. So up to 20 records after a message are held back until that's known, and ordinary lines are joined to a trace if it seems to resume after them. A line that looks like the start of another trace ends the message.
 - Python's last exception has no end mark, and nor does a second Rust panic without a backtrace. As many later lines are joined as Python's quoted `raise` has `\n`s. Any other unindented line begins a record, with no further guessing.
 - A record is complete once the writer's input has been quiet for 250 ms. An unfinished line waits for its newline, or for the writer to end or die.
-- A record holds at most 256 KiB. A longer trace or line goes on in the next record, and loses nothing.
+- A record holds at most 256 KiB, not counting the newline of a line that fills it. A longer trace or line goes on in the next record, and loses nothing. No piece of a line is empty.
 - A record's time is when the daemon saved it. Sources are merged by time, so setting the clock back can change how they interleave, but never the order within one.
 
 **Space**

@@ -22,12 +22,17 @@ pub type Grouper {
   line: List<u8> = [],          // the start of that line
   trace: Trace = :plain,
 }
-  claim @open.size <= @max_bytes and @line.size <= @max_bytes
+  claim fits_in(@open, @max_bytes) and fits_in(@line, @max_bytes)
   claim are_storable(@undecided)
+
+// A last newline is free, since it isn't stored as part of the record's text.
+spec fn fits_in(bytes: [u8], max_bytes: Int) -> Bool {
+  bytes.size <= max_bytes + if bytes.last() == '\n' { 1 } else { 0 }
+}
 
 // A longer record couldn't be read back, and an empty one would add a line.
 pub spec fn are_storable(records: [Record]) -> Bool {
-  every record in records { 1 <= record.size <= max_record_bytes }
+  every record in records { record.size >= 1 and fits_in(record, max_record_bytes) }
 }
 
 // The bytes that the Grouper has taken, and not yet returned in a record.
@@ -48,12 +53,15 @@ pub fn Grouper.push(edit self, input: [u8]) -> List<Record> {
 
   var records = List<Record>(), at = 0
   while at < input.size {
-    room = input[at..].first_items(@max_bytes - @line.size)
+    // A full line is only cut once more of it comes. Its newline alone would read as an empty line.
+    limit = if input[at] == '\n' { @max_bytes + 1 } else { @max_bytes }
+    if @line.size >= limit { @end_line(edit records) }
+    room = input[at..].first_items(limit - @line.size)
     newline = room.find('\n')
     size = if newline is some(index) { index + 1 } else { room.size }
     @line.extend(room[..size])
     at += size
-    if newline is not none or @line.size == @max_bytes { @end_line(edit records) }
+    if newline is not none { @end_line(edit records) }
   }
 
   records

@@ -127,6 +127,7 @@ test "a pause ends a record, but never a line" {
 test "a long trace is cut between lines, and only a line that's too long is cut within" {
   expect group("ab\n c\n d\n", 8) == ["ab\n c\n", " d\n"]
   expect group("a\n0123456789\n", 8) == ["a\n", "01234567", "89\n"]
+  expect group("a\n01234567\n\n b\n", 8) == ["a\n", "01234567\n", "\n b\n"]
 }
 
 table Piece | text: Str {
@@ -147,7 +148,8 @@ test "the records are the stream, however it arrives" (pieces: List<Piece>, limi
   stream = pieces.map(piece => piece.text).join("")
   expect texts(records).join("") == stream
   expect texts(records) == group(stream, max_bytes)
-  expect records.all(record => 1 <= record.size <= max_bytes)
+  expect records.all(record => record.size >= 1)
+  expect texts(records).all(text => text.trim_suffix("\n").size <= max_bytes)
 }
 
 // What happens to a writer between one byte and the next. After a lost connection, it sends a new

@@ -205,6 +205,10 @@ def largest_inputs():
     assert b"".join(records) == line and len(records[0]) == MAX_RECORD
     assert run("read", "line", "--raw") == b"".join(text + b"\n" for text in records)
 
+    full = (b"x" * MAX_RECORD + b"\n") * 40 + (b"x" * MAX_RECORD + b"\n\n") * 40
+    run("send", "line", input=full)
+    assert run("read", "line", "--raw", "--last", "120") == full
+
     run("send", "n" * 64, input=b" \n" * MAX_RECORD)
     assert run("read", "n" * 64).count(b"\n") == MAX_RECORD
     assert run("read", "n" * 64, "--raw") == b" \n" * MAX_RECORD
