@@ -237,6 +237,10 @@ pub fn Source.append(edit self, dir: io.Folder, packed: Packed) {
   claim before io.Appender.sync(log) { io.Appender.add returned _ and log.added == packed.bytes }
 
   @stray_bytes += packed.bytes.size
+
+  // If someone is removing the folder, a file that's made again would outlast the id.
+  newest = @path(@history.newest().after)
+  if not dir.exists(newest) { fail dir.error(newest, :missing) }
   var log = @open_newest(dir)
   if log.size != @history.newest().bytes { fail log.file.error(:changed) }
   log.add(packed.bytes)

@@ -307,6 +307,16 @@ test "a source whose id someone deletes from a running log keeps its records and
   expect on_disk("api").records == 8 and sources_on_disk().map(each => copy each.id) == [id]
 }
 
+test "a source goes on after a write that came while someone was removing its folder" {
+  var store = new_store(50_000)
+  store.send("api", 2)
+  io.remove("logs/api/000000000001.log")
+  expect store.send("api", 1) fails io.Error { .. }
+  io.remove("logs/api/id")
+  store.send("api", 1)
+  expect on_disk("api").first == 3 and store.sources[0].history.dropped == 2
+}
+
 // Empties every log file, and returns the counts of records received that the next run finds.
 fn received_once_emptied() -> List<Int> {
   for each in sources_on_disk() {
