@@ -4,11 +4,11 @@
 - Should a daemon take over the log that a second daemon left in its folder's place? The two may have given one number to different records, so for now its writers go on waiting after the second has stopped, until it's restarted or that log is moved away.
 
 ## Rules that must always hold
-1. My lines come back as I wrote them and in order, never mixed with another writer's, and my stack traces stay in one piece. The limits are under Records.
+1. My lines come back as I wrote them and in order, never mixed with another writer's, and my stack traces stay in one piece. The limits are under Records, and in README.md.
 2. For each source, records received equal records kept plus records reported dropped.
 3. While my source is within its share, it loses nothing, however noisy the others are.
 4. The log's files never hold more bytes than the limit.
-5. When I follow the log or resume from a saved position, each later record is either shown to me or named as gone, unless it doesn't match my search, even across rotations and restarts. The limits are failed syncs, and damage without a clean stop, under Stops and damage.
+5. When I follow the log or resume from a saved position, each later record is either shown to me or named as gone, unless it doesn't match my search, even across rotations and restarts. The limits are failed syncs, and damage without a clean stop, under Stops and damage, and sources that were retired or restored, in README.md.
 6. A reader that has stalled never delays a writer.
 7. A record that was confirmed to its writer survives a crash or a power cut. So does one that was shown to a reader, except after a failed sync, under Stops and damage.
 8. After a clean stop, a source's count of records received never falls, and each number still means the same record. That holds whether its newest records were changed, cut short or emptied, and whether before or after the stop. Readers are told of those records, and are shown every undamaged one.
@@ -68,7 +68,7 @@
 - `--last N` keeps each source's newest N records of those that the other options select. If the clock was set back, sources may then interleave differently than in a plain `read`.
 - A `dropped` or `unreadable` notice is printed with its whole range, unless the source's nearest readable record after it was saved before `--since`, its nearest readable record before it was saved at or after `--until`, or `--last N` has N selected records after it. A clock that was set back can mislead the first two. If a trim overtakes a search, the range begins where the search had got to.
 - `--since`, `--until` and `--last` choose among the records that are there when `read` first reaches the daemon. With `--follow` or `--position`, every later match is shown and every later gap is named. Otherwise later records are left out.
-- With a saved position, `--since` and `--last` are ignored, as `--new` is. A first run saves one even if it prints nothing.
+- With a saved position, `--since` and `--last` are ignored, as `--new` is. A first run saves one even if it prints nothing. README.md gives the limit for an empty log.
 - A position remembers the set of `--match` texts, as they were typed, and whether case was ignored. With any other search, or with none, `read` exits with 1, prints no record and leaves it unchanged. One that was saved without `--match` works only without it.
 - Finding nothing exits with 0. For a named source that the log doesn't have, `read` says so once on standard error, and goes on.
 - A search whose texts don't fit in a request of 2 MiB exits with 1.
