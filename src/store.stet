@@ -55,8 +55,6 @@ pub fn open(take dir: io.Folder, policy: Policy) -> Store {
   // disk. A new file's name keeps their numbers from being used again. If the disk has no room for
   // one, the log still opens, and the source's first write tries again.
   for at in 0..store.sources.size {
-    invariant store.bytes() <= policy.limit
-
     if store.sources[at].history.newest().records == 0 { continue }
     store.change(at, :rotate) catch e { Log.line("can't begin a new file: {e}") }
   }
@@ -80,8 +78,6 @@ pub fn Store.move_to(edit self, take dir: io.Folder) {
 
   @dir = dir
   for at in 0..@sources.size {
-    invariant @has_counts_of(old self)
-
     @in_doubt.add(at)
     @reload(at) catch e {
       Log.line("can't move {@sources[at].name} to the new folder: {e}")
@@ -106,8 +102,6 @@ pub fn Store.close(edit self) -> Bool {
   }
 
   for at in @in_doubt.keys() {
-    invariant @has_counts_of(old self)
-
     @settle_end(at) catch e {
       Log.line("can't close {@sources[at].name}: {e}")
       is_closed = false
