@@ -2,7 +2,10 @@ import file_details
 import io
 import server/scenarios { CommandResult, HostProcess }
 import ./log_format
-import ./scenes { counts, numbered, run, start_daemon, stop, untimed, with_machine }
+import ./scenes {
+  Counts, StatusRow, counts, file_text, numbered, read_log, run, send, seq, start, start_daemon,
+  status, stop, tamper_with, untimed, with_machine,
+}
 
 with scenarios
 
@@ -54,13 +57,6 @@ test "sizes and shares that make no sense are refused" {
 
 const first_file = "logs/a/000000000001.log"
 
-fn first_file_text() -> Text {
-  scenarios.read_file(first_file) else panic("it has been written")
-}
-
-fn read_all() -> List<Text> { untimed(run("read").stdout) }
-fn read_on() -> List<Text> { untimed(run("read --position p").stdout) }
-
 // Returns what a reader is shown of `numbered(word, count)`, sent after record number `after`.
 fn shown(word: Str, count: Size, after: Size = 0) -> List<Text> {
   List.filled_by(count, n => "a {after + n + 1} | {word} {n + 1}")
@@ -69,20 +65,20 @@ fn shown(word: Str, count: Size, after: Size = 0) -> List<Text> {
 // Starts a daemon that has 100 records, which a reader has seen.
 fn start_with_100_lines() -> HostProcess {
   daemon = start_daemon()
-  expect run("send a", numbered("line", 100)).exit_code == 0
-  expect read_on() == shown("line", 100)
+  send("a", numbered("line", 100))
+  expect read_log("--position p") == shown("line", 100)
   daemon
 }
 
 test "a last record that's changed after a stop keeps its number" {
   with_machine(() => {
     stop(start_with_100_lines())
-    scenarios.write_file(first_file, first_file_text().replace("line 100", "lime 100"))
+    tamper_with(first_file, "line 100", "lime 100")
     _ = start_daemon()
     expect counts("a").received == 100
-    expect read_all() == shown("line", 99) + ["-- a: 1 record unreadable (100 to 100)"]
-    _ = run("send a", "new\n")
-    expect read_on() == ["a 101 | new"]
+    expect read_log() == shown("line", 99) + ["-- a: 1 record unreadable (100 to 100)"]
+    send("a", "new\n")
+    expect read_log("--position p") == ["a 101 | new"]
   })
 }
 
@@ -93,20 +89,22 @@ test "records that are emptied before a stop keep their numbers" {
     stop(daemon)
     _ = start_daemon()
     expect counts("a").received == 100
-    _ = run("send a", numbered("new", 120))
-    expect read_on() == shown("new", 120, after: 100)
-    expect read_all() == ["-- a: 100 records dropped (1 to 100)"] + shown("new", 120, after: 100)
+    send("a", numbered("new", 120))
+    expect read_log("--position p") == shown("new", 120, after: 100)
+    expect read_log() == ["-- a: 100 records dropped (1 to 100)"] + shown("new", 120, after: 100)
   })
 }
 
 test "records that are cut short after a stop keep their numbers" {
   with_machine(() => {
     stop(start_with_100_lines())
-    scenarios.write_file(first_file, first_file_text()[..4984 - 60])
+    text = file_text(first_file)
+    (before_cut, _) = text.cut_text("line 99\n")
+    scenarios.write_file(first_file, before_cut)
     _ = start_daemon()
-    expect read_all() == shown("line", 98) + ["-- a: 2 records unreadable (99 to 100)"]
-    _ = run("send a", "new\n")
-    expect read_on() == ["a 101 | new"]
+    expect read_log() == shown("line", 98) + ["-- a: 2 records unreadable (99 to 100)"]
+    send("a", "new\n")
+    expect read_log("--position p") == ["a 101 | new"]
   })
 }
 
@@ -114,25 +112,33 @@ test "a record that's changed while the daemon runs costs no other, though a wri
   changed = each("50", "line fifty")
   with_machine(() => {
     daemon = start_with_100_lines()
-    scenarios.write_file(first_file, first_file_text().replace("line 50", changed))
-    expect run("send a", "line 101\n").exit_code == 0
+    tamper_with(first_file, "line 50", changed)
+    send("a", "line 101\n")
     stop(daemon)
     _ = start_daemon()
     all = shown("line", 101)
-    expect read_all() == all[..49] + ["-- a: 1 record unreadable (50 to 50)"] + all[50..]
+    expect read_log() == all[..49] + ["-- a: 1 record unreadable (50 to 50)"] + all[50..]
   })
 }
 
 test "stops and starts that harm nothing change nothing" {
   with_machine(() => {
     var daemon = start_with_100_lines()
+    books = StatusRow {
+      name: "a",
+      counts: Counts { received: 100, kept: 100, dropped: 0 },
+      bytes: file_text(first_file).size,
+      share: 1 << 20,
+    }
+
+    expect books.bytes == 4984  // 100 headers, texts and newlines
     for _ in 0..5 {
       stop(daemon)
       daemon = start_daemon()
     }
 
-    expect run("status").stdout.lines()[1].words().list()[..5] == ["a", "100", "100", "0", "4984"]
-    expect read_all() == shown("line", 100) and read_on() == []
+    expect status() == [books]
+    expect read_log() == shown("line", 100) and read_log("--position p") == []
   })
 }
 
@@ -206,12 +212,12 @@ test "whatever harm is done between clean stops, each number keeps its record" (
       match step {
         :send(count) => {
           lines = List.filled_by(count, n => "line {sent + n + 1}\n")
-          expect run("send a", lines.join("")).exit_code == 0
+          send("a", lines.join(""))
           sent += count
         }
         :harm(damage) => damage.apply(edit spoiled)
         :read => {
-          extend_account(edit followed, read_on())
+          extend_account(edit followed, read_log("--position p"))
           expect followed.size == sent
         }
         :restart(while_stopped) => {
@@ -228,7 +234,7 @@ test "whatever harm is done between clean stops, each number keeps its record" (
 
     // A new reader is shown every record but those that the harm itself spoiled.
     var account = List<Bool>()
-    extend_account(edit account, read_all())
+    extend_account(edit account, read_log())
     expect account == List.filled_by(sent, at => not spoiled.has(at + 1))
   })
 }
@@ -242,21 +248,21 @@ test "a stop that can't save the counts says so, and loses no record" {
 
     scenarios.set_disk_fault(:ok)
     _ = start_daemon()
-    expect read_all() == shown("line", 100)
+    expect read_log() == shown("line", 100)
   })
 }
 
 test "another program's dated logs are left alone, and their folder isn't a source" {
   with_machine(() => {
-    nightly = List.filled_by(1000, n => "{n + 1}\n").join("")
+    nightly = seq(1000)
     theirs: List<Text> = ["20270106030000.log", "20270107030000.log"]
     scenarios.main_host().run_function(() => io.make_private_folders("logs"))
     for name in theirs { scenarios.write_file("logs/backup/{name}", nightly) }
 
     daemon = start_daemon("--limit 64K")
-    expect run("send a", List.filled_by(5000, n => "{n + 1}\n").join("")).exit_code == 0
-    rows = run("status").stdout.lines()[1..].map(row => row.words().map(word => "{word}"))
-    expect rows.size == 1 and rows[0][..2] == ["a", "5000"] and rows[0][5] == "65536"
+    send("a", seq(5000))
+    expect status().map(row => (copy row.name, row.counts.received, row.share))
+      == [("a", 5000, 64 << 10)]
 
     for flags in ["--wait 2s", ""] {
       refused = run("send backup {flags}", "x\n")
@@ -291,11 +297,11 @@ test "a folder that's moved or removed comes back private, and for the same daem
   is_moved = each(true, false)
   with_machine(() => {
     _ = start_daemon()
-    expect run("send a", "one\n").exit_code == 0
+    send("a", "one\n")
     on_machine(() => if is_moved { io.rename("logs", "logs.old") } else { io.remove_tree("logs") })
-    expect run("send a", "two\n").exit_code == 0
+    send("a", "two\n")
     expect mode_of("logs") == 0o700
-    expect read_all() == ["-- a: 1 record dropped (1 to 1)", "a 2 | two"]
+    expect read_log() == ["-- a: 1 record dropped (1 to 1)", "a 2 | two"]
     expect scenarios.run_command(second_daemon)
       == CommandResult { exit_code: 1, stderr: "logsink: another daemon is using logs\n" }
   })
@@ -304,14 +310,14 @@ test "a folder that's moved or removed comes back private, and for the same daem
 test "a daemon whose folder another has taken changes nothing there, and its writers wait" {
   with_machine(() => {
     first = start_daemon()
-    expect run("send a", "one\n").exit_code == 0
+    send("a", "one\n")
     on_machine(() => io.rename("logs", "logs.old"))
     second = scenarios.start_command(second_daemon)
     expect scenarios.becomes_true(10s, () => second.stdout() == "ready\n")
     expect scenarios.run_command("--socket other send {each("a", "b")}", "theirs\n").exit_code == 0
 
     theirs = folder_contents()
-    writer = scenes.start("send a --wait 2s")
+    writer = start("send a --wait 2s")
     writer.type_text("two\n")
     writer.close_input()
     expect writer.wait_for_exit(1s) is none and writer.wait_for_exit(5s) == 1
@@ -325,20 +331,21 @@ test "a daemon whose folder another has taken changes nothing there, and its wri
 test "a folder that someone puts in the log's place is made private, and keeps every count" {
   with_machine(() => {
     daemon = start_daemon()
-    for name in ["a", "b"] { expect run("send {name}", "one\n").exit_code == 0 }
-    follower = scenes.start("read a --follow")
+    for name in ["a", "b"] { send("{name}", "one\n") }
+    follower = start("read a --follow")
     scenarios.wait(1s)
     on_machine(() => {
       io.rename("logs", "logs.old")
       io.make_folders("logs")
     })
 
-    expect run("send a", "two\n").exit_code == 0 and mode_of("logs") == 0o700
+    send("a", "two\n")
+    expect mode_of("logs") == 0o700
     scenarios.wait(1s)
     expect untimed(follower.stdout()) == ["a 1 | one", "a 2 | two"]
     daemon.signal(:kill)
     _ = start_daemon()
-    expect counts("b") == scenes.Counts { received: 1, kept: 0, dropped: 1 }
+    expect counts("b") == Counts { received: 1, kept: 0, dropped: 1 }
   })
 }
 
@@ -346,7 +353,7 @@ test "a daemon goes on in a copy of its folder, unless another has added records
   is_added_to = each(true, false)
   with_machine(() => {
     _ = start_daemon()
-    expect run("send a", "one\n").exit_code == 0
+    send("a", "one\n")
     files = folder_contents()
     on_machine(() => io.rename("logs", "logs.old"))
     for path, bytes in files { scenarios.write_file(path, bytes) }
@@ -357,7 +364,8 @@ test "a daemon goes on in a copy of its folder, unless another has added records
       theirs = folder_contents()
       expect run("send a --wait 2s", "two\n").exit_code == 1 and folder_contents() == theirs
     } else {
-      expect run("send a", "two\n").exit_code == 0 and read_all() == ["a 1 | one", "a 2 | two"]
+      send("a", "two\n")
+      expect read_log() == ["a 1 | one", "a 2 | two"]
     }
   })
 }

@@ -1,6 +1,6 @@
 // The rules that have to hold whatever fails, with several clients at work at once.
 import server/scenarios { becomes_true, main_host, power_loss, wait }
-import ./scenes { counts, numbered, run, start, untimed, with_machine }
+import ./scenes { counts, numbered, run, send, start, untimed, with_machine }
 
 with scenarios
 
@@ -33,8 +33,8 @@ test "whatever fails, the books balance and confirmed records last" {
   set_time_limit(120s)
   with_machine(() => {
     start_service()
-    expect run("send quiet", "hush 1\n").exit_code == 0
-    expect run("send noisy", numbered(padding, 10)).exit_code == 0
+    send("quiet", "hush 1\n")
+    send("noisy", numbered(padding, 10))
 
     (noisy, quiet, follower) = simulate(() => {
       clients = (start("send noisy"), start("send quiet"), start("read --follow"))

@@ -2,7 +2,7 @@ import net
 import server/scenarios { main_host, wait }
 import ./client
 import ./position { Position }
-import ./scenes { counts, numbered, run, start, start_daemon, with_machine }
+import ./scenes { counts, numbered, send, start, start_daemon, with_machine }
 
 with scenarios
 
@@ -11,7 +11,7 @@ test "a reader that has stalled delays neither a writer nor a restart" {
     daemon = start_daemon("--limit 16M")
     flood = numbered("x".repeat(10_000), 60)
     began = Clock.monotonic()
-    _ = run("send alone", flood)
+    send("alone", flood)
     time_alone = Clock.monotonic() - began
 
     main_host().run_function(() => {

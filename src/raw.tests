@@ -1,23 +1,18 @@
 // `read --raw`, as a user runs it.
 import server/scenarios { CommandResult, becomes_true, start_command, wait }
-import ./scenes { counts, numbered, run, start, start_daemon, stop, untimed, with_machine }
+import ./scenes {
+  counts, numbered, read_log, read_raw, run, send, start, start_daemon, stop, tamper_with, untimed,
+  with_machine,
+}
 
 with scenarios
-
-fn send(name: Str, input: [u8]) { expect run("send {name}", input).exit_code == 0 }
-
-fn printed(options: Str = "") -> List<u8> {
-  reader = start("read --raw {options}")
-  expect reader.wait_for_exit(5s) == 0 and reader.stderr() == ""
-  reader.stdout_bytes()
-}
 
 test "JSON lines come back as they were sent" {
   with_machine(() => {
     _ = start_daemon()
     objects = "\{\"id\":1}\n\{\"id\":2}\n"
     send("api", objects)
-    expect printed() == objects.bytes
+    expect read_raw() == objects.bytes
   })
 }
 
@@ -27,11 +22,11 @@ test "a trace keeps its indentation, and searches select as they do without --ra
     trace = "Traceback (most recent call last):\n"
       + "  File \"shop.py\", line 8, in sell\nKeyError: 'sku-4411'\n"
     send("web", "GET /a\n{trace}GET /b\n")
-    expect printed() == "GET /a\n{trace}GET /b\n".bytes
-    expect printed("--match sku-4411") == trace.bytes
-    expect printed("--since 1h --match SKU --ignore-case") == trace.bytes
-    expect printed("--last 1") == "GET /b\n".bytes
-    expect printed("--until 1h") == []
+    expect read_raw() == "GET /a\n{trace}GET /b\n".bytes
+    expect read_raw("--match sku-4411") == trace.bytes
+    expect read_raw("--since 1h --match SKU --ignore-case") == trace.bytes
+    expect read_raw("--last 1") == "GET /b\n".bytes
+    expect read_raw("--until 1h") == []
   })
 }
 
@@ -39,8 +34,8 @@ test "nothing is put between sources" {
   with_machine(() => {
     _ = start_daemon()
     for (name, text) in [("a", "one\n"), ("b", "two\n"), ("a", "three\n")] { send(name, text) }
-    expect printed() == "one\ntwo\nthree\n".bytes
-    expect printed("a") == "one\nthree\n".bytes
+    expect read_raw() == "one\ntwo\nthree\n".bytes
+    expect read_raw("a") == "one\nthree\n".bytes
     expect run("read wbe b --raw")
       == CommandResult { stdout: "two\n", stderr: "logsink: no source named wbe\n" }
   })
@@ -51,7 +46,7 @@ test "a pipe gets the exact bytes, and a newline at the end" {
     _ = start_daemon()
     input = concat(["x | y + z \n\n", [0xff], "\r\nend"])
     send("a", input)
-    expect printed() == concat([input, "\n"])
+    expect read_raw() == concat([input, "\n"])
   })
 }
 
@@ -59,12 +54,12 @@ test "a position works with --raw and without it" {
   with_machine(() => {
     _ = start_daemon()
     send("a", "one\ntwo\n")
-    expect printed("--position p") == "one\ntwo\n".bytes
+    expect read_raw("--position p") == "one\ntwo\n".bytes
     send("a", "three\n")
-    expect untimed(run("read --position p").stdout) == ["a 3 | three"]
+    expect read_log("--position p") == ["a 3 | three"]
     send("a", "four\n")
-    expect printed("--position p") == "four\n".bytes
-    expect printed("--position p") == []
+    expect read_raw("--position p") == "four\n".bytes
+    expect read_raw("--position p") == []
   })
 }
 
@@ -100,7 +95,7 @@ test "text that looks like a notice or a label is still text" {
     _ = start_daemon()
     text = "-- a: 1 record dropped (1 to 1)\n2027-01-06T09:00:00.120345Z a 1 | x\n + y\n-- \n"
     send(each("a", "-- --"), text)
-    expect printed() == text.bytes
+    expect read_raw() == text.bytes
   })
 }
 
@@ -120,9 +115,7 @@ test "so are unreadable records, and a log that was replaced" {
   with_machine(() => {
     _ = start_daemon()
     send("a", numbered("line", 3))
-    file = "logs/a/000000000001.log"
-    text = scenarios.read_file(file) else panic("it has been written")
-    scenarios.write_file(file, text.replace("line 2", "lime 2"))
+    tamper_with("logs/a/000000000001.log", "line 2", "lime 2")
     scenarios.write_file("p", `{"sources":{"a":{"id":"another","seen":1}}}`)
     expect run("read --raw --position p") == CommandResult {
       stdout: "line 1\nline 3\n",
@@ -139,7 +132,7 @@ test "the position doesn't move past text that couldn't be printed" {
     reader = start("read --raw --position p")
     reader.close_output()
     expect reader.wait_for_exit(1s) == 141 and reader.stderr() == ""
-    expect printed("--position p") == "one\n".bytes
+    expect read_raw("--position p") == "one\n".bytes
   })
 }
 
@@ -148,7 +141,7 @@ test "any bytes come back as they were sent" (lines: List<List<u8>>) {
     _ = start_daemon()
     input = lines.flat_map(line => concat([line, "\n"]))
     send("a", input)
-    expect printed() == input
+    expect read_raw() == input
   })
 }
 
@@ -157,7 +150,7 @@ fn expect_found_whole(trace: Str, error: Str) {
   with_machine(() => {
     _ = start_daemon()
     send("web", "GET /a\n{trace}GET /b\n")
-    expect counts("web").received == 3 and printed("--match '{error}'") == trace.bytes
+    expect counts("web").received == 3 and read_raw("--match '{error}'") == trace.bytes
   })
 }
 
@@ -191,7 +184,7 @@ test "a line of exactly 256 KiB comes back alone" {
     _ = start_daemon()
     input = "{"x".repeat(262_144)}\n{between}next\n"
     send("a", input)
-    expect counts("a").received == received and printed() == input.bytes
+    expect counts("a").received == received and read_raw() == input.bytes
   })
 }
 
@@ -200,7 +193,7 @@ test "a longer line comes in pieces, and none is empty" {
     _ = start_daemon()
     piece = "x".repeat(262_144)
     send("a", "{piece}{piece}\nnext\n")
-    expect printed() == "{piece}\n{piece}\nnext\n".bytes
+    expect read_raw() == "{piece}\n{piece}\nnext\n".bytes
   })
 }
 
@@ -214,6 +207,6 @@ test "a line of 256 KiB comes back alone, though the daemon restarts before its 
     _ = start_daemon()
     writer.type_text("\nnext\n")
     writer.close_input()
-    expect writer.wait_for_exit(5s) == 0 and printed() == "{line}\nnext\n".bytes
+    expect writer.wait_for_exit(5s) == 0 and read_raw() == "{line}\nnext\n".bytes
   })
 }

@@ -1,5 +1,8 @@
 import server/scenarios { CommandResult, HostProcess, becomes_true, start_command, wait }
-import ./scenes { counts, numbered, run, start, start_daemon, stop, untimed, with_machine }
+import ./scenes {
+  counts, file_text, numbered, read_log, run, send, start, start_daemon, stop, untimed,
+  with_machine,
+}
 
 with scenarios
 
@@ -8,11 +11,10 @@ test "sources are merged in the order that their records arrived, or can be pick
     _ = start_daemon()
     expect run("read") == CommandResult {}
     for (name, text) in [("web", "a\n"), ("api", "b\n c\n"), ("web", "d\n"), ("db", "e\n")] {
-      _ = run("send {name}", text)
+      send("{name}", text)
     }
 
-    expect untimed(run("read").stdout)
-      == ["web 1 | a", "api 1 | b", "api 1 +  c", "web 2 | d", "db 1 | e"]
+    expect read_log() == ["web 1 | a", "api 1 | b", "api 1 +  c", "web 2 | d", "db 1 | e"]
     expect untimed(run("read db web unknown").stdout) == ["web 1 | a", "web 2 | d", "db 1 | e"]
   })
 }
@@ -33,7 +35,7 @@ test "two writers under one name never mix, within a line or a trace" {
     }
 
     wait(1s)
-    expect untimed(run("read").stdout)
+    expect read_log()
       == ["api 1 | bo failed", "api 1 +  at b", "api 2 | ann failed", "api 2 +  at a"]
   })
 }
@@ -41,27 +43,26 @@ test "two writers under one name never mix, within a line or a trace" {
 test "the log begins by naming what was dropped" {
   with_machine(() => {
     _ = start_daemon("--limit 10K")
-    _ = run("send api", numbered("line", 500))
+    send("api", numbered("line", 500))
     dropped = counts("api").dropped
     kept = List.filled_by(500 - dropped, n => "api {dropped + n + 1} | line {dropped + n + 1}")
-    expect untimed(run("read").stdout)
-      == ["-- api: {dropped} records dropped (1 to {dropped})"] + kept
+    expect read_log() == ["-- api: {dropped} records dropped (1 to {dropped})"] + kept
   })
 }
 
 test "records whose file someone has removed are named as unreadable" {
   with_machine(() => {
     _ = start_daemon("--limit 100K")
-    _ = run("send api", "{"x".repeat(5000)}\nlast\n")
+    send("api", "{"x".repeat(5000)}\nlast\n")
     scenarios.main_host().run_function(() => io.remove("logs/api/000000000001.log"))
-    expect untimed(run("read").stdout) == ["-- api: 1 record unreadable (1 to 1)", "api 2 | last"]
+    expect read_log() == ["-- api: 1 record unreadable (1 to 1)", "api 2 | last"]
   })
 }
 
 test "a pipe gets a record's exact bytes, and a terminal gets no control characters" {
   with_machine(() => {
     _ = start_daemon()
-    _ = run("send api", concat(["a\t", [0x1b, 0xff, 0], "\rb\n"]))
+    send("api", concat(["a\t", [0x1b, 0xff, 0], "\rb\n"]))
     piped = start("read")
     expect piped.wait_for_exit(1s) == 0
     expect piped.stdout_bytes().ends_with(concat(["| a\t", [0x1b, 0xff, 0], "\rb\n"]))
@@ -71,35 +72,30 @@ test "a pipe gets a record's exact bytes, and a terminal gets no control charact
   })
 }
 
-fn resume(sources: Str = "") -> List<Text> {
-  result = run("read {sources} --position place")
-  expect result.exit_code == 0 and result.stderr == ""
-  untimed(result.stdout)
-}
-
 test "a saved position outlasts rotations and restarts" {
   with_machine(() => {
     daemon = start_daemon("--limit 100K")
-    _ = run("send api", "first\n")
-    expect resume() == ["api 1 | first"]
-    expect resume() == []
+    send("api", "first\n")
+    expect read_log("--position place") == ["api 1 | first"]
+    expect read_log("--position place") == []
 
-    _ = run("send api", numbered("line", 300))
+    send("api", numbered("line", 300))
     stop(daemon)
     _ = start_daemon("--limit 100K")
-    _ = run("send web", "hello\n")
-    expect resume() == List.filled_by(300, n => "api {n + 2} | line {n + 1}") + ["web 1 | hello"]
+    send("web", "hello\n")
+    expect read_log("--position place")
+      == List.filled_by(300, n => "api {n + 2} | line {n + 1}") + ["web 1 | hello"]
   })
 }
 
 test "a reader that comes back late is told just what it missed" {
   with_machine(() => {
     _ = start_daemon("--limit 10K")
-    _ = run("send api", numbered("early", 10))
-    _ = resume()
-    _ = run("send api", numbered("late", 500))
+    send("api", numbered("early", 10))
+    _ = read_log("--position place")
+    send("api", numbered("late", 500))
     books = counts("api")
-    lines = resume()
+    lines = read_log("--position place")
     expect lines[0] == "-- api: {books.dropped - 10} records dropped (11 to {books.dropped})"
     expect lines.size == 1 + books.kept
   })
@@ -108,30 +104,30 @@ test "a reader that comes back late is told just what it missed" {
 test "reading one source leaves the position in the others where it was" {
   with_machine(() => {
     _ = start_daemon()
-    for name in ["api", "web"] { _ = run("send {name}", "a\n") }
-    expect resume("web") == ["web 1 | a"]
-    expect resume("api") == ["api 1 | a"]
-    expect resume() == []
+    for name in ["api", "web"] { send("{name}", "a\n") }
+    expect read_log("web --position place") == ["web 1 | a"]
+    expect read_log("api --position place") == ["api 1 | a"]
+    expect read_log("--position place") == []
   })
 }
 
 test "a position from a log that was deleted, or from its future, skips nothing" {
   with_machine(() => {
     _ = start_daemon()
-    _ = run("send api", "a\nb\n")
-    id = scenarios.read_file("logs/api/id") else panic("a source has an id")
+    send("api", "a\nb\n")
+    id = file_text("logs/api/id")
     mark = each(`{"id":"another","seen":1}`, "\{\"id\":\"{id}\",\"seen\":3}")
     scenarios.write_file("place", "\{\"sources\":\{\"api\":{mark}}}")
-    expect resume()
+    expect read_log("--position place")
       == ["-- api: its log was replaced, so it's read from the start", "api 1 | a", "api 2 | b"]
-    expect resume() == []
+    expect read_log("--position place") == []
   })
 }
 
 test "a file that isn't a position is refused, and isn't overwritten" {
   with_machine(() => {
     _ = start_daemon()
-    _ = run("send api", "a\n")
+    send("api", "a\n")
     contents = each("", "my notes", `{"name":"my project"}`)
     scenarios.write_file("place", contents)
     expect run("read --position place")
@@ -143,11 +139,11 @@ test "a file that isn't a position is refused, and isn't overwritten" {
 test "the position doesn't move past what couldn't be printed" {
   with_machine(() => {
     _ = start_daemon()
-    _ = run("send api", "a\n")
+    send("api", "a\n")
     reader = start("read --position place")
     reader.close_output()
     expect reader.wait_for_exit(1s) == 141 and reader.stderr() == ""
-    expect resume() == ["api 1 | a"]
+    expect read_log("--position place") == ["api 1 | a"]
   })
 }
 
@@ -160,7 +156,7 @@ test "a follower gets each record once, across idle times, restarts and crashes"
     follower = start("read --follow")
     var daemon = start_daemon(), expected = List<Text>()
     for step, name in ["api", "web", "db", "cron"] {
-      _ = run("send {name}", "a\n")
+      send("{name}", "a\n")
       expected.push("{name} 1 | a")
       expect shows(follower, expected)
       if step == 0 {
@@ -179,12 +175,12 @@ test "a follower that's interrupted has saved its position" {
   with_machine(() => {
     _ = start_daemon()
     follower = start("read --follow --position place")
-    _ = run("send api", "a\n")
+    send("api", "a\n")
     expect shows(follower, ["api 1 | a"])
     follower.signal(:int)
     expect follower.wait_for_exit(1s) == 130 and follower.stderr() == ""
-    _ = run("send api", "b\n")
-    expect resume() == ["api 2 | b"]
+    send("api", "b\n")
+    expect read_log("--position place") == ["api 2 | b"]
   })
 }
 
@@ -198,17 +194,17 @@ test "a reader that doesn't follow doesn't wait for the daemon" {
 test "--new skips what's there, but nothing that arrives after its first run" {
   with_machine(() => {
     _ = start_daemon()
-    _ = run("send api", "old\n")
-    expect resume("--new") == []
-    for name in ["api", "web"] { _ = run("send {name}", "new\n") }
-    expect resume("--new") == ["api 2 | new", "web 1 | new"]
+    send("api", "old\n")
+    expect read_log("--new --position place") == []
+    for name in ["api", "web"] { send("{name}", "new\n") }
+    expect read_log("--new --position place") == ["api 2 | new", "web 1 | new"]
   })
 }
 
 test "a source that the log doesn't have is named once, and is followed when it appears" {
   with_machine(() => {
     daemon = start_daemon()
-    _ = run("send api", "a\n")
+    send("api", "a\n")
     result = run("read wbe api wbe")
     expect result.exit_code == 0 and result.stderr == "logsink: no source named wbe\n"
     expect untimed(result.stdout) == ["api 1 | a"]
@@ -218,7 +214,7 @@ test "a source that the log doesn't have is named once, and is followed when it 
     stop(daemon)
     _ = start_daemon()
     wait(3s)
-    _ = run("send web", "b\n")
+    send("web", "b\n")
     expect shows(follower, ["web 1 | b"])
     expect follower.stderr().count("logsink: no source named web\n") == 1
   })
@@ -227,7 +223,7 @@ test "a source that the log doesn't have is named once, and is followed when it 
 test "a file that can't be read ends a read, though it also names an unknown source" {
   with_machine(() => {
     _ = start_daemon()
-    _ = run("send api", "a\n")
+    send("api", "a\n")
     scenarios.main_host().run_function(() => {
       io.remove("logs/api/000000000001.log")
       io.make_folders("logs/api/000000000001.log")

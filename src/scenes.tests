@@ -21,18 +21,41 @@ pub fn stop(daemon: HostProcess) {
   expect daemon.wait_for_exit(15s) == 0
 }
 
+pub fn send(name: Str, input: [u8]) { expect run("send {name}", input).exit_code == 0 }
+
+// Returns what a `read` with these options prints, without the times. Nothing may go wrong.
+pub fn read_log(options: Str = "") -> List<Text> {
+  result = run("read {options}")
+  expect result.exit_code == 0 and result.stderr == ""
+  untimed(result.stdout)
+}
+
+// The same with `--raw`, which gives the exact bytes.
+pub fn read_raw(options: Str = "") -> List<u8> {
+  reader = start("read --raw {options}")
+  expect reader.wait_for_exit(5s) == 0 and reader.stderr() == ""
+  reader.stdout_bytes()
+}
+
 pub data Counts { received: Int, kept: Int, dropped: Int }
+pub data StatusRow { name: Text, counts: Counts, bytes: Int, share: Int }
+
+pub fn status() -> List<StatusRow> {
+  result = run("status")
+  expect result.exit_code == 0
+  result.stdout.lines()[1..].map(line => {
+    (name, rest) = line.cut(' ')
+    numbers = (rest else "").words().filter_map(word => word.to_int())
+    [received, kept, dropped, bytes, share] = numbers else panic("a row has five numbers")
+    StatusRow { name, counts: Counts { received, kept, dropped }, bytes, share }
+  })
+}
 
 // Returns what `status` says of a source.
 pub fn counts(source: Str) -> Counts {
-  for line in run("status").stdout.lines() {
-    words = line.words().list()
-    if words[0] != source { continue }
-    numbers = words.filter_map(word => word.to_int())
-    return Counts { received: numbers[0], kept: numbers[1], dropped: numbers[2] }
-  }
-
-  Counts { received: 0, kept: 0, dropped: 0 }
+  rows = status()
+  rows.first_where(row => row.name == source)?.counts
+    else Counts { received: 0, kept: 0, dropped: 0 }
 }
 
 // Returns the lines "WORD 1", "WORD 2" and so on.
@@ -43,4 +66,14 @@ pub fn numbered(word: Str, count: Size) -> Text {
 // Returns the lines that `read` printed, without their times.
 pub fn untimed(output: Str) -> List<Text> {
   output.lines().map(line => if line.starts_with("-- ") { line } else { line[28..] })
+}
+
+// Returns what `seq count` prints.
+pub fn seq(count: Size) -> Text { List.filled_by(count, n => "{n + 1}\n").join("") }
+
+pub fn file_text(path: Str) -> Text { scenarios.read_file(path) else panic("{path} is missing") }
+
+// Changes some text in a file, as another program might.
+pub fn tamper_with(path: Str, was: Str, now: Str) {
+  scenarios.write_file(path, file_text(path).replace(was, now))
 }

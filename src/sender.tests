@@ -1,6 +1,6 @@
 import server/listener
 import server/scenarios { main_host, read_file, wait }
-import ./scenes { counts, run, start, start_daemon, stop, with_machine }
+import ./scenes { counts, numbered, run, start, start_daemon, stop, with_machine }
 
 with scenarios
 
@@ -70,7 +70,7 @@ test "a shutdown during a batch that takes too long to finish repeats nothing" {
     daemon = start_daemon("--limit 100K")
     scenarios.set_disk_fault(:slow(300ms))
     writer = start("send api")
-    writer.type_text(scenes.numbered("x".repeat(1000), 60))
+    writer.type_text(numbered("x".repeat(1000), 60))
     writer.close_input()
     wait(3s)
     stop(daemon)
@@ -83,7 +83,7 @@ test "a shutdown during a batch that takes too long to finish repeats nothing" {
 test "while the disk is full a writer waits, and nothing is lost or repeated" {
   with_machine(() => {
     daemon = start_daemon()
-    _ = run("send api", "one\n")
+    scenes.send("api", "one\n")
     scenarios.set_disk_fault(each(:full, :error))
     writer = start("send api")
     writer.type_text("two\nthree\n")
@@ -189,7 +189,7 @@ test "--wait ends a writer on time, whatever keeps the daemon from saving" {
     }
 
     // The larger input is more than the socket holds.
-    writer.type_text(scenes.numbered("x".repeat(1000), each(1, 300)))
+    writer.type_text(numbered("x".repeat(1000), each(1, 300)))
     expect writer.wait_for_exit(9s) is none
     expect writer.wait_for_exit(3s) == 1
   })
@@ -201,7 +201,7 @@ test "--wait doesn't end a writer whose daemon is saving, however long its batch
     (patience, sync_time) = each((0s, 1ms), (5s, 300ms))
     scenarios.set_disk_fault(:slow(sync_time))
     writer = start("send api --wait {patience}")
-    writer.type_text(scenes.numbered("x".repeat(1000), 100))
+    writer.type_text(numbered("x".repeat(1000), 100))
     writer.close_input()
     expect writer.wait_for_exit(2 * patience) is none
     expect writer.wait_for_exit(2m) == 0 and counts("api").received == 100
