@@ -1,10 +1,11 @@
 import file_details
 import io
 import server/scenarios { CommandResult, HostProcess }
+import ./lines { fates, parse_lines, untimed }
 import ./log_format
 import ./scenes {
-  Counts, StatusRow, counts, file_text, numbered, read_log, run, send, seq, start, start_daemon,
-  status, stop, tamper_with, untimed, with_machine,
+  Counts, StatusRow, counts, file_text, numbered, read_log, read_output, run, send, seq, start,
+  start_daemon, status, stop, tamper_with, with_machine,
 }
 
 with scenarios
@@ -188,20 +189,15 @@ fn Damage.apply(self, edit spoiled: Set<Size>) {
   if @harm is :removed { scenarios.remove_file(path) } else { scenarios.write_file(path, harmed) }
 }
 
-// Adds an item to `account` for each record in `lines`, which is whether it was shown. They have to
-// go on from its end, and each record has to be the one that was sent with its number.
-fn extend_account(edit account: List<Bool>, lines: [Text]) {
-  for line in lines {
-    next = account.size + 1
-    if line.starts_with("-- ") {
-      words = line.words().list()
-      expect words[4] is "dropped" | "unreadable" and words[5] == "({next}"
-      account.grow_by(words[2].to_int() else panic("a notice has a count"), false)
-    } else {
-      expect line == "a {next} | line {next}"
-      account.push(true)
-    }
+// Returns whether a `read` shows each record after the first `seen`. One that it shows has to be
+// the one that was sent with its number.
+fn is_each_shown(options: Str, seen: Size) -> List<Bool> {
+  account = fates(parse_lines(read_output(options)), "a", seen)
+  for at, fate in account {
+    if fate is :shown(text) { expect text == "line {seen + at + 1}" }
   }
+
+  account.map(fate => fate is :shown(_))
 }
 
 test "whatever harm is done between clean stops, each number keeps its record" (steps: Steps) {
@@ -217,7 +213,7 @@ test "whatever harm is done between clean stops, each number keeps its record" (
         }
         :harm(damage) => damage.apply(edit spoiled)
         :read => {
-          extend_account(edit followed, read_log("--position p"))
+          followed += is_each_shown("--position p", followed.size)
           expect followed.size == sent
         }
         :restart(while_stopped) => {
@@ -233,9 +229,7 @@ test "whatever harm is done between clean stops, each number keeps its record" (
     expect followed.last() == true
 
     // A new reader is shown every record but those that the harm itself spoiled.
-    var account = List<Bool>()
-    extend_account(edit account, read_log())
-    expect account == List.filled_by(sent, at => not spoiled.has(at + 1))
+    expect is_each_shown("", seen: 0) == List.filled_by(sent, at => not spoiled.has(at + 1))
   })
 }
 

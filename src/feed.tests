@@ -1,5 +1,6 @@
 import system { FakeDisk, FakeLog }
 import ./disks { logs }
+import ./lines { parse_lines }
 import ./store { Policy }
 
 with Fs, Disk, FileInfo, FileControl = FakeDisk.new(), Log = FakeLog.new()
@@ -17,18 +18,14 @@ fn text_for(writer: Writer, number: Int) -> Text { "{writer.name}{number}{"x".re
 
 // Checks that a page goes on from `told`, which is how many records each source has accounted for.
 fn check_page(page: [u8], edit told: [Int], log: store.Store) {
-  for line in page.utf8_lossy().lines() {
-    words = line.words().list()
-    writer = Writer.from_name(words[1].trim_suffix(":")) else panic("a line names its source")
-    edit last = told[Int(writer)]
-    if words[0] == "--" {
-      count = words[2].to_int() else panic("a notice has a count")
-      expect words[4..].join(" ") == "dropped ({last + 1} to {last + count})"
-      last += count
-      expect log.sources.any(each => each.name == writer.name and last <= each.history.dropped)
+  for line in parse_lines(page) {
+    writer = Writer.from_name(line.name) else panic("a line names its source")
+    expect line.first == told[Int(writer)] + 1
+    told[Int(writer)] = line.last
+    if line.fate is :dropped {
+      expect log.sources.any(each => each.name == line.name and line.last <= each.history.dropped)
     } else {
-      last += 1
-      expect words[2..].join(" ") == "{last} | {text_for(writer, last)}"
+      expect line.fate == :shown(text_for(writer, line.last))
     }
   }
 }

@@ -1,25 +1,15 @@
 // The rules that have to hold whatever fails, with several clients at work at once.
 import server/scenarios { becomes_true, main_host, power_loss, wait }
-import ./scenes { counts, numbered, run, send, start, untimed, with_machine }
+import ./lines { Fate, fates, parse_lines }
+import ./scenes { counts, numbered, read_output, run, send, start, with_machine }
 
 with scenarios
 
-// What a reader was told of one source. `texts` has an item for each record number in turn, which
-// is none if that record was reported as dropped.
-fn account_of(name: Str, output: Str) -> List<Text?> {
-  var texts = List<Text?>()
-  for line in untimed(output) {
-    words = line.words().list()
-    if words[0] == name {
-      expect words[1] == "{texts.size + 1}"
-      texts.push(words[3..].join(" "))
-    } else if words[1] == "{name}:" {
-      expect words[4] == "dropped" and words[5] == "({texts.size + 1}"
-      texts.grow_by(words[2].to_int() else panic("a notice has a count"), none)
-    }
-  }
-
-  texts
+// What a reader was told of one source, among others. No record may be unreadable.
+fn account_of(name: Str, output: Str) -> List<Fate> {
+  account = fates(parse_lines(output).filter(line => line.name == name), name)
+  expect not account.has(:unreadable)
+  account
 }
 
 fn start_service() {
@@ -54,32 +44,32 @@ test "whatever fails, the books balance and confirmed records last" {
     main_host().start()
     expect becomes_true(1m, () => run("status").exit_code == 0)
 
-    log = run("read").stdout
+    log = read_output()
     for name in ["noisy", "quiet"] {
       (books, now) = (counts(name), account_of(name, log))
-      expect now.size == books.received and now.count(text => text is none) == books.dropped
+      expect now.size == books.received and now.count(fate => fate is :dropped) == books.dropped
 
       // Nothing that a reader saw has changed or vanished, unless it was trimmed.
-      for at, text in account_of(name, follower.stdout()) {
-        expect at < now.size and (now[at] is none or now[at] == text)
+      for at, fate in account_of(name, follower.stdout()) {
+        expect at < now.size and (now[at] is :dropped or now[at] == fate)
       }
     }
 
     if noisy_is_confirmed {
       expect counts("noisy").received >= 16
-      expect account_of("noisy", log).last() == some(some("{padding} 6"))
+      expect account_of("noisy", log).last() == Fate.shown("{padding} 6")
     }
 
     var hushes = account_of("quiet", log)
     hushes.dedup()
     if quiet_is_confirmed or hushes.size != 2 {
       // A writer that's killed partway through a line leaves the start of it.
-      middle = hushes[1] else panic("a quiet source drops nothing")
+      :shown(middle) = hushes[1] else panic("a quiet source drops nothing")
       expect if quiet_is_confirmed { middle == "hush 2" } else { "hush 2".starts_with(middle) }
       hushes.remove(1)
     }
 
-    expect hushes == ["hush 1", "hush 3"]
+    expect hushes == [:shown("hush 1"), :shown("hush 3")]
 
     expect main_host().edit_disk(disk => {
       disk.files

@@ -1,7 +1,8 @@
 // `read --raw`, as a user runs it.
 import server/scenarios { CommandResult, becomes_true, start_command, wait }
+import ./lines { untimed }
 import ./scenes {
-  counts, numbered, read_log, read_raw, run, send, start, start_daemon, stop, tamper_with, untimed,
+  counts, numbered, read_log, read_raw, run, send, start, start_daemon, stop, tamper_with,
   with_machine,
 }
 
@@ -85,7 +86,8 @@ test "a terminal gets the same text as it does after a label" {
     labeled = start_command("--socket sock read", has_terminal: true)
     shown = start_command("--socket sock read --raw", has_terminal: true)
     expect labeled.wait_for_exit(1s) == 0 and shown.wait_for_exit(1s) == 0
-    expect shown.stdout() == untimed(labeled.stdout()).map(line => "{line[6..]}\n").join("")
+    expect shown.stdout()
+      == untimed(labeled.stdout()).map(line => "{line["a 1 | ".size..]}\n").join("")
     expect shown.stdout().ends_with("a\t����b \n\nc\n")
   })
 }

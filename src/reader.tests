@@ -1,7 +1,7 @@
 import server/scenarios { CommandResult, HostProcess, becomes_true, start_command, wait }
+import ./lines { untimed }
 import ./scenes {
-  counts, file_text, numbered, read_log, run, send, start, start_daemon, stop, untimed,
-  with_machine,
+  counts, file_text, numbered, read_log, run, send, start, start_daemon, stop, with_machine,
 }
 
 with scenarios

@@ -1,5 +1,6 @@
 // Helpers for the tests that run the real main, as a daemon and its clients on one machine.
 import server/scenarios { CommandResult, HostProcess, becomes_true, run_command, start_command }
+import ./lines { untimed }
 import ./main
 
 pub fn with_machine(scene: fn()) { scenarios.run(main.main, autostart: false, scene) }
@@ -23,12 +24,15 @@ pub fn stop(daemon: HostProcess) {
 
 pub fn send(name: Str, input: [u8]) { expect run("send {name}", input).exit_code == 0 }
 
-// Returns what a `read` with these options prints, without the times. Nothing may go wrong.
-pub fn read_log(options: Str = "") -> List<Text> {
+// Returns what a `read` with these options prints. Nothing may go wrong.
+pub fn read_output(options: Str = "") -> Text {
   result = run("read {options}")
   expect result.exit_code == 0 and result.stderr == ""
-  untimed(result.stdout)
+  result.stdout
 }
+
+// The same as lines, without their times.
+pub fn read_log(options: Str = "") -> List<Text> { untimed(read_output(options)) }
 
 // The same with `--raw`, which gives the exact bytes.
 pub fn read_raw(options: Str = "") -> List<u8> {
@@ -61,11 +65,6 @@ pub fn counts(source: Str) -> Counts {
 // Returns the lines "WORD 1", "WORD 2" and so on.
 pub fn numbered(word: Str, count: Size) -> Text {
   List.filled_by(count, n => "{word} {n + 1}\n").join("")
-}
-
-// Returns the lines that `read` printed, without their times.
-pub fn untimed(output: Str) -> List<Text> {
-  output.lines().map(line => if line.starts_with("-- ") { line } else { line[28..] })
 }
 
 // Returns what `seq count` prints.

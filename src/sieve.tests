@@ -1,8 +1,9 @@
 // Searches, as a user makes them.
 import time
 import server/scenarios { CommandResult, becomes_true, wait }
+import ./lines { parse_lines, untimed }
 import ./scenes {
-  file_text, read_log, run, send, start, start_daemon, stop, tamper_with, untimed, with_machine,
+  file_text, read_log, read_output, run, send, start, start_daemon, stop, tamper_with, with_machine,
 }
 
 with scenarios
@@ -74,9 +75,8 @@ test "a position that was saved without --match works only without it" {
 // Returns the time of each of a source's readable records, by its number.
 fn times_of(name: Str) -> Map<Int, Text> {
   var times = Map<Int, Text>()
-  for line in run("read {name}").stdout.lines() {
-    words = line.words().list()
-    if words[1] == name and words[2].to_int() is some(number) { times[number] = words[0] }
+  for line in parse_lines(read_output(name)) {
+    if line.time is some(saved) { times[line.first] = time.Timestamp.of(saved).format_fixed(6) }
   }
 
   times

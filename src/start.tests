@@ -1,9 +1,9 @@
 // Compares searches with a slow model, which applies the rules to the lines of a plain read.
 import io
 import system { FakeDisk, FakeLog }
-import time
 import ./disks { logs }
 import ./feed { Feed }
+import ./lines { Line, parse_lines }
 import ./pattern { Matcher, Needle, Pattern }
 import ./position
 import ./sieve { Window }
@@ -56,30 +56,8 @@ fn do_harm(harm: Harm) {
   }
 }
 
-// A record, or a notice of those from `first` to `last`, which has no time.
-data Line { text: Text, name: Text, first: Int, last: Int, time: Moment? }
-
-fn parse_line(text: Str) -> Line? {
-  words = text.words().list()
-  name = words[1].trim_suffix(":")
-  (first, last) = if words[0] == "--" {
-    (words[5][1..], words[7].trim_suffix(")"))
-  } else {
-    (words[2], words[2])
-  }
-
-  Line {
-    text,
-    name,
-    first: try first.to_int(),
-    last: try last.to_int(),
-    time: time.parse(words[0]),
-  }
-}
-
 fn Feed.lines(edit self, view: [Source], edit log: Store) -> List<Line> {
-  page = @next_page(dir, view, name => log.settled(name))
-  page.utf8_lossy().lines().map(line => parse_line(line) else panic("it's a record or a notice"))
+  parse_lines(@next_page(dir, view, name => log.settled(name)))
 }
 
 fn read_plainly(edit log: Store) -> List<Line> {
@@ -108,7 +86,8 @@ fn Options.feed(self, takes_later: Bool, ends: Position, view: [Source], edit lo
 }
 
 fn Options.matches(self, line: Line) -> Bool {
-  @word is none or line.text.contains(" | {@word?.name else ""}")
+  word = @word else return true
+  line.fate is :shown(text) and text.starts_with(word.name)
 }
 
 fn Options.selects(self, line: Line) -> Bool {

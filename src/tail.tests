@@ -1,6 +1,7 @@
 import system { FakeDisk, FakeLog }
 import ./disks { logs }
 import ./grouping { max_record_bytes }
+import ./lines { Fate, fates, parse_lines }
 
 with Fs, Disk, FileInfo, FileControl = FakeDisk.new(), Log = FakeLog.new()
 
@@ -22,28 +23,24 @@ fn with_two_files() -> Source {
   api
 }
 
-// Returns the remaining lines, without their times.
-fn Tail.rest(
-  edit self,
-  api: Source,
-  now: Source? = none,
-  stride: Stride = max_stride,
-) -> List<Text> {
-  var lines = List<Text>()
+// Returns the text of the remaining passages.
+fn Tail.rest(edit self, api: Source, now: Source? = none, stride: Stride = max_stride) -> Text {
+  var page = List<u8>()
   loop {
     @fill(dir, api, stride, () => copy (now else api))
-    passage = @next() else return lines
-    var page = List<u8>()
+    passage = @next() else return page.utf8_lossy()
     passage.add_to(edit page)
-    for line in page.utf8_lossy().lines() {
-      lines.push(line.trim_prefix("2027-01-06T12:00:00.000000Z "))
-    }
   }
 }
 
-fn after(seen: Size, api: Source, now: Source? = none) -> List<Text> {
+// Returns the lines after the first `seen` records, without their times, which have to be noon.
+fn after(seen: Size, api: Source, now: Source? = none, stride: Stride = max_stride) -> List<Text> {
   var tail = Tail("api", seen)
-  tail.rest(api, now)
+  without_noon(tail.rest(api, now, stride))
+}
+
+fn without_noon(page: Str) -> List<Text> {
+  page.lines().map(line => line.trim_prefix("2027-01-06T12:00:00.000000Z "))
 }
 
 test "reading starts after any record, and crosses files" {
@@ -56,7 +53,8 @@ test "a tail goes on with what's added later, and prefixes each line of a record
   var api = with_two_files(), tail = Tail("api", 0)
   _ = tail.rest(api)
   add(edit api, ["error\n -- api: 1 record dropped\n", "\n"])
-  expect tail.rest(api) == ["api 5 | error", "api 5 +  -- api: 1 record dropped", "api 6 | "]
+  expect without_noon(tail.rest(api))
+    == ["api 5 | error", "api 5 +  -- api: 1 record dropped", "api 6 | "]
 }
 
 test "just the dropped records that the reader hadn't seen are reported" {
@@ -122,23 +120,24 @@ test "any stride shows every record but a damaged one" (lengths: List<Length>, d
     }
   }
 
-  var tail = Tail("api", 0)
-  expect tail.rest(api, stride: each(min_stride, 2500, max_stride)) == expected
+  expect after(0, api, stride: each(min_stride, 2500, max_stride)) == expected
 }
 
-// Returns whether each record after the first `seen` was shown. It has to be as in `texts`.
-fn shown_after(seen: Size, api: Source, texts: [Text], stride: Stride) -> List<Bool> {
-  var tail = Tail("api", seen), shown = List<Bool>()
-  for line in tail.rest(api, stride: stride) {
-    if line.starts_with("-- ") {
-      shown.grow_by(line.words().get(2)?.to_int() else panic("a notice has a count"), false)
-    } else {
-      expect line == "api {seen + shown.size + 1} | {texts[seen + shown.size]}"
-      shown.push(true)
-    }
-  }
+// Checks that a reader who starts anywhere is shown each of `texts` that's whole, and is told that
+// the others are unreadable.
+fn expect_shown_if_whole(api: Source, texts: [Text], is_whole: [Bool]) {
+  expected = List.filled_by(texts.size, at => if is_whole[at] {
+    Fate.shown(texts[at])
+  } else {
+    Fate.unreadable
+  })
 
-  shown
+  for seen in 0..texts.size {
+    var tail = Tail("api", seen)
+    lines = parse_lines(tail.rest(api, stride: min_stride))
+    expect fates(lines, "api", seen) == expected[seen..]
+    expect lines.all(line => line.time is none or line.time == noon)
+  }
 }
 
 test "whichever bytes are overwritten, just the records that they were in are unreadable" {
@@ -156,9 +155,7 @@ test "whichever bytes are overwritten, just the records that they were in are un
   for at in from..to { Fs.files[first_file][at] = 0 }
 
   is_whole = List.filled_by(texts.size, at => ends[at + 1] <= from or to <= ends[at])
-  for seen in 0..texts.size {
-    expect shown_after(seen, api, texts, min_stride) == is_whole[seen..]
-  }
+  expect_shown_if_whole(api, texts, is_whole)
 }
 
 test "a line of a log file that a damaged record quotes isn't taken for a record" {
@@ -171,8 +168,5 @@ test "a line of a log file that a damaged record quotes isn't taken for a record
   at = 43 + each(0, 28, 30, 35, 41)  // Each is in the second record's header.
   Fs.files[first_file][at] = '#'
 
-  is_whole = [true, false, true, true]
-  for seen in 0..texts.size {
-    expect shown_after(seen, api, texts, min_stride) == is_whole[seen..]
-  }
+  expect_shown_if_whole(api, texts, is_whole: [true, false, true, true])
 }
