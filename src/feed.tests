@@ -1,11 +1,9 @@
 import system { FakeDisk, FakeLog }
-import ./disks { logs }
+import ./disks { dir, new_store, send_word }
 import ./lines { parse_lines }
-import ./store { Policy }
+import ./store { Store }
 
 with Fs, Disk, FileInfo, FileControl = FakeDisk.new(), Log = FakeLog.new()
-
-const dir: Path = "logs"
 
 type Writer = api | web
 type Burst = Int where 1 <= it <= 6
@@ -17,7 +15,7 @@ type Steps = List<Step> where it.size <= 24
 fn text_for(writer: Writer, number: Int) -> Text { "{writer.name}{number}{"x".repeat(900)}" }
 
 // Checks that a page goes on from `told`, which is how many records each source has accounted for.
-fn check_page(page: [u8], edit told: [Int], log: store.Store) {
+fn check_page(page: [u8], edit told: [Int], log: Store) {
   for line in parse_lines(page) {
     writer = Writer.from_name(line.name) else panic("a line names its source")
     expect line.first == told[Int(writer)] + 1
@@ -31,8 +29,8 @@ fn check_page(page: [u8], edit told: [Int], log: store.Store) {
 }
 
 test "each record is shown once, or named once as dropped if it really was" (steps: Steps) {
-  policy = Policy { limit: 7_000 }
-  var log = store.open(logs(), policy), view = List<Source>(), feed = Feed([], Position {})
+  limit = 7_000
+  var log = new_store(limit), view = List<Source>(), feed = Feed([], Position {})
   var sent = [0, 0], told = [0, 0]
   for step in steps + [:look, :page] {
     match step {
@@ -46,7 +44,7 @@ test "each record is shown once, or named once as dropped if it really was" (ste
       :look => view = log.sources
       :page => check_page(feed.next_page(dir, view, name => log.settled(name)), edit told, log)
       :resume | :restart => {
-        if step is :restart { log = store.open(logs(), policy) }
+        if step is :restart { log = new_store(limit) }
         view = log.sources
         feed = Feed([], feed.position)
       }
@@ -56,12 +54,8 @@ test "each record is shown once, or named once as dropped if it really was" (ste
   expect told == sent
 }
 
-fn send_word(edit log: store.Store, name: Name, word: Str) {
-  _ = log.receive(name, [copy word.bytes], Clock.now())
-}
-
 // Reads all that follows a saved position, and moves that on.
-fn resume(edit position: Position, edit log: store.Store) -> Text {
+fn resume(edit position: Position, edit log: Store) -> Text {
   var feed = Feed([], position)
   view = copy log.sources
   page = feed.next_page(dir, view, name => log.settled(name))
@@ -70,34 +64,34 @@ fn resume(edit position: Position, edit log: store.Store) -> Text {
 }
 
 // Leaves a record that reads back but isn't on the disk, if its sync is the change that fails.
-fn kill_after_failure(edit log: store.Store, good_changes: Int) {
+fn kill_after_failure(edit log: Store, good_changes: Int) {
   Fs.failing_changes = [good_changes, 0]
-  send_word(edit log, "api", "unconfirmed") catch _ {}
+  send_word(edit log, "unconfirmed") catch _ {}
   Fs.failing_changes = []
   Disk.kill_process()
   Disk.lose_added_bytes()
 }
 
 test "a reader skips nothing after a failed sync, a kill and a power cut" {
-  policy = Policy { limit: 1 << 20 }
-  var log = store.open(logs(), policy), position = Position {}
-  send_word(edit log, "api", "before")
+  limit = 1 << 20
+  var log = new_store(limit), position = Position {}
+  send_word(edit log, "before")
   kill_after_failure(edit log, 1)
-  log = store.open(logs(), policy)
+  log = new_store(limit)
   expect resume(edit position, edit log).ends_with("unconfirmed\n")
 
   Disk.restart(each(0..4))
-  log = store.open(logs(), policy)
-  send_word(edit log, "api", "after")
+  log = new_store(limit)
+  send_word(edit log, "after")
   expect resume(edit position, edit log).ends_with("after\n")
 }
 
 type Mishap = restart | failed_sync | power_cut
 
 test "after any mishaps, a reader is shown the next confirmed record" {
-  policy = Policy { limit: 1 << 20 }
-  var log = store.open(logs(), policy), position = Position {}
-  send_word(edit log, "api", "before")
+  limit = 1 << 20
+  var log = new_store(limit), position = Position {}
+  send_word(edit log, "before")
   for _ in 0..3 {
     match each(Mishap.all) {
       :restart => {}
@@ -105,10 +99,10 @@ test "after any mishaps, a reader is shown the next confirmed record" {
       :power_cut => Disk.restart(each(0..3))
     }
 
-    log = store.open(logs(), policy)
+    log = new_store(limit)
     if each(true, false) { _ = resume(edit position, edit log) }  // The reader may be away.
   }
 
-  send_word(edit log, "api", "after")
+  send_word(edit log, "after")
   expect resume(edit position, edit log).ends_with("after\n")
 }

@@ -1,4 +1,5 @@
-const noon = Moment.from_seconds(1_799_236_800)
+import ./lines { time_bytes }
+import ./samples { letter_bytes, noon }
 
 fn packed(texts: [Str], after: Size = 0, now: Moment = noon, room: Int = 1 << 20) -> Packed {
   pack(texts.map(text => copy text.bytes), after, now, room)
@@ -15,7 +16,7 @@ test "a file is plain text" {
 
 test "packing stops once the room is used, but always takes one record" {
   expect packed(["a", "b", "c"], room: 1).records == 1
-  expect packed(["a", "b", "c"], room: 50).records == 2
+  expect packed(["a", "b", "c"], room: letter_bytes + 7).records == 2
 }
 
 test "any bytes read back" (text: List<u8>, after: u32) {
@@ -62,7 +63,7 @@ test "older records that a power cut leaves in a file aren't sound" {
 test "a hole in the last write is cut off, with the records of that write that follow it" {
   first = packed(["a"]).bytes
   var last_write = packed(["b", "c", "d"], after: 1, now: noon + 1s).bytes
-  last_write[30] = 0
+  last_write[time_bytes + 2] = 0
   expect sound_part(first + last_write, 0) == LogFile { after: 0, records: 1, bytes: first.size }
 }
 

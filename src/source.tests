@@ -1,21 +1,8 @@
 import system { FakeDisk, FakeLog }
-import ./disks { logs }
+import ./disks { add, first_file, logs, second_file, with_two_files }
+import ./samples { letter_bytes, noon }
 
 with Fs, Disk, FileInfo, FileControl = FakeDisk.new(), Log = FakeLog.new()
-
-fn Source.add_lines(edit self, count: Size) {
-  lines = List.filled(count, copy "tea\n".bytes)
-  @append(logs(), log_format.pack(lines, @history.received, Clock.now(), 1 << 20))
-}
-
-// Has records 1 to 3 in one file, and 4 and 5 in another.
-fn with_two_files() -> Source {
-  var api = open(logs(), "api")
-  api.add_lines(3)
-  api.rotate(logs())
-  api.add_lines(2)
-  api
-}
 
 test is_name {
   "api"            => true
@@ -43,9 +30,10 @@ test "the next run finds the same books after each kind of change" {
 
 test "a trim takes just the whole records that it may, and at least one" {
   var api = with_two_files()
-  (max_bytes, dropped) = each((1, 1), (89, 1), (90, 2), (134, 2), (135, 3))  // A record takes 45.
+  (two, three) = (2 * letter_bytes, 3 * letter_bytes)
+  (max_bytes, dropped) = each((1, 1), (two - 1, 1), (two, 2), (three - 1, 2), (three, 3))
   api.trim(logs(), max_bytes)
-  expect api.history.dropped == dropped and api.history.bytes == (5 - dropped) * 45
+  expect api.history.dropped == dropped and api.history.bytes == (5 - dropped) * letter_bytes
   expect open(logs(), "api") == api
 }
 
@@ -54,7 +42,7 @@ test "a trim drops all of a file that someone has removed or cut short, and no o
   if each(true, false) {
     io.remove("logs/api/000000000001.log")
   } else {
-    Fs.files["logs/api/000000000001.log"].truncate(100)
+    Fs.files[first_file].truncate(2 * letter_bytes + 10)
   }
 
   api.trim(logs(), 1)
@@ -63,9 +51,11 @@ test "a trim drops all of a file that someone has removed or cut short, and no o
 
 test "a trim goes past a damaged record, and keeps the next whole one" {
   var api = with_two_files()
-  Fs.files["logs/api/000000000001.log"][50] ^= 1
+  Fs.files[first_file][letter_bytes + 5] ^= 1
   api.trim(logs(), 1)
-  expect api.history.dropped == 2 and api.history.bytes == 3 * 45 and open(logs(), "api") == api
+  expect api.history.dropped == 2
+    and api.history.bytes == 3 * letter_bytes
+    and open(logs(), "api") == api
 }
 
 test "a power cut while a file is shortened leaves sound books, and no other file" {
@@ -74,13 +64,15 @@ test "a power cut while a file is shortened leaves sound books, and no other fil
   api.trim(logs(), 1) catch _ {}
   Disk.restart(each(0..6))
   books = open(logs(), "api").history
-  expect books.received == 5 and books.dropped is 0 | 1 | 3 and books.bytes == books.kept() * 45
+  expect books.received == 5
+    and books.dropped is 0 | 1 | 3
+    and books.bytes == books.kept() * letter_bytes
   expect io.list_names("logs/api").size == books.files.size + 1
 }
 
 test "an interrupted write is cut off" {
   api = with_two_files()
-  Fs.files["logs/api/000000000004.log"].extend("2027-03-01T09:00:00.000000Z 6 3 ")
+  Fs.files[second_file].extend("2027-03-01T09:00:00.000000Z 6 3 ")
   expect open(logs(), "api") == api
   expect io.read("logs/api/000000000004.log").size == api.history.newest().bytes
 }
@@ -103,19 +95,19 @@ test "a power cut while the last records are trimmed doesn't lose count of them"
 
 test "a reload doesn't keep records whose write was reported as failed" {
   var api = with_two_files(), unconfirmed = copy api
-  unconfirmed.add_lines(1)
+  add(edit unconfirmed, ["f"], noon + 1s)
   api.reload(logs())
   expect api.history.received == 5 and open(logs(), "api") == api
 }
 
 test "a reload keeps the confirmed records that follow damage, but no failed write after them" {
   var api = with_two_files(), unconfirmed = copy api
-  unconfirmed.add_lines(1)
-  path = "logs/api/000000000004.log"
+  add(edit unconfirmed, ["f"], noon + 1s)
   damage = each("", "#", "##")
-  Fs.files[path] = concat([Fs.files[path][..44], damage, Fs.files[path][45..]])
+  (contents, newline) = (Fs.files[second_file], letter_bytes - 1)
+  Fs.files[second_file] = concat([contents[..newline], damage, contents[newline + 1..]])
   api.reload(logs())
-  expect log_format.parse(Fs.files[path].last_items(45))?.number == 5
+  expect log_format.parse(Fs.files[second_file].last_items(letter_bytes))?.number == 5
   expect api.history.received == 5 and open(logs(), "api") == api
 }
 

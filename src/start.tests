@@ -1,18 +1,16 @@
 // Compares searches with a slow model, which applies the rules to the lines of a plain read.
 import io
 import system { FakeDisk, FakeLog }
-import ./disks { logs }
+import ./disks { dir, new_store }
 import ./feed { Feed }
 import ./lines { Line, parse_lines }
 import ./pattern { Matcher, Needle, Pattern }
 import ./position
+import ./samples { noon }
 import ./sieve { Window }
-import ./store { Policy, Store }
+import ./store { Store }
 
 with Fs, Disk, FileInfo, FileControl = FakeDisk.new(), Log = FakeLog.new()
-
-const dir: Path = "logs"
-const noon = Moment.from_seconds(1_799_236_800)
 
 type Writer = api | web
 type Word = good | bad
@@ -33,7 +31,7 @@ data Options { since: Second?, until: Second?, last: Count?, word: Word? }
 fn moment(second: Second) -> Moment { noon + 1s * second }
 
 // A file has room for five records, and the log for about 20.
-fn open_log() -> Store { store.open(logs(), Policy { limit: 20_000 }) }
+fn open_log() -> Store { new_store(20_000) }
 
 fn write_all(edit log: Store, writes: [Write]) {
   for write in writes {

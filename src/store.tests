@@ -1,11 +1,7 @@
 import system { FakeDisk, FakeLog }
-import ./disks { logs }
+import ./disks { logs, new_store, send_word }
 
 with Fs, Disk, FileInfo, FileControl = FakeDisk.new(), Log = FakeLog.new()
-
-fn new_store(limit: Size, fixed: [(Name, Size)] = []) -> Store {
-  open(logs(), Policy { limit, fixed_shares: Map.of_pairs(fixed) })
-}
 
 // Sends `count` records of `size` bytes each.
 fn Store.send(edit self, name: Name, count: Size, size: Size = 950) {
@@ -177,11 +173,9 @@ fn readable(name: Name) -> List<Text> {
   texts
 }
 
-fn Store.send_word(edit self, word: Str) { _ = @receive("api", [copy word.bytes], Clock.now()) }
-
 test "confirmed records outlast a failed sync, a kill before it's cut off, and a power cut" {
   var store = new_store(1 << 20)
-  store.send_word("before")
+  send_word(edit store, "before")
   Fs.failing_changes = [1, 0]  // The write works, but its sync fails, and so does the cut.
   expect store.send("api", 1, size: each(10, 5000)) fails io.Error { .. }
   Disk.kill_process()
@@ -189,7 +183,7 @@ test "confirmed records outlast a failed sync, a kill before it's cut off, and a
   expect Disk.has_lost_writes()
 
   store = new_store(1 << 20)
-  store.send_word("after")
+  send_word(edit store, "after")
   Disk.restart(each(0..4))
   expect new_store(1 << 20).sources[0].history.received == 3
 

@@ -1,27 +1,10 @@
 import system { FakeDisk, FakeLog }
-import ./disks { logs }
+import ./disks { add, dir, first_file, logs, with_two_files }
 import ./grouping { max_record_bytes }
-import ./lines { Fate, fates, parse_lines }
+import ./lines { Fate, fates, parse_lines, time_bytes }
+import ./samples { letter_bytes, noon }
 
 with Fs, Disk, FileInfo, FileControl = FakeDisk.new(), Log = FakeLog.new()
-
-const dir: Path = "logs"
-const noon = Moment.from_seconds(1_799_236_800)
-const first_file = "logs/api/000000000001.log"
-
-fn add(edit api: Source, texts: [Str]) {
-  records = texts.map(text => copy text.bytes)
-  api.append(logs(), log_format.pack(records, api.history.received, noon, 1 << 30))
-}
-
-// Has records 1 to 3 in one file, and 4 in another.
-fn with_two_files() -> Source {
-  var api = source.open(logs(), "api")
-  add(edit api, ["a", "b", "c"])
-  api.rotate(logs())
-  add(edit api, ["d"])
-  api
-}
 
 // Returns the text of the remaining passages.
 fn Tail.rest(edit self, api: Source, now: Source? = none, stride: Stride = max_stride) -> Text {
@@ -44,8 +27,8 @@ fn without_noon(page: Str) -> List<Text> {
 }
 
 test "reading starts after any record, and crosses files" {
-  seen = each(0..=4)
-  all: List<Text> = ["api 1 | a", "api 2 | b", "api 3 | c", "api 4 | d"]
+  seen = each(0..=5)
+  all: List<Text> = ["api 1 | a", "api 2 | b", "api 3 | c", "api 4 | d", "api 5 | e"]
   expect after(seen, with_two_files()) == all[seen..]
 }
 
@@ -54,7 +37,7 @@ test "a tail goes on with what's added later, and prefixes each line of a record
   _ = tail.rest(api)
   add(edit api, ["error\n -- api: 1 record dropped\n", "\n"])
   expect without_noon(tail.rest(api))
-    == ["api 5 | error", "api 5 +  -- api: 1 record dropped", "api 6 | "]
+    == ["api 6 | error", "api 6 +  -- api: 1 record dropped", "api 7 | "]
 }
 
 test "just the dropped records that the reader hadn't seen are reported" {
@@ -62,9 +45,9 @@ test "just the dropped records that the reader hadn't seen are reported" {
   stale = copy api
   api.trim(logs(), 1000)
   books = if each(true, false) { api } else { stale }
-  expect after(0, books, api) == ["-- api: 3 records dropped (1 to 3)", "api 4 | d"]
-  expect after(2, books, api) == ["-- api: 1 record dropped (3 to 3)", "api 4 | d"]
-  expect after(3, books, api) == ["api 4 | d"]
+  expect after(0, books, api) == ["-- api: 3 records dropped (1 to 3)", "api 4 | d", "api 5 | e"]
+  expect after(2, books, api) == ["-- api: 1 record dropped (3 to 3)", "api 4 | d", "api 5 | e"]
+  expect after(3, books, api) == ["api 4 | d", "api 5 | e"]
 }
 
 test "a reader whose file was shortened under it gets the rest of that file" {
@@ -72,36 +55,39 @@ test "a reader whose file was shortened under it gets the rest of that file" {
   stale = copy api
   api.trim(logs(), 1)
   expect after(0, stale, api)
-    == ["-- api: 1 record dropped (1 to 1)", "api 2 | b", "api 3 | c", "api 4 | d"]
-  expect after(2, stale, api) == ["api 3 | c", "api 4 | d"]
+    == ["-- api: 1 record dropped (1 to 1)", "api 2 | b", "api 3 | c", "api 4 | d", "api 5 | e"]
+  expect after(2, stale, api) == ["api 3 | c", "api 4 | d", "api 5 | e"]
 }
 
 test "a damaged record is reported, and those around it are shown" {
   api = with_two_files()
   Fs.files[first_file][api.history.files[0].bytes / 2] ^= 1
   expect after(0, api)
-    == ["api 1 | a", "-- api: 1 record unreadable (2 to 2)", "api 3 | c", "api 4 | d"]
+    == ["api 1 | a", "-- api: 1 record unreadable (2 to 2)", "api 3 | c", "api 4 | d", "api 5 | e"]
 }
 
 test "a record is shown though the newline before it is damaged" {
   api = with_two_files()
-  Fs.files[first_file][api.history.files[0].bytes / 3 - 1] = ' '
+  Fs.files[first_file][letter_bytes - 1] = ' '
   expect after(0, api)
-    == ["-- api: 1 record unreadable (1 to 1)", "api 2 | b", "api 3 | c", "api 4 | d"]
+    == ["-- api: 1 record unreadable (1 to 1)", "api 2 | b", "api 3 | c", "api 4 | d", "api 5 | e"]
 }
 
 test "a file that someone cut short or removed is reported" {
   api = with_two_files()
-  Fs.files[first_file].truncate(50)
-  expect after(0, api) == ["api 1 | a", "-- api: 2 records unreadable (2 to 3)", "api 4 | d"]
+  Fs.files[first_file].truncate(letter_bytes + 7)
+  expect after(0, api)
+    == ["api 1 | a", "-- api: 2 records unreadable (2 to 3)", "api 4 | d", "api 5 | e"]
   io.remove("logs/api/000000000001.log")
-  expect after(0, api) == ["-- api: 3 records unreadable (1 to 3)", "api 4 | d"]
+  expect after(0, api) == ["-- api: 3 records unreadable (1 to 3)", "api 4 | d", "api 5 | e"]
 }
 
 test "the largest record is read whole, even if it begins at the end of a stride" {
   var api = source.open(logs(), "api")
   largest = "y".repeat(max_record_bytes)
-  add(edit api, ["x".repeat(max_stride - each(47, 46, 45)), largest, "z"])
+  header_bytes = "2027-01-06T12:00:00.000000Z 1 65490 checksum ".size
+  filler = "x".repeat(max_stride - header_bytes - each(2, 1, 0))  // Its newline takes one more.
+  add(edit api, [filler, largest, "z"])
   expect after(1, api) == ["api 2 | {largest}", "api 3 | z"]
 }
 
@@ -140,16 +126,19 @@ fn expect_shown_if_whole(api: Source, texts: [Text], is_whole: [Bool]) {
   }
 }
 
+// A record of this much text has a header and a newline that make it just one stride long.
+const stride_filler = min_stride - "2027-01-06T12:00:00.000000Z 2 980 checksum \n".size
+
 test "whichever bytes are overwritten, just the records that they were in are unreadable" {
   var api = source.open(logs(), "api"), ends = [0] + List<Int>()
-  texts: List<Text> = ["tea", "x".repeat(each(0, min_stride - 44, 2 * min_stride)), "", "milk"]
+  texts: List<Text> = ["tea", "x".repeat(each(0, stride_filler, 2 * min_stride)), "", "milk"]
   for text in texts {
     add(edit api, [text])
     ends.push(api.history.bytes)
   }
 
   // The damage begins and ends at a record's edge, or on either side of one, or in its header.
-  places = ends.flat_map(end => [end - 1, end, end + 1, end + 28]).filter(at => at >= 0)
+  places = ends.flat_map(end => [end - 1, end, end + 1, end + time_bytes]).filter(at => at >= 0)
   (from, to) = (each(places), each(places))
   if not (from < to <= api.history.bytes) { return }
   for at in from..to { Fs.files[first_file][at] = 0 }
@@ -161,12 +150,14 @@ test "whichever bytes are overwritten, just the records that they were in are un
 test "a line of a log file that a damaged record quotes isn't taken for a record" {
   quoted = log_format.pack([copy "forged".bytes], after: each(0..5), now: noon, room: 1).bytes
   line = quoted.trim().utf8_lossy()
-  quoting = each("{line}", "error\n {line}\n at f", "{"x".repeat(min_stride - 45)}{line}")
+  quoting = each("{line}", "error\n {line}\n at f", "{"x".repeat(stride_filler - 1)}{line}")
   texts: List<Text> = ["a", quoting, "c", "d"]
   var api = source.open(logs(), "api")
   for text in texts { add(edit api, [text]) }
-  at = 43 + each(0, 28, 30, 35, 41)  // Each is in the second record's header.
-  Fs.files[first_file][at] = '#'
+
+  // It's in the second record's time, its number, its size, or early or late in its checksum.
+  in_header = each(0, time_bytes, time_bytes + 2, time_bytes + 7, time_bytes + 13)
+  Fs.files[first_file][letter_bytes + in_header] = '#'
 
   expect_shown_if_whole(api, texts, is_whole: [true, false, true, true])
 }

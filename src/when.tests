@@ -1,4 +1,4 @@
-const noon = Moment.from_seconds(1_799_236_800)
+import ./samples { noon }
 
 fn meaning(text: Str) -> Moment? { When.read(text)?.moment(noon) }
 
