@@ -1,6 +1,5 @@
 // The daemon: it opens the log, and serves each client of the socket in a task of its own.
 import error
-import io
 import net
 import semaphore
 import system

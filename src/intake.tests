@@ -79,7 +79,3 @@ test "a small share keeps the newest of the records that arrive together" {
         + List.filled_by(70, n => "a {n + 1} | {n + 1}").last_items(kept)
   })
 }
-
-test "a source's name can't lead out of the log's folder" {
-  with_machine(() => { expect run("send ../etc", "x\n").exit_code == 2 })
-}

@@ -1,4 +1,6 @@
 // Helpers for the tests that run the real main, as a daemon and its clients on one machine.
+import file_details
+import io
 import server/scenarios { CommandResult, HostProcess, becomes_true, run_command, start_command }
 import ./lines { untimed }
 import ./main
@@ -75,4 +77,25 @@ pub fn file_text(path: Str) -> Text { scenarios.read_file(path) else panic("{pat
 // Changes some text in a file, as another program might.
 pub fn tamper_with(path: Str, was: Str, now: Str) {
   scenarios.write_file(path, file_text(path).replace(was, now))
+}
+
+// Changes the machine's files, as someone at a shell would.
+pub fn on_machine(act: fn() fails io.Error) {
+  scenarios.main_host().run_function(() => act() catch e { panic("{e}") })
+}
+
+pub fn mode_of(path: Path) -> Int? {
+  scenarios.main_host().run_function(() => file_details.metadata(path, follow: false))?.mode
+}
+
+// Returns the contents of each file in the log's folder.
+pub fn folder_contents() -> Map<Text, List<u8>> {
+  var files = scenarios.main_host().edit_disk(disk => copy disk.files)
+  files.retain((path, _) => path.starts_with("logs/"))
+  files
+}
+
+// Returns how much of the limit the files use.
+pub fn bytes_in_log() -> Int {
+  folder_contents().map((path, bytes) => if path.ends_with(".log") { bytes.size } else { 0 }).sum()
 }

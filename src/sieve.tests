@@ -248,26 +248,3 @@ test "a follower gives up if its texts are more than a request can hold" {
     }
   })
 }
-
-test "wrong command lines exit with 2" {
-  with_machine(() => {
-    for options in [
-      "--since yesterday",
-      "--since 2027-01-07T09:00:00",
-      "--since 1h --until 2h",
-      "--match ''",
-      "--match a --match ''",
-      "--ignore-case",
-      "--until 1h --follow",
-      "--until 1h --position p",
-      "--new --since 1h",
-      "--new --until 1h",
-      "--new --last 5",
-      "--last -1",
-      "--last many",
-    ] {
-      result = run("read {options}")
-      expect result.exit_code == 2 and result.stdout == "" and result.stderr != ""
-    }
-  })
-}

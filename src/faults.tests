@@ -1,7 +1,7 @@
 // The rules that have to hold whatever fails, with several clients at work at once.
 import server/scenarios { becomes_true, main_host, power_loss, wait }
 import ./lines { Fate, fates, parse_lines }
-import ./scenes { counts, numbered, read_output, run, send, start, with_machine }
+import ./scenes { bytes_in_log, counts, numbered, read_output, run, send, start, with_machine }
 
 with scenarios
 
@@ -70,11 +70,6 @@ test "whatever fails, the books balance and confirmed records last" {
     }
 
     expect hushes == [:shown("hush 1"), :shown("hush 3")]
-
-    expect main_host().edit_disk(disk => {
-      disk.files
-        .filter_map((path, bytes) => if path.ends_with(".log") { bytes.size } else { none })
-        .sum()
-    }) <= 12 << 10
+    expect bytes_in_log() <= 12 << 10
   })
 }
