@@ -1,9 +1,13 @@
 // Helpers for the tests that work on a fake disk, with no daemon.
 import io
+import system { FakeDisk, FakeLog }
+import ./grouping { Record }
 import ./log_format
 import ./samples { noon }
 import ./source { Name, Source }
 import ./store { Policy, Store }
+
+with Fs, Disk, FileInfo, FileControl = FakeDisk.new(), Log = FakeLog.new()
 
 pub const dir: Path = "logs"
 
@@ -37,4 +41,32 @@ pub fn new_store(limit: Size, fixed: [(Name, Size)] = []) -> Store {
 
 pub fn send_word(edit log: Store, word: Str) {
   _ = log.receive("api", [copy word.bytes], Clock.now())
+}
+
+// Sends `count` records of `size` bytes each.
+pub fn send_records(edit log: Store, name: Name, count: Size, size: Size = 950) {
+  send_together(edit log, name, List.filled(count, List.filled(size, u8('x'))))
+}
+
+pub fn send_together(edit log: Store, name: Name, records: [Record]) {
+  var sent = 0
+  while sent < records.size { sent += log.receive(name, records[sent..], Clock.now()) }
+}
+
+// Returns the books that the next run would find, before it changes anything.
+pub fn sources_on_disk() -> List<Source> {
+  source.list_names(logs()).map(name => source.open(logs(), name))
+}
+
+pub data OnDisk { first: Int, records: Int, bytes: Int }
+
+// Looks at the files themselves, and not at the books. These tests' records are one line each.
+pub fn on_disk(name: Str) -> OnDisk {
+  var contents = List<u8>()
+  for path, bytes in Fs.files {
+    if path.starts_with("logs/{name}/") and path.ends_with(".log") { contents.extend(bytes) }
+  }
+
+  numbers = contents.utf8_lossy().lines().filter_map(line => (try line.words().get(1)).to_int())
+  OnDisk { first: numbers.min() else 0, records: numbers.size, bytes: contents.size }
 }

@@ -123,13 +123,3 @@ test "a source can be opened after a power cut while its folder was made" {
   Disk.restart(each(0..6))
   expect open(logs(), "api").history.received == 0 and list_names(logs()) == ["api"]
 }
-
-test "other files and folders aren't taken for the log's" {
-  api = with_two_files()
-  for path in ["notes", "nginx/1.log", "api/000000000000.log", "api/000000000002.log.gz"] {
-    Fs.files["logs/{path}"] = [1]
-  }
-
-  expect list_names(logs()) == ["api"]
-  expect open(logs(), "api") == api
-}

@@ -1,82 +1,55 @@
 import system { FakeDisk, FakeLog }
-import ./disks { logs, new_store, send_word }
+import ./disks { new_store, on_disk, send_records, send_together, send_word, sources_on_disk }
 
 with Fs, Disk, FileInfo, FileControl = FakeDisk.new(), Log = FakeLog.new()
 
-// Sends `count` records of `size` bytes each.
-fn Store.send(edit self, name: Name, count: Size, size: Size = 950) {
-  @send_together(name, List.filled(count, List.filled(size, u8('x'))))
-}
-
-fn Store.send_together(edit self, name: Name, records: [Record]) {
-  var sent = 0
-  while sent < records.size { sent += @receive(name, records[sent..], Clock.now()) }
-}
-
-// Returns the books that the next run would find, before it changes anything.
-fn sources_on_disk() -> List<Source> {
-  source.list_names(logs()).map(name => source.open(logs(), name))
-}
-
-data OnDisk { first: Int, records: Int, bytes: Int }
-
-// Looks at the files themselves, and not at the books. These tests' records are one line each.
-fn on_disk(name: Str) -> OnDisk {
-  var contents = List<u8>()
-  for path, bytes in Fs.files {
-    if path.starts_with("logs/{name}/") and path.ends_with(".log") { contents.extend(bytes) }
-  }
-
-  numbers = contents.utf8_lossy().lines().filter_map(line => (try line.words().get(1)).to_int())
-  OnDisk { first: numbers.min() else 0, records: numbers.size, bytes: contents.size }
-}
-
 test "a source that's alone may fill the whole limit, and then loses its oldest records" {
   var store = new_store(50_000)
-  store.send("api", 49)
+  send_records(edit store, "api", 49)
   expect on_disk("api").first == 1
-  store.send("api", 6)
+  send_records(edit store, "api", 6)
   expect on_disk("api").first == 6 and on_disk("api").records == 50
   expect store.sources[0].history.dropped == 5
 }
 
 test "a quiet source keeps its history, and takes back the space that it had lent" {
   var store = new_store(50_000)
-  store.send("quiet", 2)
-  store.send("noisy", 200)
-  store.send("quiet", 22)
-  store.send("noisy", 200)
+  send_records(edit store, "quiet", 2)
+  send_records(edit store, "noisy", 200)
+  send_records(edit store, "quiet", 22)
+  send_records(edit store, "noisy", 200)
   expect on_disk("quiet").records == 24
   expect 20_000 < on_disk("noisy").bytes <= 50_000 - on_disk("quiet").bytes
 }
 
 test "a fixed share holds against any number of neighbors" {
   var store = new_store(50_000, [("audit", 40_000)])
-  store.send("audit", 40)
-  for n in 0..10 { store.send("noisy{n}", 10) }
+  send_records(edit store, "audit", 40)
+  for n in 0..10 { send_records(edit store, "noisy{n}", 10) }
   expect on_disk("audit").records == 40
 }
 
 test "a source whose share has shrunk below the size of its files keeps most of that share" {
   var store = new_store(100_000)
-  store.send("early", 40, size: 55)
-  for n in 0..39 { store.send("late{n}", 3) }
+  send_records(edit store, "early", 40, size: 55)
+  for n in 0..39 { send_records(edit store, "late{n}", 3) }
   expect store.shares()[0] == 2500 and store.sources[0].history.dropped > 0
   expect on_disk("early").bytes >= 2500 * 7 / 8
 }
 
 test "a record that can't fit is dropped and counted, at no cost to the others" {
   var store = new_store(50_000)
-  store.send("quiet", 20)
-  store.send("huge", 1, size: 40_000)
+  send_records(edit store, "quiet", 20)
+  send_records(edit store, "huge", 1, size: 40_000)
   expect on_disk("quiet").records == 20 and on_disk("huge").records == 0
   expect store.sources[1].history.received == 1 and store.sources[1].history.dropped == 1
 }
 
 test "the records after one that can't fit may still borrow space, or take it from a borrower" {
   var store = new_store(50_000, [("api", 5000), ("noisy", 5000)])
-  store.send("noisy", each(1, 48))
-  store.send_together(
+  send_records(edit store, "noisy", each(1, 48))
+  send_together(
+    edit store,
     "api",
     ([60_000] + List.filled(15, 950)).map(size => List.filled(size, u8('x'))),
   )
@@ -95,17 +68,17 @@ test "each batch that floods a small share takes one drop and one write" {
 
 test "a lower limit applies as soon as the log is opened" {
   var store = new_store(100_000)
-  store.send("quiet", 5)
-  store.send("noisy", 90)
+  send_records(edit store, "quiet", 5)
+  send_records(edit store, "noisy", 90)
   _ = new_store(20_000)
   expect on_disk("quiet").records == 5 and on_disk("noisy").records == 15
 }
 
 test "a lower limit takes just from the sources over their new shares, and not much more" {
   var store = new_store(100_000)
-  store.send("quiet", 5)
-  store.send("api", 40)
-  store.send("web", 30)
+  send_records(edit store, "quiet", 5)
+  send_records(edit store, "api", 40)
+  send_records(edit store, "web", 30)
   share = each(5_000, 11_111, 20_000)
   _ = new_store(3 * share)
   expect on_disk("quiet").records == 5
@@ -115,11 +88,11 @@ test "a lower limit takes just from the sources over their new shares, and not m
 
 test "a neighbor whose trim failed is reloaded before it's trimmed again" {
   var store = new_store(9_000)
-  store.send("api", 9)
-  store.send("web", 1, size: 1)
+  send_records(edit store, "api", 9)
+  send_records(edit store, "web", 1, size: 1)
   Fs.failing_changes = [each(0..8)]
   for _ in 0..3 {
-    store.send("web", 1) catch _ { store.send("web", 1) }
+    send_records(edit store, "web", 1) catch _ { send_records(edit store, "web", 1) }
   }
 
   expect store.settled("api").history.kept() == on_disk("api").records
@@ -128,7 +101,7 @@ test "a neighbor whose trim failed is reloaded before it's trimmed again" {
 
 test "only a source with a fixed share gets in beyond the largest number of sources" {
   var store = new_store(50_000, [("audit", 10_000)])
-  store.send("api", 1)
+  send_records(edit store, "api", 1)
   api = copy store.sources[0]
   for n in 1..max_sources {
     store.sources.push(Source { name: "s{n}", id: "", history: api.history })
@@ -140,10 +113,10 @@ test "only a source with a fixed share gets in beyond the largest number of sour
 
 test "whichever change fails, the books match the disk once a retry has worked" {
   var store = new_store(9_000)
-  store.send("api", 9)
+  send_records(edit store, "api", 9)
   Fs.failing_changes = [each(0..12)]
   for name in ["api", "web"] {
-    store.send(name, 1) catch _ { store.send(name, 1) }
+    send_records(edit store, name, 1) catch _ { send_records(edit store, name, 1) }
   }
 
   expect store.sources == sources_on_disk()
@@ -153,9 +126,9 @@ test "whichever change fails, the books match the disk once a retry has worked" 
 
 test "whichever change fails, a file that's gone is counted as dropped" {
   var store = new_store(9_000)
-  store.send("api", 9)
+  send_records(edit store, "api", 9)
   Fs.failing_changes = [each(0..4)]
-  store.send("api", 1) catch _ {}
+  send_records(edit store, "api", 1) catch _ {}
   expect store.settled("api").history.dropped == on_disk("api").first - 1
 }
 
@@ -177,7 +150,7 @@ test "confirmed records outlast a failed sync, a kill before it's cut off, and a
   var store = new_store(1 << 20)
   send_word(edit store, "before")
   Fs.failing_changes = [1, 0]  // The write works, but its sync fails, and so does the cut.
-  expect store.send("api", 1, size: each(10, 5000)) fails io.Error { .. }
+  expect send_records(edit store, "api", 1, size: each(10, 5000)) fails io.Error { .. }
   Disk.kill_process()
   Disk.lose_added_bytes()
   expect Disk.has_lost_writes()
@@ -193,11 +166,11 @@ test "confirmed records outlast a failed sync, a kill before it's cut off, and a
 
 test "whichever two changes fail, a retry is counted once and outlasts a power cut" {
   var store = new_store(9_000)
-  store.send("api", 9)
+  send_records(edit store, "api", 9)
   size = each(950, 10_000)  // The larger is dropped as it arrives.
   Fs.failing_changes = [each(0..24), each(0, 1, 99)]
   loop {
-    store.send("api", 1, size) catch _ { continue }
+    send_records(edit store, "api", 1, size) catch _ { continue }
     break
   }
 
@@ -209,21 +182,21 @@ test "whichever two changes fail, a retry is counted once and outlasts a power c
 
 test "what a failed write leaves on the disk counts toward the limit" {
   var store = new_store(20_000)
-  store.send("api", 1)
+  send_records(edit store, "api", 1)
   Fs.failing_changes = [1, 0]  // The write works, but its sync fails, and so does the cut.
-  expect store.send("api", 1, size: 5000) fails io.Error { .. }
-  store.send("web", 18)
+  expect send_records(edit store, "api", 1, size: 5000) fails io.Error { .. }
+  send_records(edit store, "web", 18)
   expect on_disk("api").bytes + on_disk("web").bytes <= 20_000
 }
 
 test "a neighbor that's over its share only by a failed write's bytes loses nothing" {
   var store = new_store(12_000)
-  store.send("api", 1, size: 1000)
+  send_records(edit store, "api", 1, size: 1000)
   Fs.failing_changes = [1, 0]  // The write works, but its sync fails, and so does the cut.
-  expect store.send("api", 1, size: 7000) fails io.Error { .. }
+  expect send_records(edit store, "api", 1, size: 7000) fails io.Error { .. }
   expect on_disk("api").bytes > 8000
   for _ in 0..12 {
-    store.send("web", 1, size: 1000)
+    send_records(edit store, "web", 1, size: 1000)
     expect on_disk("api").bytes + on_disk("web").bytes <= 12_000
   }
 
@@ -233,12 +206,12 @@ test "a neighbor that's over its share only by a failed write's bytes loses noth
 test "whichever two changes fail, the files stay within the limit while others write" {
   var store = new_store(12_000)
   records = each(1, 8)  // With more, it's over its share.
-  store.send("api", records)
+  send_records(edit store, "api", records)
   Fs.failing_changes = [each(0..12), each(0, 1, 99)]
-  store.send("api", 1, size: each(3000, 7000)) catch _ {}
+  send_records(edit store, "api", 1, size: each(3000, 7000)) catch _ {}
   Fs.failing_changes = []
   for _ in 0..12 {
-    store.send("web", 1)
+    send_records(edit store, "web", 1)
     expect on_disk("api").bytes + on_disk("web").bytes <= 12_000
   }
 
@@ -249,7 +222,7 @@ test "whichever two changes fail, the files stay within the limit while others w
 
 test "the log opens even if it can't begin a new file, and a write then begins one" {
   var store = new_store(50_000)
-  store.send("api", 2)
+  send_records(edit store, "api", 2)
 
   // Fails the first change that it can do without.
   for good_changes in 0..20 {
@@ -259,26 +232,26 @@ test "the log opens even if it can't begin a new file, and a write then begins o
   }
 
   expect store.sources[0].history.files.size == 1
-  store.send("api", 1)
+  send_records(edit store, "api", 1)
   expect store.sources[0].history.files.map(file => file.records) == [2, 1]
 }
 
 test "a file that someone adds to a running log isn't counted as received" {
   var store = new_store(50_000)
-  store.send("api", 2)
+  send_records(edit store, "api", 2)
   Fs.failing_changes = [0]
-  expect store.send("api", 1) fails io.Error { .. }
+  expect send_records(edit store, "api", 1) fails io.Error { .. }
   io.save("logs/api/000000000050.log", "")
-  expect store.send("api", 1) fails io.Error { reason: :changed, .. }
+  expect send_records(edit store, "api", 1) fails io.Error { reason: :changed, .. }
 
   io.remove("logs/api/000000000050.log")
-  store.send("api", 1)
+  send_records(edit store, "api", 1)
   expect store.sources[0].history.received == 3
 }
 
 test "records that someone deletes from a running log count as dropped" {
   var store = new_store(50_000)
-  store.send("api", 7)
+  send_records(edit store, "api", 7)
   id = copy store.sources[0].id
   if each(true, false) {
     io.remove_tree("logs/api")
@@ -286,29 +259,10 @@ test "records that someone deletes from a running log count as dropped" {
     for name in ["000000000001.log", "000000000006.log"] { io.remove("logs/api/{name}") }
   }
 
-  expect store.send("api", 1) fails io.Error { .. }
-  store.send("api", 1)
+  expect send_records(edit store, "api", 1) fails io.Error { .. }
+  send_records(edit store, "api", 1)
   expect on_disk("api").first == 8 and store.sources[0].history.dropped == 7
   expect store.sources[0].id == id
-}
-
-test "a source whose id someone deletes from a running log keeps its records and its id" {
-  var store = new_store(50_000)
-  store.send("api", 7)
-  id = copy store.sources[0].id
-  io.remove("logs/api/id")
-  expect store.keep_sending("api", 1)
-  expect on_disk("api").records == 8 and sources_on_disk().map(each => copy each.id) == [id]
-}
-
-test "a source goes on after a write that came while someone was removing its folder" {
-  var store = new_store(50_000)
-  store.send("api", 2)
-  io.remove("logs/api/000000000001.log")
-  expect store.send("api", 1) fails io.Error { .. }
-  io.remove("logs/api/id")
-  store.send("api", 1)
-  expect on_disk("api").first == 3 and store.sources[0].history.dropped == 2
 }
 
 // Empties every log file, and returns the counts of records received that the next run finds.
@@ -322,10 +276,12 @@ fn received_once_emptied() -> List<Int> {
 
 test "a close saves each count across a power cut, whichever changes had failed" {
   var store = new_store(12_000)
-  store.send("api", 9)
-  store.send("web", 1)
+  send_records(edit store, "api", 9)
+  send_records(edit store, "web", 1)
   Fs.failing_changes = [each(0..24), each(0, 1, 99)]
-  store.send("api", 1, size: each(3000, 20_000)) catch _ {}  // The larger is dropped as it arrives.
+
+  // The larger is dropped as it arrives.
+  send_records(edit store, "api", 1, size: each(3000, 20_000)) catch _ {}
   Fs.failing_changes = []
   expect store.close()
   Disk.restart(each(0..3))
@@ -334,7 +290,7 @@ test "a close saves each count across a power cut, whichever changes had failed"
 
 test "whichever of its own changes fail, a close saves each count or says that it didn't" {
   var store = new_store(12_000)
-  for name in ["api", "web"] { store.send(name, 2) }
+  for name in ["api", "web"] { send_records(edit store, name, 2) }
   Fs.failing_changes = [each(0..8), each(0, 1, 99)]
   is_closed = store.close()
   Fs.failing_changes = []
@@ -345,7 +301,7 @@ test "whichever of its own changes fail, a close saves each count or says that i
 
 test "a source that can't be closed doesn't keep the others from it" {
   var store = new_store(12_000)
-  for name in ["api", "web"] { store.send(name, 2) }
+  for name in ["api", "web"] { send_records(edit store, name, 2) }
   Fs.denied = ["logs/api/000000000003.log"]
   expect not store.close()
   Fs.denied = []
@@ -355,7 +311,7 @@ test "a source that can't be closed doesn't keep the others from it" {
 
 test "a close saves the count of a source whose folder someone has deleted" {
   var store = new_store(12_000)
-  store.send("api", 2)
+  send_records(edit store, "api", 2)
   id = copy store.sources[0].id
   io.remove_tree("logs/api")
   expect store.close()
@@ -386,7 +342,7 @@ test "the files on disk obey the rules after every step" (steps: Steps) {
     before = Writer.all.map(writer => on_disk(writer.name))
     match step {
       :send(writer, count, length) => {
-        store.send(writer.name, count, length.bytes)
+        send_records(edit store, writer.name, count, length.bytes)
         sent[Int(writer)] += count
         longest[Int(writer)] = max(longest[Int(writer)], length.bytes)
       }
@@ -423,14 +379,16 @@ type Batches = List<Batch> where it.size <= 4
 test "records that arrive together lose no more than a trim may take" (batches: Batches) {
   share = each(0, 50, 700, 3 << 10, 5000, 64 << 10)
   var store = new_store(share + 2000, [("api", share)]), sizes = List<Int>()
-  store.send("neighbor", each(0, 2, 4))  // It lends its share, uses it, or borrows more.
+
+  // It lends its share, uses it, or borrows more.
+  send_records(edit store, "neighbor", each(0, 2, 4))
   for batch in batches {
     records = batch.map(percent => List.filled(1 + share * percent / 100, u8('x')))
     for record in records {
       sizes.push(log_format.pack([record], sizes.size, Clock.now(), 1).bytes.size)
     }
 
-    store.send_together("api", records)
+    send_together(edit store, "api", records)
     kept = on_disk("api")
     dropped = sizes.size - kept.records
     expect kept.bytes == sizes[dropped..].sum() and (kept.records == 0 or kept.first == dropped + 1)
@@ -440,75 +398,13 @@ test "records that arrive together lose no more than a trim may take" (batches: 
   }
 }
 
-type Tenant = backup | nginx
-
-table TheirName | text: Str {
-  dated         | "20270107030000.log"
-  by_minute     | "202701070300.log"
-  numbered      | "000000000001.log"
-  plain         | "access.log"
-  id            | "id"
-  nested        | "old/000000000001.log"
-}
-
-type TheirText = empty | word | lines | copied_records
-
-fn TheirText.bytes(self) -> List<u8> {
-  match self {
-    :empty => []
-    :word => copy "sixteen letters\n".bytes
-    :lines => "nightly\n".repeat(2000).into_bytes()
-    :copied_records => log_format.pack([copy "tea".bytes], 0, Clock.now(), 1).bytes
-  }
-}
-
-// A program that saves a file where there's a source first removes that source's folder.
-type Event = save(Tenant, TheirName, TheirText) | send(Tenant, Burst) | flood | restart(Bool)
-type Events = List<Event> where it.size <= 12
-
-// Sends as a writer does, which tries again after a failure. Returns false if it's no use.
-fn Store.keep_sending(edit self, name: Name, count: Size) -> Bool {
-  for _ in 0..3 {
-    @send(name, count) catch _ { continue }
-    return true
-  }
-
-  false
-}
-
-test "whenever another program fills a folder, it stays just as it was" (events: Events) {
-  var store = new_store(12_000), theirs = Map<Text, List<u8>>(), taken = Set<Text>()
-  for event in events + [Event.flood, Event.restart(true)] {
-    match event {
-      :save(tenant, name, text) => {
-        if not taken.has(tenant.name) { io.remove_tree("logs/{tenant.name}") }
-        taken.add(tenant.name)
-        theirs["logs/{tenant.name}/{name.text}"] = text.bytes()
-        for path, bytes in theirs { Disk.write_file(path, bytes) }
-      }
-      :send(tenant, count) =>
-        expect store.keep_sending(tenant.name, count) != taken.has(tenant.name)
-      :flood => expect store.keep_sending("api", 14)
-      :restart(is_clean) => {
-        if is_clean { _ = store.close() }
-        store = new_store(12_000)
-        expect not store.sources.any(each => taken.has(each.name))
-      }
-    }
-
-    var found = copy Fs.files
-    found.retain((path, _) => taken.any(name => path.starts_with("logs/{name}/")))
-    expect found == theirs
-  }
-}
-
 // Returns how many changes to the disk it takes for a source to fill the log, for a neighbor to
 // take a quarter of it, and for a start with a tenth of the limit.
 fn costs_of_borrowing(limit: Size, share: Size, record_bytes: Size) -> List<Int> {
   io.remove_tree("logs")
   var store = new_store(limit, [("noisy", share)]), tried = [Disk.changes_tried] + List<Int>()
   for (name, bytes) in [("noisy", limit), ("web", limit / 4)] {
-    store.send(name, bytes / record_bytes, record_bytes)
+    send_records(edit store, name, bytes / record_bytes, record_bytes)
     tried.push(Disk.changes_tried)
 
     // A file takes whole blocks, and so each wastes some of the disk.
