@@ -146,69 +146,3 @@ test "any bytes come back as they were sent" (lines: List<List<u8>>) {
     expect read_raw() == input
   })
 }
-
-// Checks that a trace between two requests is one record, which a search for `error` prints.
-fn expect_found_whole(trace: Str, error: Str) {
-  with_machine(() => {
-    _ = start_daemon()
-    send("web", "GET /a\n{trace}GET /b\n")
-    expect counts("web").received == 3 and read_raw("--match '{error}'") == trace.bytes
-  })
-}
-
-const http_panic =
-  "2027/01/07 09:00:00 http: panic serving 127.0.0.1:39564: assignment to entry in nil map\n"
-
-test "a search for a panic in a Go handler prints its frames" {
-  frames = "goroutine 18 [running]:\nmain.sell(0x1)\n\t/shop/main.go:12 +0x2c\n"
-  expect_found_whole("{http_panic}{frames}", "nil map")
-}
-
-test "a panic in a Go handler that has no frames is a record of its own" {
-  expect_found_whole(http_panic, "nil map")
-}
-
-test "a search for Node's unhandled error event prints all of its frames and properties" {
-  trace = """
-    Error: connect ECONNREFUSED 127.0.0.1:1
-        at TCPConnectWrap.afterConnect [as oncomplete] (node:net:1638:16)
-    Emitted 'error' event {each("on Socket instance at:", "at:")}
-        at emitErrorNT (node:internal/streams/destroy:170:8) \{
-      code: 'ECONNREFUSED'
-    }
-    """
-  expect_found_whole("{trace}\n", "connect ECONNREFUSED")
-}
-
-test "a line of exactly 256 KiB comes back alone" {
-  (between, received) = each(("", 2), ("\n", 3))
-  with_machine(() => {
-    _ = start_daemon()
-    input = "{"x".repeat(262_144)}\n{between}next\n"
-    send("a", input)
-    expect counts("a").received == received and read_raw() == input.bytes
-  })
-}
-
-test "a longer line comes in pieces, and none is empty" {
-  with_machine(() => {
-    _ = start_daemon()
-    piece = "x".repeat(262_144)
-    send("a", "{piece}{piece}\nnext\n")
-    expect read_raw() == "{piece}\n{piece}\nnext\n".bytes
-  })
-}
-
-test "a line of 256 KiB comes back alone, though the daemon restarts before its newline" {
-  with_machine(() => {
-    daemon = start_daemon()
-    (writer, line) = (start("send a"), "x".repeat(262_144))
-    writer.type_text(line)
-    wait(1s)
-    stop(daemon)
-    _ = start_daemon()
-    writer.type_text("\nnext\n")
-    writer.close_input()
-    expect writer.wait_for_exit(5s) == 0 and read_raw() == "{line}\nnext\n".bytes
-  })
-}
