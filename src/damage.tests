@@ -1,11 +1,12 @@
 // Damage to a source's files, before or after a clean stop, changes no count and no record's
 // number.
+import io
 import server/scenarios { HostProcess }
 import ./lines { fates, parse_lines }
 import ./log_format
 import ./scenes {
-  Counts, StatusRow, counts, file_text, numbered, read_log, read_output, send, start_daemon, status,
-  stop, tamper_with, with_machine,
+  Counts, StatusRow, counts, file_text, numbered, on_machine, read_log, read_output, send,
+  start_daemon, status, stop, tamper_with, with_machine,
 }
 
 with scenarios
@@ -197,5 +198,14 @@ test "a stop that can't save the counts says so, and loses no record" {
     scenarios.set_disk_fault(:ok)
     _ = start_daemon()
     expect read_log() == shown("line", 100)
+  })
+}
+
+test "records whose file someone has removed are named as unreadable" {
+  with_machine(() => {
+    _ = start_daemon("--limit 100K")
+    send("api", "{"x".repeat(5000)}\nlast\n")
+    on_machine(() => io.remove("logs/api/000000000001.log"))
+    expect read_log() == ["-- api: 1 record unreadable (1 to 1)", "api 2 | last"]
   })
 }

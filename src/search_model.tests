@@ -5,9 +5,11 @@ import ./disks { dir, new_store }
 import ./feed { Feed }
 import ./lines { Line, parse_lines }
 import ./pattern { Matcher, Needle, Pattern }
-import ./position
+import ./position { Position }
 import ./samples { noon }
-import ./sieve { Window }
+import ./sieve { Search, Window }
+import ./source { Name, Source }
+import ./start
 import ./store { Store }
 
 with Fs, Disk, FileInfo, FileControl = FakeDisk.new(), Log = FakeLog.new()
@@ -54,13 +56,13 @@ fn do_harm(harm: Harm) {
   }
 }
 
-fn Feed.lines(edit self, view: [Source], edit log: Store) -> List<Line> {
-  parse_lines(@next_page(dir, view, name => log.settled(name)))
+fn next_lines(edit feed: Feed, view: [Source], edit log: Store) -> List<Line> {
+  parse_lines(feed.next_page(dir, view, name => log.settled(name)))
 }
 
 fn read_plainly(edit log: Store) -> List<Line> {
   var feed = Feed([], Position {})
-  feed.lines(copy log.sources, edit log)
+  next_lines(edit feed, copy log.sources, edit log)
 }
 
 // Starts a search that began when the log ended at `ends`.
@@ -79,7 +81,7 @@ fn Options.feed(self, takes_later: Bool, ends: Position, view: [Source], edit lo
     ends,
   }
 
-  first = find(dir, view, [], edit search, name => log.settled(name))
+  first = start.find(dir, view, [], edit search, name => log.settled(name))
   Feed([], first, search)
 }
 
@@ -127,7 +129,7 @@ test "a search prints just what the rules keep of a plain read" (
   expected = options.model(read_plainly(edit log))
   view = copy log.sources
   var feed = options.feed(each(true, false), position.at_end(view), view, edit log)
-  printed = feed.lines(view, edit log)
+  printed = next_lines(edit feed, view, edit log)
   expect feed.position == position.at_end(view)
   if is_clock_steady or options.last is none {
     expect printed == expected
@@ -158,9 +160,9 @@ test "writes and trims during a search hide nothing" (
   if each(true, false) { view = copy log.sources }
   var feed = options.feed(takes_later, ends, view, edit log)
   write_all(edit log, writes[2].map(write => Write { ..write, second: now }))
-  var printed = feed.lines(view, edit log)
+  var printed = next_lines(edit feed, view, edit log)
   write_all(edit log, writes[3])
-  printed += feed.lines(copy log.sources, edit log)
+  printed += next_lines(edit feed, copy log.sources, edit log)
 
   for line in printed {
     if line.time is none { continue }
