@@ -1,9 +1,10 @@
 // The log's folder stays private, and one daemon's, though it's moved or removed.
+import file_details
 import server/scenarios { CommandResult, HostProcess }
 import ./lines { untimed }
 import ./scenes {
-  Counts, bytes_in_log, counts, folder_contents, mode_of, numbered, on_machine, read_log, run, send,
-  start, start_daemon, stop, with_machine,
+  Counts, bytes_in_log, counts, folder_contents, mode_of, names_in, numbered, on_machine, read_log,
+  run, send, start, start_daemon, stop, with_machine,
 }
 
 with scenarios
@@ -151,5 +152,53 @@ test "whenever the folder goes, it's private and one daemon changes it" (upsets:
       expect mode_of("logs") is none | some(0o700)
       expect bytes_in_log() <= 12 << 10
     }
+  })
+}
+
+// Only the built program shows the warning that it gets, so test/commands.sh checks that.
+test "a folder that's there at the start keeps its mode, and a source takes an empty one in it" {
+  with_machine(() => {
+    on_machine(() => io.make_folders("logs/a"))
+    expect mode_of("logs") == 0o755
+    daemon = start_daemon()
+    send("a", "one\n")
+    expect read_log() == ["a 1 | one"]
+    stop(daemon)
+    expect mode_of("logs") == 0o755
+  })
+}
+
+test "the log's folder may be a link" {
+  with_machine(() => {
+    on_machine(() => {
+      io.make_private_folders("real")
+      file_details.make_symlink("real", at: "logs")
+    })
+
+    daemon = start_daemon()
+    send("a", "one\n")
+    expect read_log() == ["a 1 | one"]
+    stop(daemon)
+    expect names_in("real/a") == ["000000000001.log", "000000000002.log", "id"]
+  })
+}
+
+test "a daemon doesn't take over a log that a second has left, but goes on once that's moved" {
+  with_machine(() => {
+    _ = start_daemon()
+    send("a", "one\n")
+    on_machine(() => io.rename("logs", "logs.old"))
+    second = scenarios.start_command(second_daemon)
+    expect scenarios.run_command("--socket other send b", "theirs\n").exit_code == 0
+    stop(second)
+
+    refused = run("send a --wait 2s", "two\n")
+    expect refused.exit_code == 1
+    expect refused.stderr.ends_with("another daemon has left its log in logs\n")
+
+    on_machine(() => io.rename("logs", "logs.other"))
+    send("a", "two\n")
+    expect mode_of("logs") == 0o700
+    expect read_log() == ["-- a: 1 record dropped (1 to 1)", "a 2 | two"]
   })
 }

@@ -84,6 +84,10 @@ pub fn on_machine(act: fn() fails io.Error) {
   scenarios.main_host().run_function(() => act() catch e { panic("{e}") })
 }
 
+pub fn names_in(folder: Path) -> List<Text> {
+  scenarios.main_host().run_function(() => io.list_names(folder))
+}
+
 pub fn mode_of(path: Path) -> Int? {
   scenarios.main_host().run_function(() => file_details.metadata(path, follow: false))?.mode
 }

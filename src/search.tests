@@ -248,3 +248,14 @@ test "a follower gives up if its texts are more than a request can hold" {
     }
   })
 }
+
+test "a text can match across a record's lines, but not across the cut in a long line" {
+  with_machine(() => {
+    _ = start_daemon()
+    send("a", "{"x".repeat(262_141)}needle\n")
+    send("b", "error\n at f\n")
+    expect read_log("--match needle") == []
+    expect read_log("--match dle") == ["a 2 | dle"]
+    expect read_log("--match 'error\n at'") == ["b 1 | error", "b 1 +  at f"]
+  })
+}

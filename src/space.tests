@@ -1,7 +1,9 @@
 // How the limit is divided and what's dropped, as a user sees it. store.tests has the finer rules.
+import io
 import server/scenarios { CommandResult }
 import ./scenes {
-  Counts, counts, numbered, read_log, run, send, seq, start_daemon, status, with_machine,
+  Counts, counts, numbered, on_machine, read_log, run, send, seq, start_daemon, status, stop,
+  with_machine,
 }
 
 with scenarios
@@ -46,5 +48,30 @@ test "the log begins by naming what was dropped" {
     dropped = counts("api").dropped
     kept = List.filled_by(500 - dropped, n => "api {dropped + n + 1} | line {dropped + n + 1}")
     expect read_log() == ["-- api: {dropped} records dropped (1 to {dropped})"] + kept
+  })
+}
+
+fn shares() -> List<(Text, Int)> { status().map(row => (copy row.name, row.share)) }
+
+test "a source has an equal share from its first record, until it's retired" {
+  with_machine(() => {
+    options = "--limit 1M --share audit=256K"
+    daemon = start_daemon(options)
+    send("idle", "")
+    for name in ["a", "b"] { send(name, "x\n") }
+    expect shares() == [("a", 393_216), ("b", 393_216)]
+
+    stop(daemon)
+    on_machine(() => io.remove_tree("logs/b"))
+    _ = start_daemon(options)
+    expect shares() == [("a", 786_432)]
+  })
+}
+
+test "a line that's too large to keep pushes out its source's older records" {
+  with_machine(() => {
+    _ = start_daemon("--limit 64K")
+    for input in [seq(100), "{"x".repeat(70_000)}\n", "after\n"] { send("a", input) }
+    expect read_log() == ["-- a: 101 records dropped (1 to 101)", "a 102 | after"]
   })
 }

@@ -56,3 +56,17 @@ kill -TERM $daemon
 wait $daemon
 trap - EXIT
 if logsink status 2> err; then echo "the daemon is still there"; exit 1; fi
+
+# A folder that's open to other users gets a warning, and is used as it is.
+mkdir -m 755 open
+mkdir open/a
+"$PROGRAM" --socket sock serve --dir open --limit 1M > /dev/null 2> warned &
+daemon=$!
+trap 'kill $daemon 2> /dev/null || true' EXIT
+echo one | logsink send a --wait 30s
+expect_text "$(logsink read | untimed)" "a 1 | one"
+kill -TERM $daemon
+wait $daemon
+trap - EXIT
+grep -q '"open" should be private, but it.s open to other users' warned
+expect_text "$(stat -c %a open)" 755
