@@ -60,7 +60,7 @@ fn serve_client(edit connection: Connection, dir: Path) {
   connection.mark_idle()
   match wire.receive<Request>(edit connection, wire.max_request_bytes) {
     :write(name) => intake.serve_writer(edit connection, name)
-    :read(query) => outlet.serve_reader(edit connection, dir, query)
+    :read(flat) => outlet.serve_reader(edit connection, dir, flat.query())
     :status => wire.send(edit connection, Report { text: status_table(keeper.look()) })
   }
 }

@@ -1,6 +1,7 @@
 // Merges the sources that one reader asked for into pages of text, oldest record first.
 import ./passage { Passage }
 import ./position { Mark, Position }
+import ./query { Selection }
 import ./sieve { Search }
 import ./source { Name, Source }
 import ./tail { Tail, stride_near }
@@ -13,7 +14,7 @@ const read_ahead_bytes = 2 << 20
 // `position` is just after the last page. `tails` has an item for each source that the feed has
 // met, in the store's order, which is none if the reader didn't ask for it.
 pub type Feed {
-  only: List<Name>,
+  wanted: Selection,
   search: Search,
   pub readonly position: Position,
   tails: List<Tail?> = [],
@@ -34,16 +35,13 @@ spec fn has_distinct_names(tails: [Tail?]) -> Bool {
   }
 }
 
-// Reads the sources in `only`, or all of them if that's empty.
 pub fn Feed.new(
-  take only: List<Name>,
+  take wanted: Selection,
   take position: Position,
   take search: Search = Search {},
 ) -> Feed {
-  Feed { only, search, position }
+  Feed { wanted, search, position }
 }
-
-fn Feed.wants(self, source: Source) -> Bool { @only.is_empty() or @only.has(source.name) }
 
 // Returns the next lines, or nothing if the reader has had all that `sources` count.
 pub fn Feed.next_page<E>(
@@ -122,14 +120,14 @@ fn Feed.next_passage(edit self, sources: [Source]) -> Passage? {
 fn Feed.meet(edit self, source: Source) -> List<u8> {
   claim @tails.size == old @tails.size + 1
   claim @tails[old @tails.size]?.name
-    == if @only.is_empty() or @only.has(source.name) { source.name } else { none }
+    == if @wanted.names.is_empty() or @wanted.names.has(source.name) { source.name } else { none }
   claim if result.is_empty() {
     identical(@position, old @position)
   } else {
     @position.seen(source.name) == 0
   }
 
-  if not @wants(source) {
+  if not @wanted.includes(source.name) {
     @tails.push(none)
     return []
   }

@@ -30,7 +30,7 @@ fn check_page(page: [u8], edit told: [Int], log: Store) {
 
 test "each record is shown once, or named once as dropped if it really was" (steps: Steps) {
   limit = 7_000
-  var log = new_store(limit), view = List<Source>(), feed = Feed([], Position {})
+  var log = new_store(limit), view = List<Source>(), feed = Feed(Selection {}, Position {})
   var sent = [0, 0], told = [0, 0]
   for step in steps + [:look, :page] {
     match step {
@@ -46,7 +46,7 @@ test "each record is shown once, or named once as dropped if it really was" (ste
       :resume | :restart => {
         if step is :restart { log = new_store(limit) }
         view = log.sources
-        feed = Feed([], feed.position)
+        feed = Feed(Selection {}, feed.position)
       }
     }
   }
@@ -56,7 +56,7 @@ test "each record is shown once, or named once as dropped if it really was" (ste
 
 // Reads all that follows a saved position, and moves that on.
 fn resume(edit position: Position, edit log: Store) -> Text {
-  var feed = Feed([], position)
+  var feed = Feed(Selection {}, position)
   view = copy log.sources
   page = feed.next_page(dir, view, name => log.settled(name))
   position = feed.position

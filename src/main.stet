@@ -7,14 +7,13 @@ import system
 import ./client
 import ./daemon
 import ./pattern { Needle, Pattern }
-import ./position { Position }
+import ./query { Query, Selection, Start }
 import ./reader
 import ./sender
 import ./sieve { Window }
 import ./source { Name }
 import ./store { Policy }
 import ./when { When }
-import ./wire { Query }
 
 // Nothing trims a source but the two functions whose claims say when they may.
 claim never uses source.Source.trim except [store.open, store.Store.receive]
@@ -95,20 +94,21 @@ fn Serve.policy(self) -> Policy {
   Policy { limit: @limit.bytes, fixed_shares: Map.of(@share, ((name, size)) => (name, size.bytes)) }
 }
 
-fn Read.query(self, only: [Name], now: Moment) -> Query {
-  window = @window(now)
-  position: Position? = if @new or window is not none { none } else { Position {} }
-  Query { only, position, follow: @follow, pattern: @pattern(), window }
+fn Read.query(self, names: [Name], now: Moment) -> Query {
+  Query { sources: Selection { names }, start: @start(now), follow: @follow, pattern: @pattern() }
 }
 
-fn Read.window(self, now: Moment) -> Window? {
-  if @since is none and @until is none and @last is none { return none }
+// Returns where to start if there's no saved position.
+fn Read.start(self, now: Moment) -> Start {
+  if @new { return :log_end }
+  if @since is none and @until is none and @last is none { return :log_start }
+
   (since, until) = (@since?.moment(now), @until?.moment(now))
   if since is some(from) and until is some(to) and from > to {
     fail cli.invalid("logsink", "--since is later than --until")
   }
 
-  Window { since, until, last: @last, takes_later: @follow or @position is not none }
+  :new_window(Window { since, until, last: @last, takes_later: @follow or @position is not none })
 }
 
 fn Read.pattern(self) -> Pattern? {
@@ -121,8 +121,8 @@ fn dispatch(options: Logsink) {
   match options.command {
     :serve(serve) => daemon.serve(socket, serve.dir.path(), serve.policy())
     :send(name, send) => sender.send(socket, name, send.wait else forever)
-    :read(only, read) => {
-      reader.read(socket, read.query(only, Clock.now()), read.position?.path(), read.raw)
+    :read(names, read) => {
+      reader.read(socket, read.query(names, Clock.now()), read.position?.path(), read.raw)
     }
     :status => io.write_stdout(client.status(socket))
   }

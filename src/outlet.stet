@@ -7,12 +7,13 @@ import semaphore
 import tasks
 import server/listener { Connection, EndReason }
 import ./feed { Feed }
-import ./keeper { Changes }
+import ./keeper { Changes, View }
 import ./pattern { Matcher, Pattern }
-import ./position
+import ./position { Position }
+import ./query { Query, Start }
 import ./sieve { Search }
 import ./start
-import ./wire { Delivery, Query }
+import ./wire { Delivery }
 
 const no_event = tasks.Notify.new()
 
@@ -44,11 +45,7 @@ fn deliver_until_shutdown(edit connection: Connection, dir: Path, query: Query) 
 }
 
 fn deliver(edit connection: Connection, dir: Path, query: Query) {
-  var feed = begin(edit connection, dir, query)
-
-  // A window's reader needs a position even if it gets no page. But that has to wait, since a run
-  // that resumed from the feed's first one would be shown records from before `since`.
-  var owes_position = query.position is none and query.window is not none
+  var (feed, owes_position) = begin(edit connection, dir, query)
   loop {
     view = keeper.look()
     send_pages(edit connection, edit feed, dir, view)
@@ -67,36 +64,49 @@ fn deliver(edit connection: Connection, dir: Path, query: Query) {
   }
 }
 
-// Returns a feed for the query, once the reader has what it needs to go on after a lost connection.
-fn begin(edit connection: Connection, dir: Path, query: Query) -> Feed {
+// Returns a feed for the query, and whether its reader is still owed a position, which it needs
+// even if it gets no page.
+fn begin(edit connection: Connection, dir: Path, query: Query) -> (Feed, Bool) {
   view = keeper.look()
-  var search = Search {}
-  if query.window is some(window) {
-    search.window = window
-    search.ends = query.ends else position.at_end(view.sources)
-    if query.ends is none { wire.send(edit connection, Delivery.ends(search.ends)) }
-  }
-
-  // The reader needs this position even if no record follows it, to resume from.
-  var first = query.position
-  if first is none and query.window is none {
-    end = position.at_end(view.sources)
-    wire.send(edit connection, Delivery.page([], end))
-    first = end
-  }
-
-  for name in query.only {
+  var (search, known) = settle_start(edit connection, query.start, view)
+  for name in query.sources.names {
     if not view.sources.any(source => source.name == name) {
       wire.send(edit connection, Delivery.no_source(name))
     }
   }
 
   if query.pattern is some(wanted) { search.matcher = compile(wanted) }
-  from = first else while_connected(edit connection, () => {
-    start.find(dir, view.sources, query.only, edit search, keeper.settled)
+  if known is some(first) { return (Feed(query.sources, first, search), false) }
+
+  // This position isn't sent, since a run that resumed from it would be shown records from before
+  // `since`.
+  found = while_connected(edit connection, () => {
+    start.find(dir, view.sources, query.sources, edit search, keeper.settled)
   })
 
-  Feed(query.only, from, search)
+  (Feed(query.sources, found, search), true)
+}
+
+// Returns a search with the start's window, and the position to read from, unless the log has to be
+// searched for that. A start that depends on where the log ends now is sent to the reader, so that
+// it stays the same after a lost connection.
+fn settle_start(edit connection: Connection, from: Start, view: View) -> (Search, Position?) {
+  match from {
+    :log_start => (Search {}, Position {})
+    :log_end => {
+      end = position.at_end(view.sources)
+      wire.send(edit connection, Delivery.page([], end))
+      (Search {}, end)
+    }
+    :after(position) => (Search {}, position)
+    :new_window(window) => {
+      ends = position.at_end(view.sources)
+      wire.send(edit connection, Delivery.ends(ends))
+      (Search { window, ends }, none)
+    }
+    :window_start(window, ends) => (Search { window, ends }, none)
+    :in_window(window, ends, position) => (Search { window, ends }, position)
+  }
 }
 
 // Thousands of texts can take a second, which writers mustn't wait for.
@@ -113,7 +123,7 @@ fn while_connected<R, E>(edit connection: Connection, work: fn() -> R fails E) -
 }
 
 // Sends all that `view` counts and no more, so that a reader can finish even during a flood.
-fn send_pages(edit connection: Connection, edit feed: Feed, dir: Path, view: keeper.View) {
+fn send_pages(edit connection: Connection, edit feed: Feed, dir: Path, view: View) {
   // Every page is sent, and just once.
   claim if succeeds { last Feed.next_page returned page and page.is_empty() }
   claim before Feed.next_page(_, _, _, _) { wire.send.calls.size == Feed.next_page.calls.size }

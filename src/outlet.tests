@@ -1,7 +1,7 @@
 import net
 import server/scenarios { main_host, wait }
 import ./client
-import ./position { Position }
+import ./query { Selection }
 import ./scenes { counts, numbered, send, start, start_daemon, with_machine }
 
 with scenarios
@@ -15,8 +15,8 @@ test "a reader that has stalled delays neither a writer nor a restart" {
     time_alone = Clock.monotonic() - began
 
     main_host().run_function(() => {
-      query = Query { only: [], position: Position {}, follow: true }
-      _stalled = client.connect(net.socket_at("sock"), :read(query))
+      query = Query { sources: Selection {}, start: :log_start, follow: true }
+      _stalled = client.connect(net.socket_at("sock"), :read(wire.flatten(query)))
       wait(1s)
 
       writer = start("send beside")

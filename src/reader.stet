@@ -7,16 +7,16 @@ import tasks
 import ./client { Disconnected }
 import ./outage { Outage }
 import ./position { Position }
+import ./query { Query }
 import ./raw
 import ./source { Name }
-import ./wire { Delivery, Query }
+import ./wire { Delivery }
 
 // With a `position_file`, it keeps that up to date, and starts from there if the file exists,
-// whatever the query's window.
+// whatever the query's start.
 pub fn read(daemon: net.Host, take query: Query, position_file: Path?, is_raw: Bool) {
   if position_file is some(file) and position.load(file, query.pattern) is some(saved) {
-    query.position = saved
-    query.window = none
+    query.start = :after(saved)
   }
 
   // A signal waits for the position to be saved, so that the next run repeats nothing.
@@ -68,16 +68,16 @@ fn read_pages(
       and printed == text
   }
 
-  var link = client.connect(daemon, :read(query))
+  var link = client.connect(daemon, :read(wire.flatten(query)))
   loop {
     match link.receive<Delivery>() {
       :page(text, after) => {
         // In this order, a crash can repeat a page but never skip one.
         print(text, is_raw)
         if position_file is some(file) { as_cleanup(() => after.save(file, query.pattern)) }
-        query.position = after
+        query.start = query.start.after_page(after)
       }
-      :ends(ends) => query.ends = ends
+      :ends(ends) => query.start = query.start.after_ends(ends)
       :caught_up => if not query.follow { return }
       :failed(why) => fail Disconnected { why: "the daemon can't read the log: {why}" }
       :no_source(name) => {

@@ -6,6 +6,7 @@ import ./feed { Feed }
 import ./lines { Line, parse_lines }
 import ./pattern { Matcher, Needle, Pattern }
 import ./position { Position }
+import ./query { Selection }
 import ./samples { noon }
 import ./sieve { Search, Window }
 import ./source { Name, Source }
@@ -61,7 +62,7 @@ fn next_lines(edit feed: Feed, view: [Source], edit log: Store) -> List<Line> {
 }
 
 fn read_plainly(edit log: Store) -> List<Line> {
-  var feed = Feed([], Position {})
+  var feed = Feed(Selection {}, Position {})
   next_lines(edit feed, copy log.sources, edit log)
 }
 
@@ -81,8 +82,8 @@ fn Options.feed(self, takes_later: Bool, ends: Position, view: [Source], edit lo
     ends,
   }
 
-  first = start.find(dir, view, [], edit search, name => log.settled(name))
-  Feed([], first, search)
+  first = start.find(dir, view, Selection {}, edit search, name => log.settled(name))
+  Feed(Selection {}, first, search)
 }
 
 fn Options.matches(self, line: Line) -> Bool {

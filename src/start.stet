@@ -1,6 +1,7 @@
 // Finds where a search with a window starts to read.
 import ./history { LogFile }
 import ./position { Mark, Position }
+import ./query { Selection }
 import ./sieve { Search, Sieve }
 import ./source { Name, Source }
 import ./tail { Tail, max_stride }
@@ -9,18 +10,18 @@ import ./verdicts { Run, Verdicts }
 // How many runs a search remembers, in all of its sources together.
 const max_runs = 64 << 10
 
-// Returns a position in the sources in `only`, or in all if that's empty. Each that was there when
-// the search started gets a mark, so that a feed can tell if it has been replaced.
+// Returns a position in the `wanted` sources. Each that was there when the search started gets a
+// mark, so that a feed can tell if it has been replaced.
 pub fn find<E>(
   dir: Path,
   sources: [Source],
-  only: [Name],
+  wanted: Selection,
   edit search: Search,
   source_now: fn(Name) -> Source fails E,
 ) -> Position {
   var start = Position {}
   for source in sources {
-    if not only.is_empty() and not only.has(source.name) { continue }
+    if not wanted.includes(source.name) { continue }
     id = copy search.ends.sources.get(source.name)?.id else continue
     var seen = 0
     if search.window.last is some(count) {

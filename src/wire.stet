@@ -4,6 +4,7 @@ import bytes { Bytes }
 import server/listener { Connection, EndReason }
 import ./pattern { Pattern }
 import ./position { Position }
+import ./query { Query, Selection, Start }
 import ./sieve { Window }
 import ./source { Name }
 
@@ -11,9 +12,9 @@ import ./source { Name }
 pub const max_request_bytes = 2 << 20
 
 pub type Request =
-  | write(Name)  // The client sends Inputs, and waits for a Receipt after each.
-  | read(Query)  // The daemon sends Deliveries.
-  | status       // The daemon sends a Report.
+  | write(Name)      // The client sends Inputs, and waits for a Receipt after each.
+  | read(FlatQuery)  // The daemon sends Deliveries.
+  | status           // The daemon sends a Report.
 
 // The next part of a writer's stream, or the news that it has gone quiet or ended.
 pub type Input = bytes(List<u8>) | pause | end
@@ -35,15 +36,52 @@ Problem is Shown {
   }
 }
 
-// Asks for what comes after `position` in the sources in `only`, or in all if that's empty.
-// With no position, it starts where `window` does, or else at the end of the log.
-pub data Query {
+// A Query as it's sent. A reader that's left running while the daemon is upgraded goes on sending
+// this, so it stays as it is. Only `flatten` and `query` know what its fields mean together.
+pub data FlatQuery {
   only: List<Name>,
   position: Position?,
   follow: Bool,
   pattern: Pattern? = none,
   window: Window? = none,
-  ends: Position? = none,  // as an earlier connection gave them
+  ends: Position? = none,
+}
+
+pub fn flatten(query: Query) -> FlatQuery {
+  flat = FlatQuery {
+    only: query.sources.names,
+    position: none,
+    follow: query.follow,
+    pattern: query.pattern,
+  }
+
+  match query.start {
+    :log_start => FlatQuery { ..flat, position: Position {} }
+    :log_end => flat
+    :after(position) => FlatQuery { ..flat, position }
+    :new_window(window) => FlatQuery { ..flat, window }
+    :window_start(window, ends) => FlatQuery { ..flat, window, ends }
+    :in_window(window, ends, position) => FlatQuery { ..flat, window, ends, position }
+  }
+}
+
+pub fn FlatQuery.query(self) -> Query {
+  start: Start = match (@window, @ends, @position) {
+    (none, _, some(position)) => if position.sources.is_empty() {
+      :log_start
+    } else {
+      :after(position)
+    }
+    (none, _, none) => :log_end
+    (some(window), none, none) => :new_window(window)
+    (some(window), some(ends), none) => :window_start(window, ends)
+    (some(window), some(ends), some(position)) => :in_window(window, ends, position)
+
+    // No reader sends this, since it gets its window's ends before any position.
+    (some(_), none, some(_)) => fail EndReason.aborted
+  }
+
+  Query { sources: Selection { names: @only }, start, follow: @follow, pattern: @pattern }
 }
 
 // Only a reader that follows is sent anything after `caught_up`.
@@ -52,7 +90,7 @@ pub type Delivery =
   | caught_up
   | failed(Text)
   | no_source(Name)  // The query names a source that the log doesn't have.
-  | ends(Position)   // where the log ends, as a query with a window starts
+  | ends(Position)   // where the log ends, which a new window is sent first
 
 pub data Report { text: Text }
 
