@@ -1,4 +1,5 @@
 // Merges the sources that one reader asked for into pages of text, oldest record first.
+import ./notice { Notice }
 import ./passage { Passage }
 import ./position { Mark, Position }
 import ./query { Selection }
@@ -43,6 +44,24 @@ pub fn Feed.new(
   Feed { wanted, search, position }
 }
 
+// The text of the notices that `meet` has returned so far.
+spec fn notices_given() -> [u8] {
+  Feed.meet.calls.flat_map(call => if call.result is some(some(notice)) {
+    notice.text()
+  } else {
+    []
+  })
+}
+
+// And that of the passages from `next_passage`.
+spec fn passages_given() -> [u8] {
+  Feed.next_passage.calls.flat_map(call => if call.result is some(some(passage)) {
+    passage.text()
+  } else {
+    []
+  })
+}
+
 // Returns the next lines, or nothing if the reader has had all that `sources` count.
 pub fn Feed.next_page<E>(
   edit self,
@@ -51,15 +70,7 @@ pub fn Feed.next_page<E>(
   source_now: fn(Name) -> Source fails E,
 ) -> List<u8> {
   // A page is any notices of replaced logs, and then every passage that the position moved past.
-  claim if succeeds {
-    result
-      == Feed.meet.calls.flat_map(call => call.result else [])
-        + Feed.next_passage.calls.flat_map(call => if call.result is some(some(passage)) {
-          passage.text()
-        } else {
-          []
-        })
-  }
+  claim if succeeds { result == notices_given() + passages_given() }
 
   // It only says that there's no more once each tail has accounted for all of its source.
   claim if succeeds and result.is_empty() {
@@ -70,10 +81,16 @@ pub fn Feed.next_page<E>(
   }
 
   var page = List<u8>()
-  for source in sources[@tails.size..] { page.extend(@meet(source)) }
+  for source in sources[@tails.size..] {
+    invariant page == notices_given()
+
+    if @meet(source) is some(notice) { notice.add_to(edit page) }
+  }
 
   stride = stride_near(read_ahead_bytes / max(@tails.count(slot => slot is not none), 1))
   while page.size < page_bytes {
+    invariant page == notices_given() + passages_given()
+
     for at, source in sources {
       invariant every done in 0..at {
         @tails.get(done) is some(slot)
@@ -117,11 +134,11 @@ fn Feed.next_passage(edit self, sources: [Source]) -> Passage? {
 }
 
 // Starts on a source. Returns a notice if it can't go on from the reader's position.
-fn Feed.meet(edit self, source: Source) -> List<u8> {
+fn Feed.meet(edit self, source: Source) -> Notice? {
   claim @tails.size == old @tails.size + 1
   claim @tails[old @tails.size]?.name
     == if @wanted.names.is_empty() or @wanted.names.has(source.name) { source.name } else { none }
-  claim if result.is_empty() {
+  claim if result is none {
     identical(@position, old @position)
   } else {
     @position.seen(source.name) == 0
@@ -129,21 +146,18 @@ fn Feed.meet(edit self, source: Source) -> List<u8> {
 
   if not @wanted.includes(source.name) {
     @tails.push(none)
-    return []
+    return none
   }
 
   // If the source was deleted or restored from a backup, to trust the mark would skip records.
-  var notice = ""
-  if @position.sources.get(source.name) is some(mark)
-      and (mark.id != source.id or mark.seen > source.history.received) {
-    notice = "-- {source.name}: its log was replaced, so it's read from the start\n"
-    _ = @position.sources.swap_remove(source.name)
-  }
+  is_replaced = @position.sources.get(source.name) is some(mark)
+    and (mark.id != source.id or mark.seen > source.history.received)
+  if is_replaced { _ = @position.sources.swap_remove(source.name) }
 
   @tails.push(
     Tail(source.name, @position.sources.get(source.name)?.seen else 0, @search.sieve_for(source))
   )
-  notice.into_bytes()
+  if is_replaced { :replaced(source.name) } else { none }
 }
 
 // Returns the position of the tail whose next passage is the oldest.

@@ -2,22 +2,18 @@
 part proofs/passage
 
 import ./log_format { Entry }
+import ./notice { Loss, Notice, gone_text }
 import ./raw { notices_in, texts_in }
 import ./source { Name }
 import ./verdicts { Run }
-
-pub table Loss | word: Str {
-  dropped      | "dropped"
-  unreadable   | "unreadable"
-}
 
 type Subject =
   | records(texts: List<List<u8>?>)  // One that the reader's search doesn't select has no text.
   | notice(Loss)
   | ruled_out  // They're gone, but the search couldn't have selected them.
 
-// Accounts for the records from number `after + 1` to number `last`. It's either records that
-// arrived at one `time`, or a notice, whose time is empty so that it sorts first.
+// Accounts for the records from number `after + 1` to number `last`. Those that it has all arrived
+// at one `time`. If they're gone, that's empty, so that the passage sorts first.
 pub type Passage {
   pub readonly name: Name,
   pub readonly time: List<u8>,
@@ -35,20 +31,14 @@ pub type Passage {
 pub spec fn Passage.text(self) -> [u8] {
   match @subject {
     :records(texts) => records_shown(@name, @time, @after, texts)
-    :notice(loss) => notice_of(@name, @after, @last, loss)
+    :notice(loss) => gone_text(@name, @after, @last, loss)
     :ruled_out => []
   }
 }
 
 pub spec fn Passage.is_ruled_out(self) -> Bool { @subject is :ruled_out }
 
-pub fn Passage.is_notice(self) -> Bool { @time.is_empty() }
-
-spec fn notice_of(name: [u8], after: Int, last: Int, loss: Loss) -> [u8] {
-  count = signed_decimal(last - after) + if last - after == 1 { " record " } else { " records " }
-  range = " (" + signed_decimal(after + 1) + " to " + signed_decimal(last) + ")"
-  "-- " + name + ": " + count + loss.word + range + "\n"
-}
+pub fn Passage.is_notice(self) -> Bool { @subject is :notice(_) }
 
 spec fn records_shown(name: [u8], time: [u8], after: Int, texts: [List<u8>?]) -> [u8] {
   newest = texts.last() else return []
@@ -137,11 +127,7 @@ pub fn Passage.add_to(self, edit page: List<u8>) {
     :records(texts) => for at, record in texts {
       if record is some(text) { add_lines(edit page, @name, @time, @after + at + 1, text) }
     }
-    :notice(loss) => {
-      count = @last - @after
-      noun = if count == 1 { "record" } else { "records" }
-      page.extend("-- {@name}: {count} {noun} {loss.word} ({@after + 1} to {@last})\n")
-    }
+    :notice(loss) => Notice.gone(@name, @after, @last, loss).add_to(edit page)
     :ruled_out => {}
   }
 }

@@ -1,6 +1,7 @@
 // Prints a page as `read --raw` does. It's the page that any reader is sent, so the records and
 // their order can't differ.
 import io
+import ./notice { is_notice }
 
 // No time, source or number has one of these, so a line's first one is its label's.
 const marks = ascii_set("|+")
@@ -56,7 +57,7 @@ fn part(page: [u8]) -> Parted {
 
     line = rest[..end + 1]
     rest = rest[end + 1..]
-    if line.starts_with("-- ") {
+    if is_notice(line) {
       parted.notices.extend(line)
     } else {
       mark = line.find_in(marks) else panic("a record's line has a label")

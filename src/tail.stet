@@ -5,7 +5,8 @@ import io
 import tasks
 import ./history { History, LogFile }
 import ./log_format { Entry }
-import ./passage { Loss, Passage }
+import ./notice { Loss }
+import ./passage { Passage }
 import ./sieve { Sieve }
 import ./source { Name, Source }
 

@@ -29,8 +29,8 @@ pub proof fn raw_text_is_what_was_written(passage: Passage, rest: [u8]) {
   match passage.subject {
     :records(texts) => records_unlabeled(passage.name, passage.time, passage.after, texts, rest)
     :notice(loss) => {
-      notice = notice_of(passage.name, passage.after, passage.last, loss)
-      first_line(notice[..notice.size - 1], rest)
+      line = gone_text(passage.name, passage.after, passage.last, loss)
+      first_line(line[..line.size - 1], rest)
     }
     :ruled_out => {}
   }
