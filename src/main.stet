@@ -116,13 +116,17 @@ fn Read.pattern(self) -> Pattern? {
   Pattern { texts: Set.of(@texts.map(text => Needle(text.text()))), ignore_case: @ignore_case }
 }
 
+fn Read.form(self) -> reader.Form {
+  if @raw { :raw } else { :labeled }
+}
+
 fn dispatch(options: Logsink) {
   socket = net.socket_at(options.socket.path())
   match options.command {
     :serve(serve) => daemon.serve(socket, serve.dir.path(), serve.policy())
     :send(name, send) => sender.send(socket, name, send.wait else forever)
     :read(names, read) => {
-      reader.read(socket, read.query(names, Clock.now()), read.position?.path(), read.raw)
+      reader.read(socket, read.query(names, Clock.now()), read.position?.path(), read.form())
     }
     :status => io.write_stdout(client.status(socket))
   }
