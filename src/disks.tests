@@ -3,6 +3,7 @@ import io
 import system { FakeDisk, FakeLog }
 import ./grouping { Record }
 import ./log_format
+import ./ownership
 import ./samples { noon }
 import ./source { Name, Source }
 import ./store { Policy, Store }
@@ -55,7 +56,7 @@ pub fn send_together(edit log: Store, name: Name, records: [Record]) {
 
 // Returns the books that the next run would find, before it changes anything.
 pub fn sources_on_disk() -> List<Source> {
-  source.list_names(logs()).map(name => source.open(logs(), name))
+  ownership.source_names(logs()).map(name => source.open(logs(), name))
 }
 
 pub data OnDisk { first: Int, records: Int, bytes: Int }

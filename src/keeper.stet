@@ -6,7 +6,8 @@ import server/listener { EndReason }
 import server/mailbox
 import ./grouping { Record }
 import ./lease { Lease }
-import ./source { Name, NotOurs, Source }
+import ./ownership { NotOurs }
+import ./source { Name, Source }
 import ./store { Store }
 import ./wire { Problem }
 

@@ -1,9 +1,7 @@
 // Which folders are sources', on a fake disk. other_programs.tests has the same rule with a daemon.
-import io
 import system { FakeDisk, FakeLog }
 import ./disks { logs, new_store, on_disk, send_records, sources_on_disk, with_two_files }
 import ./log_format
-import ./source { Name }
 import ./store { Store }
 
 with Fs, Disk, FileInfo, FileControl = FakeDisk.new(), Log = FakeLog.new()
@@ -26,7 +24,7 @@ test "other files and folders aren't taken for the log's" {
     Fs.files["logs/{path}"] = [1]
   }
 
-  expect source.list_names(logs()) == ["api"]
+  expect source_names(logs()) == ["api"]
   expect source.open(logs(), "api") == api
 }
 

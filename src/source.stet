@@ -4,12 +4,12 @@
 // were dropped, and there's no separate count that a crash could leave out of step with them.
 // Every change is durable before the books show it.
 //
-// The id is saved before any log file, and is what tells a source's folder from another program's.
-import codec
+// ownership.stet decides whether a folder is a source's at all.
 import file_trees
 import io
 import ./history { History, LogFile }
 import ./log_format { Packed }
+import ./ownership { NotOurs }
 
 pub type Name = Text
   where is_name(it), "has to be 1 to 64 letters, digits or . _ - @, and can't begin with a dot"
@@ -20,15 +20,6 @@ pub fn is_name(text: Str) -> Bool {
     and text.bytes.all(byte => byte.is_letter() or byte.is_digit() or "._-@".has(byte))
 }
 
-const id_digits = 16
-
-// The folder that has this source's name holds another program's files.
-pub data NotOurs { name: Name, path: Text }
-
-NotOurs is Shown {
-  fn text(self) -> Text { "{@path} holds files that aren't this log's" }
-}
-
 // The id is random. It tells this source from an earlier one of the same name that was deleted.
 // `stray_bytes` is the most that a failed write may have left, until a reload cuts that off.
 pub data Source { name: Name, id: Text, history: History, stray_bytes: Size = 0 }
@@ -36,7 +27,7 @@ pub data Source { name: Name, id: Text, history: History, stray_bytes: Size = 0 
 // Returns the most that its files may hold.
 pub fn Source.bytes(self) -> Int { @history.bytes + @stray_bytes }
 
-fn file_name(after: Size) -> Text { "{(after + 1).zero_pad(12)}.log" }
+pub fn file_name(after: Size) -> Text { "{(after + 1).zero_pad(12)}.log" }
 
 // Returns where a file is, below the log's folder.
 fn Source.path(self, after: Size) -> Text { "{@name}/{file_name(after)}" }
@@ -44,7 +35,7 @@ fn Source.path(self, after: Size) -> Text { "{@name}/{file_name(after)}" }
 pub fn Source.full_path(self, dir: Path, after: Size) -> Path { "{dir}/{@name}/{file_name(after)}" }
 
 // Lists a source's log files, oldest first, without their counts of records.
-fn list_files(dir: io.Folder, name: Name) -> List<LogFile> {
+pub fn list_files(dir: io.Folder, name: Name) -> List<LogFile> {
   files = dir.list(name).filter_map(entry => {
     after = try Size.of((try entry.name.trim_suffix(".log").parse_digits(10)) - 1)
     if entry.name != file_name(after) { return none }
@@ -54,46 +45,6 @@ fn list_files(dir: io.Folder, name: Name) -> List<LogFile> {
   files.sorted_by(file => file.after)
 }
 
-fn has_id(dir: io.Folder, name: Name) -> Bool {
-  stat = dir.stat("{name}/id") else return false
-  if stat.kind is not :file or stat.size != id_digits { return false }
-  dir.read("{name}/id").all(byte => byte is '0'..='9' | 'a'..='f')
-}
-
-// Makes a source's folder if it's missing. One that has no id may hold nothing but `own` files.
-fn make_folder(dir: io.Folder, name: Name, own: [LogFile]) {
-  dir.make_folders(name)
-  if has_id(dir, name) { return }
-  for entry in dir.list(name) {
-    is_own = own.any(file => entry.name == file_name(file.after) and entry.stat.size == file.bytes)
-    if not is_own and not file_trees.is_unfinished(entry.name) {
-      fail NotOurs { name, path: dir.name_of(name) }
-    }
-  }
-}
-
-// Fails if someone has taken the folder away, so that nothing is changed in one that's in its
-// place.
-pub fn Source.check_folder(self, dir: io.Folder) {
-  if not has_id(dir, @name) { fail dir.error("{@name}/id", :missing) }
-}
-
-// Returns the names of the sources in `dir`. Anything else there is left alone.
-pub fn list_names(dir: io.Folder) -> List<Name> {
-  var names = List<Name>()
-  for entry in dir.list() {
-    name = Name.of(entry.name) else continue
-    if entry.stat.kind is not :folder or list_files(dir, name).is_empty() { continue }
-    if has_id(dir, name) {
-      names.push(name)
-    } else {
-      Log.line("{name}: leaving this folder alone, since it has no source's id")
-    }
-  }
-
-  names
-}
-
 // Reads a source's books from its folder, and cuts off any write that was interrupted. Creates the
 // source if it's new.
 pub fn open(dir: io.Folder, name: Name) -> Source {
@@ -101,17 +52,15 @@ pub fn open(dir: io.Folder, name: Name) -> Source {
   claim if succeeds { Source.recover_newest returned _ }
   claim never uses io.Appender.cut_to except [Source.recover_newest]
 
-  make_folder(dir, name, own: [])
+  ownership.take_folder(dir, name)
   for file in dir.list_names(name) {
     if file_trees.is_unfinished(file) { dir.remove("{name}/{file}") }
   }
 
   files = list_files(dir, name)
-  if files.is_empty() {
-    dir.save("{name}/id", codec.hex(Random.bytes(id_digits / 2)))
-  }
+  if files.is_empty() { ownership.save_id(dir, name, ownership.new_id()) }
 
-  id = dir.read_text("{name}/id")
+  id = ownership.read_id(dir, name)
   var source = Source { name, id, history: History(files.first()?.after else 0) }
   for at in 1..files.size {
     source.history.add(files[at].after - files[at - 1].after, files[at - 1].bytes)
@@ -131,7 +80,7 @@ pub fn open(dir: io.Folder, name: Name) -> Source {
 // Returns whether the source of this name in `dir` is this one, with no records that are newer.
 pub fn Source.accounts_for(self, dir: io.Folder) -> Bool {
   newest = @history.newest()
-  dir.read_text("{@name}/id") == @id and list_files(dir, @name).all(file => {
+  ownership.read_id(dir, @name) == @id and list_files(dir, @name).all(file => {
     (file.after, file.bytes) <= (newest.after, newest.bytes + @stray_bytes)
   })
 }
@@ -141,7 +90,12 @@ pub fn Source.reload(edit self, dir: io.Folder) {
   claim @history.received == old @history.received and @name == old @name
   claim @stray_bytes == if succeeds { 0 } else { old @stray_bytes }
 
-  @restore_folder(dir)
+  ownership.restore_folder(dir, self) catch NotOurs(taken) {
+    // The records went with the folder. A trim could never take them, and others need the room.
+    @history = History(@history.received)
+    fail taken
+  }
+
   @cut_to_confirmed(dir)
   var found = open(dir, @name)
 
@@ -153,7 +107,7 @@ pub fn Source.reload(edit self, dir: io.Folder) {
 
   // Someone has removed files. Readers have seen those records' numbers, so they can't be reused.
   if found.history.received < @history.received {
-    dir.save("{@name}/id", @id)
+    ownership.save_id(dir, @name, @id)
     @create_next_file(dir)
     found = open(dir, @name)
   }
@@ -164,18 +118,6 @@ pub fn Source.reload(edit self, dir: io.Folder) {
   }
 
   self = found
-}
-
-// Puts back the folder and its id, if someone has removed them.
-fn Source.restore_folder(edit self, dir: io.Folder) {
-  if has_id(dir, @name) { return }
-  make_folder(dir, @name, own: @history.files) catch NotOurs(taken) {
-    // The records went with the folder. A trim could never take them, and others need the room.
-    @history = History(@history.received)
-    fail taken
-  }
-
-  dir.save("{@name}/id", @id)
 }
 
 // What a failed write leaves may read back without being on the disk, so it can't be kept.
@@ -237,10 +179,7 @@ pub fn Source.append(edit self, dir: io.Folder, packed: Packed) {
   claim before io.Appender.sync(log) { io.Appender.add returned _ and log.added == packed.bytes }
 
   @stray_bytes += packed.bytes.size
-
-  // If someone is removing the folder, a file that's made again would outlast the id.
-  newest = @path(@history.newest().after)
-  if not dir.exists(newest) { fail dir.error(newest, :missing) }
+  ownership.check_file(dir, @path(@history.newest().after))
   var log = @open_newest(dir)
   if log.size != @history.newest().bytes { fail log.file.error(:changed) }
   log.add(packed.bytes)
@@ -265,7 +204,7 @@ fn Source.create_next_file(self, dir: io.Folder) {
 // Creates the next record's file if it's missing, and returns the paths in `dir` that then need a
 // sync. The books don't show that file, so this is only for a log that's closing.
 pub fn Source.mark_end(self, dir: io.Folder) -> List<Text> {
-  @check_folder(dir)
+  ownership.check_folder(dir, @name)
   next = @path(@history.received)
   if dir.exists(next) { return [] }
   _ = dir.open_to_write(next, durable: false)

@@ -121,5 +121,5 @@ test "a source can be opened after a power cut while its folder was made" {
   Disk.power_loss_after = each(0..12)
   _ = open(logs(), "api") catch _ {}
   Disk.restart(each(0..6))
-  expect open(logs(), "api").history.received == 0 and list_names(logs()) == ["api"]
+  expect open(logs(), "api").history.received == 0 and ownership.source_names(logs()) == ["api"]
 }

@@ -4,6 +4,7 @@
 import io
 import ./grouping { Record }
 import ./log_format { Packed }
+import ./ownership
 import ./shares { Demand }
 import ./source { Name, Source }
 
@@ -36,7 +37,7 @@ pub fn open(take dir: io.Folder, policy: Policy) -> Store {
   }
 
   var store = Store { dir, policy, sources: [] }
-  for name in source.list_names(store.dir) {
+  for name in ownership.source_names(store.dir) {
     // Opening a source cuts off whatever a failed write left.
     invariant every each in store.sources { each.stray_bytes == 0 }
 
@@ -64,7 +65,7 @@ pub fn open(take dir: io.Folder, policy: Policy) -> Store {
 
 // Returns whether `dir` holds no records but this log's, as a new folder or a copy does.
 pub fn Store.accounts_for(self, dir: io.Folder) -> Bool {
-  for name in source.list_names(dir) {
+  for name in ownership.source_names(dir) {
     own = @sources.first_where(each => each.name == name) else return false
     if not own.accounts_for(dir) { return false }
   }
@@ -372,7 +373,7 @@ fn Store.change(edit self, at: Size, change: Change) {
     == (old @sources)[at].history.received + if succeeds { change.records() } else { 0 }
 
   {
-    @sources[at].check_folder(@dir)
+    ownership.check_folder(@dir, @sources[at].name)
     match change {
       :rotate => @sources[at].rotate(@dir)
       :append(packed) => @sources[at].append(@dir, packed)
