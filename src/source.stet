@@ -45,44 +45,56 @@ pub fn list_files(dir: io.Folder, name: Name) -> List<LogFile> {
   files.sorted_by(file => file.after)
 }
 
-// Reads a source's books from its folder, and cuts off any write that was interrupted. Creates the
-// source if it's new.
+// Reads a source's books from its folder, and repairs what a crash left there. Creates the source
+// if it's new.
 pub fn open(dir: io.Folder, name: Name) -> Source {
   claim if succeeds { result.name == name and result.stray_bytes == 0 }
   claim if succeeds { Source.recover_newest returned _ }
   claim never uses io.Appender.cut_to except [Source.recover_newest]
 
   ownership.take_folder(dir, name)
+  remove_unfinished_saves(dir, name)
+  var source = find_or_begin(dir, name)
+  source.recover_newest(dir)
+  source.remove_emptied_files(dir)
+  source
+}
+
+fn remove_unfinished_saves(dir: io.Folder, name: Name) {
   for file in dir.list_names(name) {
     if file_trees.is_unfinished(file) { dir.remove("{name}/{file}") }
   }
+}
 
+// Returns the books as far as the files' names and sizes give them, which leaves out what's in the
+// newest. A folder with no log file has lost its count, so it begins a source with a new id.
+fn find_or_begin(dir: io.Folder, name: Name) -> Source {
   files = list_files(dir, name)
   if files.is_empty() { ownership.save_id(dir, name, ownership.new_id()) }
 
-  id = ownership.read_id(dir, name)
-  var source = Source { name, id, history: History(files.first()?.after else 0) }
+  var history = History(files.first()?.after else 0)
   for at in 1..files.size {
-    source.history.add(files[at].after - files[at - 1].after, files[at - 1].bytes)
-    source.history.start_file()
+    history.add(files[at].after - files[at - 1].after, files[at - 1].bytes)
+    history.start_file()
   }
 
-  source.recover_newest(dir)
+  Source { name, id: ownership.read_id(dir, name), history }
+}
 
-  // An old file is only empty if someone else emptied it. Its records then count as dropped.
-  while source.history.files.size > 1 and source.history.files[0].bytes == 0 {
-    source.remove_oldest_file(dir)
-  }
-
-  source
+// An old file is only empty if someone else emptied it. Its records then count as dropped.
+fn Source.remove_emptied_files(edit self, dir: io.Folder) {
+  while @history.files.size > 1 and @history.files[0].bytes == 0 { @remove_oldest_file(dir) }
 }
 
 // Returns whether the source of this name in `dir` is this one, with no records that are newer.
 pub fn Source.accounts_for(self, dir: io.Folder) -> Bool {
+  // A newer record either lengthens the newest file or is in one with a later name, and a drop
+  // gives a later name too. So it's enough to compare names, and then sizes for the newest one's
+  // name. The end allows for a failed write of this daemon's own.
   newest = @history.newest()
-  ownership.read_id(dir, @name) == @id and list_files(dir, @name).all(file => {
-    (file.after, file.bytes) <= (newest.after, newest.bytes + @stray_bytes)
-  })
+  end = (newest.after, newest.bytes + @stray_bytes)
+  ownership.read_id(dir, @name) == @id
+    and list_files(dir, @name).all(file => (file.after, file.bytes) <= end)
 }
 
 // Reads the books again after a failure, which may or may not have changed the folder.
@@ -98,18 +110,10 @@ pub fn Source.reload(edit self, dir: io.Folder) {
 
   @cut_to_confirmed(dir)
   var found = open(dir, @name)
-
-  // A drop that was reported as failed did happen. Its records will be sent and counted again.
-  if found.history.received > @history.received and found.history.is_empty() {
-    dir.rename(@path(found.history.received), @path(@history.received))
-    found = open(dir, @name)
-  }
-
-  // Someone has removed files. Readers have seen those records' numbers, so they can't be reused.
   if found.history.received < @history.received {
-    ownership.save_id(dir, @name, @id)
-    @create_next_file(dir)
-    found = open(dir, @name)
+    found.skip_removed_records(dir, @id, @history.received)
+  } else if found.history.received > @history.received and found.history.is_empty() {
+    found.undo_drop(dir, @history.received)
   }
 
   // Only a file that someone else added can still make a difference, and no writer sent that.
@@ -118,6 +122,27 @@ pub fn Source.reload(edit self, dir: io.Folder) {
   }
 
   self = found
+}
+
+// Someone has removed the files of the records up to number `received`. Readers have seen those
+// numbers, so they can't be reused, and the source keeps the `id` that it had.
+fn Source.skip_removed_records(edit self, dir: io.Folder, id: Str, received: Size) {
+  require received > @history.received
+
+  ownership.save_id(dir, @name, id)
+  @id = id
+  @history.add(received - @history.received, bytes: 0)
+  @rotate(dir)
+  @remove_emptied_files(dir)
+}
+
+// A drop that was reported as failed did happen. Its records will be sent and counted again, so the
+// count goes back to `received`.
+fn Source.undo_drop(edit self, dir: io.Folder, received: Size) {
+  require @history.is_empty()
+
+  dir.rename(@path(@history.received), @path(received))
+  @history = History(received)
 }
 
 // What a failed write leaves may read back without being on the disk, so it can't be kept.
