@@ -21,7 +21,12 @@ pub type Saving = received(Size) | failed(Problem)
 
 pub type Job = look | settle(Name) | receive(name: Name, batch: Frozen<List<Record>>, from: Size)
 
-pub type Outcome = view(Frozen<View>) | settled(Source) | unsettled(io.Error) | saving(Saving)
+pub type Outcome =
+  | view(Frozen<View>)
+  | settled(Source)
+  | disk_failed(io.Error)
+  | not_ours(NotOurs)
+  | saving(Saving)
 
 pub shared port Jobs = mailbox.Mailbox<Job, Outcome>
 
@@ -54,8 +59,8 @@ pub fn run(edit log: Store, edit lease: Lease) {
     }
     :settle(name) => :settled(log.settled(name)) catch e {
       match e {
-        NotOurs(taken) => :unsettled(io.Error { path: taken.path, reason: :changed })
-        io.Error(failure) => :unsettled(failure)
+        NotOurs(taken) => :not_ours(taken)
+        io.Error(failure) => :disk_failed(failure)
       }
     }
     :receive(name, batch, from) => {
@@ -89,11 +94,17 @@ fn store_records(edit log: Store, edit lease: Lease, name: Name, records: [Recor
   :received(log.receive(name, records, Clock.now())) catch e {
     match e {
       store.TooManySources(_) => :failed(:too_many_sources)
-      NotOurs(taken) if taken.name == name => :failed(:folder_taken("{taken}"))
-      NotOurs(taken) => :failed(:disk("{taken}"))  // That's a neighbor's, so a retry will do.
+      NotOurs(taken) => :failed(problem_for(name, taken))
       io.Error(failure) => :failed(:disk(failure.unquoted()))
     }
   }
+}
+
+// A writer gives up if the folder that's taken is its own. A neighbor's was only met in making
+// room, and its records now count as dropped, so that writer should try again, as after a disk's
+// failure.
+fn problem_for(writer: Name, taken: NotOurs) -> Problem {
+  if taken.name == writer { :folder_taken("{taken}") } else { :disk("{taken}") }
 }
 
 // Stores some of the records from position `from` on, as `Store.receive` does.
@@ -109,10 +120,12 @@ pub fn look() -> Frozen<View> {
 
 // Asks `Store.settled`, and fails as it does.
 pub fn settled(name: Name) -> Source {
-  outcome = ask(:settle(name))
-  if outcome is :unsettled(failure) { fail failure }
-  :settled(source) = outcome else panic("the outcome suits the job")
-  source
+  match ask(:settle(name)) {
+    :settled(source) => source
+    :disk_failed(failure) => fail failure
+    :not_ours(taken) => fail taken
+    :view(_) | :saving(_) => panic("the outcome suits the job")
+  }
 }
 
 // A call only fails if its connection is being shut down.

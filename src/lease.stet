@@ -7,6 +7,14 @@ import ./store { Policy, Store }
 
 pub type Lease { path: Path, pub readonly folder: io.Stat, _lock: io.Lock }
 
+pub type Occupant = held_folder | another_folder | nothing
+
+// Returns what the log's path leads to now. `held` is a lease's `folder`.
+pub fn what_is_at(path: Path, held: io.Stat) -> Occupant {
+  found = io.stat(path) else return :nothing
+  if found.is_same_file(held) { :held_folder } else { :another_folder }
+}
+
 // Locks the folder at `path`, and first makes it if it's missing.
 fn lock_folder(path: Path) -> (Lease, io.Folder) {
   io.make_private_folders(path)
@@ -27,7 +35,7 @@ pub fn open_log(path: Path, policy: Policy) -> (Lease, Store) {
 // Sees that `log` is in the folder that has its path. If that's another daemon's, or has been, it
 // fails and changes nothing there.
 pub fn Lease.renew(edit self, edit log: Store) {
-  if io.stat(@path) is some(found) and found.is_same_file(@folder) { return }
+  if what_is_at(@path, held: @folder) is :held_folder { return }
   (lease, dir) = lock_folder(@path)
   if not log.accounts_for(dir) {
     fail error.other("another daemon has left its log in {@path.display()}")

@@ -8,6 +8,8 @@ import tasks
 import server/listener { Connection, EndReason }
 import ./feed { Feed }
 import ./keeper { Changes, View }
+import ./lease
+import ./ownership { NotOurs }
 import ./pattern { Matcher, Pattern }
 import ./position { Position }
 import ./query { Query, Start }
@@ -37,8 +39,14 @@ fn deliver_until_shutdown(edit connection: Connection, dir: Path, query: Query) 
   // A shutdown doesn't wait for a reader, which may have stalled, since writers wait for the
   // restart.
   tasks.cancel_when(
-    () => deliver(edit connection, dir, query) catch io.Error(failure) {
-      wire.send(edit connection, Delivery.failed(failure.unquoted()))
+    () => deliver(edit connection, dir, query) catch e {
+      why = match e {
+        io.Error(failure) => failure.unquoted()
+        NotOurs(taken) => "{taken.path}: it has changed since it was read"
+        EndReason(reason) => fail reason
+      }
+
+      wire.send(edit connection, Delivery.failed(why))
     },
     () => { _ = Signal.wait_for_term() },
   )
@@ -136,9 +144,7 @@ fn send_pages(edit connection: Connection, edit feed: Feed, dir: Path, view: Vie
     text = while_connected(edit connection, () => feed.next_page(dir, view.sources, keeper.settled))
 
     // Another daemon's files have the same names, and its records the same numbers.
-    if io.stat(dir) is some(found) and not found.is_same_file(view.folder) {
-      fail io.error(dir, :changed)
-    }
+    if lease.what_is_at(dir, held: view.folder) is :another_folder { fail io.error(dir, :changed) }
 
     // A page with no text still moves the reader past records that weren't selected.
     if text.is_empty() and feed.position.seen_in_all() == seen { return }
