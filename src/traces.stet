@@ -3,7 +3,7 @@
 // What the record so far looks like, and so which unindented lines may follow.
 pub type Trace =
   | plain
-  | java_message  // after a line that names an exception, until its first frame
+  | exception_message  // after a Java or Node exception is named, or a Python one with no frames
   | node_frames  // after one of Node's frames
   | node_properties  // after a frame that ends with a brace, until the one that closes it
   | python_frames(newlines: Size)  // after "Traceback", until the line that names the exception
@@ -29,43 +29,67 @@ pub fn begun_by(line: [u8]) -> Trace {
     return if line.trim_end().ends_with(":") { :rust_heading } else { :rust_message }
   }
 
-  if is_java_heading(line) { :java_message } else { :plain }
+  if is_exception_heading(line) { :exception_message } else { :plain }
 }
 
 // Returns the state after `line`, or none if that line begins a new record.
+//
+// A line can fit several of these steps, so their order matters. A frame is indented too, but has
+// to change the state, and some of Python's traces begin with an indented line.
 pub fn Trace.continued_by(self, line: [u8]) -> Trace? {
-  is_indented = line.starts_with(" ") or line.starts_with("\t")
-  is_blank = line.trim_start().is_empty()
-  is_cause = line.starts_with("Caused by:")
+  if @advanced_by(line) is some(next) { return next }
+  if is_indented(line) and python_begun_by(line) is not none { return none }
+  if is_indented(line) or is_cause(line) { return self }
+  @continued_by_unindented(line)
+}
+
+// Returns the next state if `line` is a part that this kind of trace expects, indented or not.
+fn Trace.advanced_by(self, line: [u8]) -> Trace? {
   match self {
+    :plain => if names_another_exception(line) {
+      :exception_message
+    } else {
+      after_node_frame(line)
+    }
+    :node_frames => {
+      if names_another_exception(line) { return :exception_message }
+      if line.starts_with("Emitted 'error' event ") { self } else { after_node_frame(line) }
+    }
+    :exception_message => {
+      // Java's frames come last, since Node's frames and Python's links resume the trace too.
+      if after_node_frame(line) is some(next) { return next }
+      if is_python_link(line) { return :python_chain }
+      if @is_resumed_by(line) { :plain } else { none }
+    }
+    :python_frames(newlines) => {
+      if is_indented(line) { :python_frames(newlines_raised(line) else newlines) } else { none }
+    }
+    :python_exception(left) => {
+      is_message = left > 0 and not is_python_link(line) and begun_by(line) is :plain
+      if is_message { :python_exception(left - 1) } else { none }
+    }
+    :python_chain => {
+      if is_blank(line) { none } else { python_begun_by(line) else :python_exception(0) }
+    }
+    :go_message => if @is_resumed_by(line) { :go } else { none }
     :rust_heading => :rust_message
-    :plain | :node_frames
-      if starts_with_any(line.trim_start(), ["Caused by:", "Suppressed: "])
-        and (is_indented or is_cause) => :java_message
-    :plain | :java_message | :node_frames if line.starts_with("    at ") => {
-      if line.trim_end().ends_with(" \{") { :node_properties } else { :node_frames }
-    }
-    :node_frames if line.starts_with("Emitted 'error' event ") => self
-    :java_message if is_python_link(line) => :python_chain
-    :java_message if @is_resumed_by(line) => :plain
-    :go_message if @is_resumed_by(line) => :go
-    :rust_message if @is_resumed_by(line) => :rust
-    :python_frames(newlines) if is_indented => :python_frames(newlines_raised(line) else newlines)
-    :python_exception(left)
-        if left > 0 and not is_python_link(line) and begun_by(line) is :plain => {
-      :python_exception(left - 1)
-    }
-    :python_chain if not is_blank => python_begun_by(line) else :python_exception(0)
-    _ if is_indented and python_begun_by(line) is not none => none
-    _ if is_indented or is_cause => self
+    :rust_message => if @is_resumed_by(line) { :rust } else { none }
+    :node_properties | :go | :rust => none
+  }
+}
+
+// Decides for an unindented line that `advanced_by` didn't take.
+fn Trace.continued_by_unindented(self, line: [u8]) -> Trace? {
+  match self {
+    :plain | :exception_message | :node_frames => none
     :node_properties => if line.trim_end() == "}" { :plain } else { none }
-    :plain | :java_message | :node_frames => none
     :python_frames(newlines) => :python_exception(newlines)
-    :python_exception(_) if is_blank => self
-    :python_exception(_) => if is_python_link(line) { :python_chain } else { none }
-    :python_chain => self
-    :go_message | :go => if is_blank or is_go_line(line) { self } else { none }
-    :rust_message | :rust => {
+    :python_exception(_) => {
+      if is_blank(line) { self } else if is_python_link(line) { :python_chain } else { none }
+    }
+    :python_chain => self  // The line is blank.
+    :go_message | :go => if is_blank(line) or is_go_line(line) { self } else { none }
+    :rust_heading | :rust_message | :rust => {
       if starts_with_any(line, ["stack backtrace:", "note: "]) { self } else { none }
     }
   }
@@ -73,14 +97,14 @@ pub fn Trace.continued_by(self, line: [u8]) -> Trace? {
 
 // A message may go on for more lines, which look like any others until the trace resumes.
 pub fn Trace.is_in_message(self) -> Bool {
-  self is :java_message | :python_exception(_) | :go_message | :rust_message
+  self is :exception_message | :python_exception(_) | :go_message | :rust_message
 }
 
 // Returns whether `line` is what this kind of trace prints once its message is over.
 pub fn Trace.is_resumed_by(self, line: [u8]) -> Bool {
   match self {
     // A Python exception that was never raised has no frames, so it looks like Java's heading.
-    :java_message => is_java_frame(line) or is_python_link(line)
+    :exception_message => is_java_or_node_frame(line) or is_python_link(line)
     :python_exception(_) => is_python_link(line)
     :go_message => starts_with_any(line, ["goroutine ", "[signal ", "runtime stack:"])
     :rust_message => starts_with_any(line, ["stack backtrace:", "note: run with `RUST_BACKTRACE"])
@@ -89,14 +113,30 @@ pub fn Trace.is_resumed_by(self, line: [u8]) -> Bool {
   }
 }
 
+fn is_indented(line: [u8]) -> Bool { line.starts_with(" ") or line.starts_with("\t") }
+fn is_blank(line: [u8]) -> Bool { line.trim_start().is_empty() }
+fn is_cause(line: [u8]) -> Bool { line.starts_with("Caused by:") }
+
+// A Java trace goes on with its causes, and with the exceptions that it suppressed.
+fn names_another_exception(line: [u8]) -> Bool {
+  is_cause(line)
+    or (is_indented(line) and starts_with_any(line.trim_start(), ["Caused by:", "Suppressed: "]))
+}
+
+// Returns the state after one of Node's frames, or none if `line` isn't one.
+fn after_node_frame(line: [u8]) -> Trace? {
+  if not line.starts_with("    at ") { return none }
+  if line.trim_end().ends_with(" \{") { :node_properties } else { :node_frames }
+}
+
 // Node's traces begin as Java's do, with a line such as `TypeError [ERR_CODE]: no stock`.
-fn is_java_heading(line: [u8]) -> Bool {
+fn is_exception_heading(line: [u8]) -> Bool {
   class = line.cut(':').0.cut('[').0.trim_end()
   line.starts_with("Exception in thread ")
     or ((class.ends_with("Exception") or class.ends_with("Error")) and not class.has(' '))
 }
 
-fn is_java_frame(line: [u8]) -> Bool {
+fn is_java_or_node_frame(line: [u8]) -> Bool {
   line.starts_with("    at ")
     or (line.starts_with("\t") and starts_with_any(line.trim_start(), ["at ", "... "]))
 }
