@@ -4,14 +4,13 @@ import error
 import net
 import tasks
 import server/listener { Connection, EndReason }
-import ./wire { Report, Request }
+import ./wire { Report, Request, no_event }
 
 // The largest that the connection allows. The daemon is trusted to send less.
 const max_reply_bytes = 1 << 40
 
 // A daemon that's well may take this long to answer, however little patience its client has.
 const answer_time = 1s
-const no_event = tasks.Notify.new()
 
 // The daemon can't be reached, or has ended the connection. It's worth trying again.
 pub data Disconnected { why: Text }

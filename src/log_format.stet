@@ -176,10 +176,10 @@ fn first_number(bytes: [u8]) -> Size? {
 fn checksum(header: [u8], text: [u8]) -> Int { crc.crc32c(crc.crc32c(0, header), text) }
 
 // Where a run of records ends, and the number of its last.
-pub spec data Run { bytes: Int, last: Int }
+pub spec data RunEnd { bytes: Int, last: Int }
 
 // The whole, undamaged records that follow each other from byte `at`, numbered from `after + 1`.
-pub spec fn whole_run(contents: [u8], at: Int, after: Int) -> Run {
+pub spec fn whole_run(contents: [u8], at: Int, after: Int) -> RunEnd {
   decreases contents.size - at
 
   if 0 <= at < contents.size
@@ -187,7 +187,7 @@ pub spec fn whole_run(contents: [u8], at: Int, after: Int) -> Run {
       and entry.number == after + 1 {
     whole_run(contents, at + entry.size, after + 1)
   } else {
-    Run { bytes: at, last: after }
+    RunEnd { bytes: at, last: after }
   }
 }
 

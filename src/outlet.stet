@@ -15,9 +15,7 @@ import ./position { Position }
 import ./query { Query, Start }
 import ./sieve { Search }
 import ./start
-import ./wire { Delivery }
-
-const no_event = tasks.Notify.new()
+import ./wire { Delivery, no_event }
 
 // Has a permit for each reader that may be connected at once.
 pub shared port Readers = semaphore.Semaphore

@@ -5,7 +5,7 @@ import ./log_format { Entry }
 import ./notice { Loss, Notice, gone_text }
 import ./raw { notices_in, texts_in }
 import ./source { Name }
-import ./verdicts { Run }
+import ./verdicts { Span }
 
 type Subject =
   | records(texts: List<List<u8>?>)  // One that the reader's search doesn't select has no text.
@@ -97,15 +97,15 @@ pub fn Passage.add(edit self, entry: Entry, is_selected: Bool) {
 }
 
 // Says which of its records are selected, up to number `last`.
-pub fn Passage.add_runs_to(self, edit runs: List<Run>, last: Size) {
+pub fn Passage.add_spans_to(self, edit spans: List<Span>, last: Size) {
   :records(texts) = @subject else return
   for at, text in texts {
     (after, is_selected) = (@after + at, text is not none)
     if after >= last { return }
-    if runs.last() is some(run) and run.last == after and run.is_selected == is_selected {
-      runs[runs.size - 1].last += 1
+    if spans.last() is some(span) and span.last == after and span.is_selected == is_selected {
+      spans[spans.size - 1].last += 1
     } else {
-      runs.push(Run { after, last: after + 1, is_selected })
+      spans.push(Span { after, last: after + 1, is_selected })
     }
   }
 }

@@ -5,10 +5,10 @@ import ./query { Selection }
 import ./sieve { Search, Sieve }
 import ./source { Name, Source }
 import ./tail { Tail, max_stride }
-import ./verdicts { Run, Verdicts }
+import ./verdicts { Span, Verdicts }
 
-// How many runs a search remembers, in all of its sources together.
-const max_runs = 64 << 10
+// How many spans a search remembers, in all of its sources together.
+const max_spans = 64 << 10
 
 // Returns a position in the `wanted` sources. Each that was there when the search started gets a
 // mark, so that a feed can tell if it has been replaced.
@@ -25,7 +25,7 @@ pub fn find<E>(
     id = copy search.ends.sources.get(source.name)?.id else continue
     var seen = 0
     if search.window.last is some(count) {
-      var verdicts = Verdicts(max_runs / sources.size)
+      var verdicts = Verdicts(max_spans / sources.size)
       sieve = search.sieve_for(source)
       seen = before_last(dir, source, sieve, count, edit verdicts, () => source_now(source.name))
       search.verdicts[source.name] = Frozen.of(verdicts)
@@ -53,11 +53,11 @@ fn before_last<E>(
   var needed = count
   for file in reverse source.history.files {
     if needed > file.last() - source.history.dropped { break }
-    for run in reverse runs_in(dir, source, file, sieve, source_now) {
-      verdicts.add(run)
-      if not run.is_selected { continue }
-      if run.last - run.after >= needed { return run.last - needed }
-      needed -= run.last - run.after
+    for span in reverse spans_in(dir, source, file, sieve, source_now) {
+      verdicts.add(span)
+      if not span.is_selected { continue }
+      if span.last - span.after >= needed { return span.last - needed }
+      needed -= span.last - span.after
     }
   }
 
@@ -65,21 +65,21 @@ fn before_last<E>(
 }
 
 // Judges a file's readable records, of those that were there at the start.
-fn runs_in<E>(
+fn spans_in<E>(
   dir: Path,
   source: Source,
   file: LogFile,
   sieve: Sieve,
   source_now: fn() -> Source fails E,
-) -> List<Run> {
+) -> List<Span> {
   last = min(file.last(), sieve.end)
-  var tail = Tail(source.name, file.after, sieve), runs = List<Run>(), seen = file.after
+  var tail = Tail(source.name, file.after, sieve), spans = List<Span>(), seen = file.after
   while seen < last {
     tail.fill(dir, source, max_stride, source_now)
     passage = tail.next() else panic("a tail accounts for every record")
-    passage.add_runs_to(edit runs, last)
+    passage.add_spans_to(edit spans, last)
     seen = passage.last
   }
 
-  runs
+  spans
 }

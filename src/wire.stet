@@ -1,6 +1,7 @@
 // What the daemon and its clients say to each other. A message is its size on a line, and then its
 // bytes. A client begins with a Request, which decides what follows.
 import bytes { Bytes }
+import tasks
 import server/listener { Connection, EndReason }
 import ./pattern { Pattern }
 import ./position { Position }
@@ -10,6 +11,10 @@ import ./source { Name }
 
 // The largest message that a client may send.
 pub const max_request_bytes = 2 << 20
+
+// A connection's waits also end on an event and a condition. To wait for just the peer or a
+// timeout, pass this event, which never happens, and a condition that's false.
+pub const no_event = tasks.Notify.new()
 
 pub type Request =
   | write(Name)      // The client sends Inputs, and waits for a Receipt after each.
