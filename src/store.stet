@@ -248,6 +248,28 @@ pub fn Store.receive(edit self, name: Name, records: [Record], now: Moment) -> S
   writer = @find_or_create(name)
   if @in_doubt.has(writer) { @reload(writer) }
 
+  write_bytes = @prepare_file(writer)
+  after = @sources[writer].history.received
+  packed = log_format.pack(records, after, now, write_bytes)
+  if @make_room(writer, packed.bytes.size) {
+    @change(writer, :append(packed))
+    return packed.records
+  }
+
+  // What was packed would overfill the share, and all of `records` take up at least as much.
+  proof log_format.packed_bytes(records, after, now, packed.records)
+  dropped = @count_to_drop(writer, records)
+  @change(writer, :drop_on_arrival(dropped))
+  dropped
+}
+
+// Begins a new file for the writer if it needs one, and returns about how many bytes to write next.
+fn Store.prepare_file(edit self, writer: Size) -> Int {
+  claim @has_changed_only(writer, old self)
+  claim @sources[writer].history.received == (old @sources)[writer].history.received
+  claim @sources[writer].history.dropped == (old @sources)[writer].history.dropped
+  claim @sources[writer].bytes() == (old @sources)[writer].bytes()
+
   space = max(@shares()[writer], @sources[writer].history.bytes)
   file_bytes = rotation_size(space, @policy.limit)
   if @needs_new_file(writer, file_bytes) { @change(writer, :rotate) }
@@ -255,24 +277,24 @@ pub fn Store.receive(edit self, name: Name, records: [Record], now: Moment) -> S
 
   // A tiny share's one file is trimmed for every write, so topping it up would make a flood crawl.
   newest = @sources[writer].history.newest()
-  write_bytes = if space < 2 * file_bytes { file_bytes } else { file_bytes - newest.bytes }
-  packed = log_format.pack(records, newest.last(), now, write_bytes)
-  if @make_room(writer, packed.bytes.size) {
-    @change(writer, :append(packed))
-    return packed.records
-  }
+  if space < 2 * file_bytes { file_bytes } else { file_bytes - newest.bytes }
+}
 
-  // Just the oldest go. All of `records` are judged at once, since each drop costs a sync.
+// `records` don't fit, though their writer has nothing older to lose. Returns how many of the first
+// have to go. All of them are judged at once, since each drop costs a sync.
+fn Store.count_to_drop(self, writer: Size, records: [Record]) -> Size {
+  require records.size > 0
+  proved require writer < @sources.size and @would_overfill(writer, records, from: 0)
+  claim 1 <= result <= records.size and @would_overfill(writer, records, from: result - 1)
+
   room = shares.room_for(@demands(), writer, @policy.limit)
-  dropped = log_format.overflow(records, newest.last(), room)
-  proof log_format.packed_bytes(records, newest.last(), now, packed.records)
-  prove @sources[writer].name == name and @sources[writer].history.received == newest.last()
-  prove room >= @share_of(name)
-  prove @sources[writer].bytes() + packed.bytes.size > @share_of(name)
-  prove @sources[writer].bytes() + log_format.bytes_from(records, newest.last(), dropped - 1)
-    > @share_of(name)
-  @change(writer, :drop_on_arrival(dropped))
-  dropped
+  log_format.overflow(records, @sources[writer].history.received, room)
+}
+
+// The records from position `from` on would put their writer over its share.
+spec fn Store.would_overfill(self, writer: Int, records: [Record], from: Int) -> Bool {
+  incoming = log_format.bytes_from(records, @sources[writer].history.received, from)
+  @excess(writer, writer, incoming) > 0
 }
 
 // Returns a source with books that are sure to match its folder, even after a trim that failed.
