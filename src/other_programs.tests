@@ -2,7 +2,7 @@
 import io
 import server/scenarios { CommandResult }
 import ./scenes {
-  Counts, counts, folder_contents, names_in, numbered, on_machine, read_log, run, send, seq,
+  Counts, counts, folder_contents, names_in, numbered, on_machine, read_log, run, send, seq, start,
   start_daemon, status, stop, with_machine,
 }
 
@@ -56,16 +56,16 @@ test "a source that has lost its id is left alone, until it's given another" {
 }
 
 // Puts another program's folder in the place of the source `a`'s.
-fn take_over_folder() {
-  on_machine(() => io.remove_tree("logs/a"))
-  scenarios.write_file("logs/a/access.log", "GET /\n")
+fn take_over_folder(log_folder: Str) {
+  on_machine(() => io.remove_tree("./{log_folder}/a"))
+  scenarios.write_file("{log_folder}/a/access.log", "GET /\n")
 }
 
 test "if another program takes a source's folder, its writer fails and its neighbor only waits" {
   with_machine(() => {
     _ = start_daemon("--limit 10K")
     send("a", numbered("line", 500))
-    take_over_folder()
+    take_over_folder("logs")
 
     taken = "logs/a holds files that aren't this log's"
     expect run("send b", numbered("line", 50))
@@ -80,18 +80,20 @@ test "if another program takes a source's folder, its writer fails and its neigh
 }
 
 test "a read fails if it's the first to find that another program has taken a source's folder" {
+  (folder, shown) = each(("logs", "logs"), ("my\tlogs", `my\u{9}logs`))
   with_machine(() => {
-    _ = start_daemon()
+    daemon = start("serve --dir '{folder}' --limit 1M")
+    expect scenarios.becomes_true(10s, () => daemon.stdout() == "ready\n")
     send("a", "one\n")
 
     // The folder is only looked at again after a failure.
     scenarios.set_disk_fault(:error)
     expect run("send a --wait 2s", "two\n").exit_code == 1
     scenarios.set_disk_fault(:ok)
-    take_over_folder()
+    take_over_folder(folder)
     expect run("read") == CommandResult {
       exit_code: 1,
-      stderr: "logsink: the daemon can't read the log: logs/a: it has changed since it was read\n",
+      stderr: "logsink: the daemon can't read the log: {shown}/a: it has changed since it was read\n",
     }
   })
 }

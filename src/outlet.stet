@@ -40,7 +40,7 @@ fn deliver_until_shutdown(edit connection: Connection, dir: Path, query: Query) 
     () => deliver(edit connection, dir, query) catch e {
       why = match e {
         io.Error(failure) => failure.unquoted()
-        NotOurs(taken) => "{taken.path}: it has changed since it was read"
+        NotOurs(taken) => taken.change.unquoted()
         EndReason(reason) => fail reason
       }
 

@@ -11,11 +11,12 @@ import ./source { Name, Source, file_name, list_files }
 
 const id_digits = 16
 
-// The folder that has this source's name holds another program's files.
-pub data NotOurs { name: Name, path: Text }
+// The folder that has this source's name holds another program's files. `change` is the folder's
+// own error for that, which is all that a reader is told.
+pub data NotOurs { name: Name, change: io.Error }
 
 NotOurs is Shown {
-  fn text(self) -> Text { "{@path} holds files that aren't this log's" }
+  fn text(self) -> Text { "{@change.path} holds files that aren't this log's" }
 }
 
 fn id_path(name: Name) -> Text { "{name}/id" }
@@ -55,7 +56,9 @@ pub fn source_names(dir: io.Folder) -> List<Name> {
 // Sees that a source has a folder that it may change, or else fails with NotOurs.
 pub fn take_folder(dir: io.Folder, name: Name, left: [LogFile] = []) {
   dir.make_folders(name)
-  if is_another_programs(dir, name, left) { fail NotOurs { name, path: dir.name_of(name) } }
+  if is_another_programs(dir, name, left) {
+    fail NotOurs { name, change: dir.error(name, :changed) }
+  }
 }
 
 // Puts back a running source's folder and its id, if someone has removed them.
