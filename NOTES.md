@@ -10,7 +10,7 @@ README.md gives the exceptions, under Known limits.
 5. No loss is hidden from me. When I follow the log, resume from a saved position or search, each record that could be in my answer is either shown or named as gone, even across rotations, trims and restarts.
 6. A search prints every kept record that it selects, whole and once, and no other.
 7. With `--raw`, I get the same records in the same order, and every line on standard output is text that a service wrote.
-8. No reader ever delays a writer or a stop, whether it has stalled or is making a long search.
+8. A reader never holds up a writer or a stop, whether it has stalled or is making a long search.
 9. A record that was confirmed to its writer survives a crash or a power cut. So does one that was shown to a reader, except after a failed sync.
 10. After a clean stop, a source's count of records received never falls, and each number still means the same record. That holds whether its newest records were changed, cut short or emptied, and whether before or after the stop. Readers are told of those records, and are shown every undamaged one.
 11. The daemon never changes or removes another program's file.
