@@ -90,7 +90,8 @@ fn Source.remove_emptied_files(edit self, dir: io.Folder) {
 pub fn Source.accounts_for(self, dir: io.Folder) -> Bool {
   // A newer record either lengthens the newest file or is in one with a later name, and a drop
   // gives a later name too. So it's enough to compare names, and then sizes for the newest one's
-  // name. The end allows for a failed write of this daemon's own.
+  // name. The end allows for a failed write of this daemon's own. This doesn't see records that
+  // another daemon added to an older copy, under numbers that this one has already used.
   newest = @history.newest()
   end = (newest.after, newest.bytes + @stray_bytes)
   ownership.read_id(dir, @name) == @id
